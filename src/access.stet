@@ -5,9 +5,10 @@ import json { Json }
 import keys
 import sql { Row }
 import server/auth
-import server/http { Staff }
+import server/http { SignedIn, Staff }
 import server/row_ids
 import server/tables
+import server/verbs { NoDatabase }
 
 // ## Callers
 
@@ -39,6 +40,19 @@ pub fn sign_in(request: http.SignInRequest, admin_token: keys.Key) -> auth.SignI
 
 pub type Operator = Staff<Text>
 
+// Anyone who is signed in. The functions below decide from the role which rows they see.
+pub check User { pub readonly id: Int, pub readonly role: Role }
+
+pub User is verbs.Caller<Text> {
+  checks = []
+  fn admit(take by: SignedIn<Text>, _given: (), edit _tx: NoDatabase) -> User { user_of(by) }
+}
+
+fn user_of(caller: SignedIn<Text>) -> User {
+  id = caller.id.to_int() else panic("sign_in returns an account's id")
+  User { id, role: Role.all[caller.role] }
+}
+
 // ## Accounts
 
 pub type Accounts {}
@@ -54,3 +68,13 @@ pub Accounts is row_ids.Table {
 }
 
 pub fn all_accounts(_: Operator) -> sql.Writable<Accounts, sql.Everyone> { Accounts.rows() }
+
+// Drivers have to name shops and centers, and centers have to name producers.
+pub fn accounts_seen_by(user: User) -> sql.Rows<Accounts> {
+  Accounts.rows().read_only().where(match user.role {
+    :operator => "true"
+    :driver => "id = {user.id} or role in ('shop', 'center')"
+    :center => "id = {user.id} or role = 'producer'"
+    :shop | :producer => "id = {user.id}"
+  })
+}

@@ -1,14 +1,23 @@
 // Each shop, driver, counting center and producer is one account, which an operator adds.
 import json { Json }
 import sql { Row }
-import server/db { Tx }
+import server/auth
+import server/db { Page, Tx }
 import server/http { Created }
+import server/owned { Wanted }
 import server/row
 import server/row_ids { Id }
 import server/verbs { Verbs }
-import ./access { Accounts, Operator, Role }
+import ./access { Accounts, Operator, Role, User }
 
-pub fn add_routes(edit router: http.Router<Text>) { router.change("POST /accounts", add_account) }
+pub fn add_routes(edit router: http.Router<Text>) {
+  router.change("POST /accounts", add_account)
+  router.read("GET /accounts", list_accounts)
+
+  // A token is never stored, so a retry can't be sent the same one. It gets a new one.
+  router.change("POST /accounts/:id/token", replace_token, key: :ignored)
+  router.change("DELETE /accounts/:id/token", revoke_token)
+}
 
 pub type Name = Text where 1 <= it.char_count() <= 100
 
@@ -20,4 +29,25 @@ fn add_account(operator: Operator, edit tx: Tx, new: NewAccount) -> Created<Acco
     insert into {access.all_accounts(operator)} (name, role) values ({new.name}, {new.role})
     returning *
     """)))
+}
+
+data Filter is http.Query { role: Role? = none }
+
+fn list_accounts(user: User, filter: Filter, paging: Wanted<100>) -> Page<Account> {
+  var rows = access.accounts_seen_by(user)
+  if filter.role is some(role) { rows = rows.where("role = {role}") }
+  db.page<Account>(rows, "id", paging.page())
+}
+
+// The account's last token stops working.
+fn replace_token(operator: Operator, edit tx: Tx, id: Int) -> http.Response {
+  token = auth.new_token()
+  tx.must_change(
+    "update {access.all_accounts(operator)} set token_hash = {token.hash} where id = {id}"
+  )
+  http.json_with_token(201, "token", token)
+}
+
+fn revoke_token(operator: Operator, edit tx: Tx, id: Int) {
+  tx.must_change("update {access.all_accounts(operator)} set token_hash = null where id = {id}")
 }

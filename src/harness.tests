@@ -1,8 +1,10 @@
 // Helpers for tests that run the real server beside an empty database, on a simulated network.
+import json
 import keys { FakeKeys }
 import server/db { Schema }
 import server/scenarios { TestClient, as_user }
 import server/test_db
+import ./access { Role }
 import ./database
 import ./main as server
 
@@ -20,3 +22,11 @@ pub fn with_token(name: Str, token: Str) -> TestClient {
 }
 
 pub fn admin() -> TestClient { with_token("admin", admin_token) }
+
+pub data Party { id: Int, client: TestClient }
+
+pub fn add_party(name: Str, role: Role) -> Party {
+  body = json.object().put("name", name).put("role", role.name).finish()
+  id = admin().post("/accounts", body).int_at("id")
+  Party { id, client: with_token(name, admin().post("/accounts/{id}/token", "").text_at("token")) }
+}
