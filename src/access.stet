@@ -6,9 +6,10 @@ import keys
 import sql { Row }
 import server/auth
 import server/http { SignedIn, Staff }
-import server/row_ids
+import server/row_ids { Id }
 import server/tables
 import server/verbs { NoDatabase }
+import ./deposit { Deposit }
 
 // ## Callers
 
@@ -77,4 +78,25 @@ pub fn accounts_seen_by(user: User) -> sql.Rows<Accounts> {
     :center => "id = {user.id} or role = 'producer'"
     :shop | :producer => "id = {user.id}"
   })
+}
+
+// ## Container types
+
+pub type ContainerTypes {}
+pub data ContainerType is Json, Row { id: Id<ContainerTypes>, name: Text, deposit_cents: Deposit }
+
+ContainerTypes is tables.Unowned {
+  name = "container_type"
+  Public = ContainerType
+}
+
+pub ContainerTypes is row_ids.Table {
+  Key = Int
+  fn column() -> row_ids.Column { ContainerTypes.whole().ids_in("id") }
+}
+
+pub fn container_types() -> sql.Rows<ContainerType> { ContainerTypes.readable() }
+
+pub fn container_types_to_change(operator: Operator) -> sql.Writable<ContainerTypes, sql.Everyone> {
+  ContainerTypes.whole().for_staff(operator)
 }

@@ -1,5 +1,6 @@
 // The tables, and the rules that the database keeps whichever route writes to them.
 import server/db
+import server/db_rules
 import server/idempotency_sql
 
 pub type Migrations {}
@@ -20,6 +21,20 @@ pub Migrations is db.Schema {
           token_hash bytea unique);
         insert into account (name, role) values ('admin', 'operator')
         """,
+    ),
+    db.step(
+      "create_container_type",
+      """
+        create table container_type (
+          id bigserial primary key,
+          name text not null unique,
+          deposit_cents bigint not null check (deposit_cents > 0))
+        """,
+    ),
+    db_rules.on_update(
+      "deposit_is_final",
+      "container_type",
+      "new.deposit_cents = old.deposit_cents",
     ),
   ]
 }

@@ -1,6 +1,7 @@
 // Helpers for tests that run the real server beside an empty database, on a simulated network.
 import json
 import keys { FakeKeys }
+import sql
 import server/db { Schema }
 import server/scenarios { TestClient, as_user }
 import server/test_db
@@ -29,4 +30,16 @@ pub fn add_party(name: Str, role: Role) -> Party {
   body = json.object().put("name", name).put("role", role.name).finish()
   id = admin().post("/accounts", body).int_at("id")
   Party { id, client: with_token(name, admin().post("/accounts/{id}/token", "").text_at("token")) }
+}
+
+// Sends a statement straight to the database, as a faulty route might, and returns why it was
+// refused. That's empty if it wasn't.
+pub fn refusal_of(statement: Sql) -> Text {
+  with db.Pool = db.new_pool(), db.Db = test_db.of_scene() {
+    db.transaction(tx => tx.execute(db.unchecked(statement))) catch e {
+      return e.operator_message()
+    }
+  }
+
+  ""
 }

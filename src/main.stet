@@ -10,10 +10,12 @@ import server/db { Db }
 import server/http
 import ./access { Role }
 import ./accounts
+import ./container_types
 import ./database
 
 fn add_routes(edit router: http.Router<Text>) {
   accounts.add_routes(edit router)
+  container_types.add_routes(edit router)
   router.health("/healthz", () => true)
 }
 

@@ -1,0 +1,31 @@
+// The kinds of container that the network takes back. A type's deposit never changes, so a shop and
+// a producer can't be given different ones. A new deposit is a new type.
+import error
+import json { Json }
+import server/db { Page, Tx }
+import server/http { Created }
+import server/owned { Wanted }
+import server/verbs { Verbs }
+import ./access { ContainerType, Operator, User }
+import ./accounts { Name }
+import ./deposit { Deposit }
+
+pub fn add_routes(edit router: http.Router<Text>) {
+  router.change("POST /container-types", add_type)
+  router.read("GET /container-types", list_types)
+}
+
+data NewType is Json { name: Name, deposit_cents: Deposit }
+
+fn add_type(operator: Operator, edit tx: Tx, new: NewType) -> Created<ContainerType> {
+  added = tx.execute_one<ContainerType>("""
+    insert into {access.container_types_to_change(operator)} (name, deposit_cents)
+    values ({new.name}, {new.deposit_cents})
+    on conflict (name) do nothing returning *
+    """)
+  Created(added else fail error.conflict("A container type has that name.", code: "name_taken"))
+}
+
+fn list_types(_: User, paging: Wanted<100>) -> Page<ContainerType> {
+  db.page<ContainerType>(access.container_types(), "id", paging.page())
+}
