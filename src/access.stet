@@ -1,11 +1,14 @@
 // Who is calling, and which rows they may reach. A statement takes each table from one of these
 // functions, so a handler can't forget whose the rows are.
 
+import error
 import json { Json }
 import keys
 import sql { Row }
 import server/auth
+import server/db { Tx }
 import server/http { SignedIn, Staff }
+import server/row
 import server/row_ids { Id }
 import server/tables
 import server/verbs { NoDatabase }
@@ -49,9 +52,40 @@ pub User is verbs.Caller<Text> {
   fn admit(take by: SignedIn<Text>, _given: (), edit _tx: NoDatabase) -> User { user_of(by) }
 }
 
+pub check Shop { pub readonly user: User }
+
+pub Shop is verbs.Caller<Text> {
+  checks = ["shop"]
+  fn admit(take by: SignedIn<Text>, _given: (), edit _tx: NoDatabase) -> Shop {
+    Shop { user: user_in_role(by, :shop) }
+  }
+}
+
+fn user_in_role(caller: SignedIn<Text>, role: Role) -> User {
+  user = user_of(caller)
+  if user.role != role { fail error.forbidden() }
+  user
+}
+
 fn user_of(caller: SignedIn<Text>) -> User {
   id = caller.id.to_int() else panic("sign_in returns an account's id")
   User { id, role: Role.all[caller.role] }
+}
+
+// ## The books
+
+type BooksRow {}
+BooksRow is tables.Shared { name = "books" }
+
+// Shows that this transaction has locked the books. It's the only way to write sacks, loads, counts
+// and money, so those writes take turns, and each falls wholly before or after a closing. Its
+// methods reach everyone's rows, so first find the caller's row by a `seen_by` function.
+pub check Books { pub readonly next_closing_id: Int }
+
+// Call this before reading anything that a write depends on.
+pub fn lock_books(edit tx: Tx) -> Books {
+  next = tx.one<Int>("select next_closing_id from {BooksRow.rows()} where id = 1 for update")
+  Books { next_closing_id: row.required(next) }
 }
 
 // ## Accounts
@@ -99,4 +133,29 @@ pub fn container_types() -> sql.Rows<ContainerType> { ContainerTypes.readable() 
 
 pub fn container_types_to_change(operator: Operator) -> sql.Writable<ContainerTypes, sql.Everyone> {
   ContainerTypes.whole().for_staff(operator)
+}
+
+// ## Sacks
+
+pub type Sacks {}
+
+Sacks is tables.Shared {
+  name = "sack"
+  fixed = ["tag", "shop_id", "contents", "declared_cents"]
+}
+
+pub Sacks is row_ids.Table {
+  Key = Int
+  fn column() -> row_ids.Column { Sacks.whole().ids_in("id") }
+}
+
+pub fn Books.sacks(self) -> sql.Writable<Sacks, sql.Everyone> { Sacks.rows() }
+
+// A center mustn't know what was declared, so that its count is its own.
+pub fn sacks_seen_by(user: User) -> sql.Rows<Sacks> {
+  Sacks.rows().read_only().where(match user.role {
+    :operator => "true"
+    :shop => "shop_id = {user.id}"
+    :driver | :center | :producer => fail error.forbidden()
+  })
 }

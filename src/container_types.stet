@@ -8,7 +8,7 @@ import server/owned { Wanted }
 import server/verbs { Verbs }
 import ./access { ContainerType, Operator, User }
 import ./accounts { Name }
-import ./deposit { Deposit }
+import ./deposit { Deposit, Priced, Quantity, SackCents }
 
 pub fn add_routes(edit router: http.Router<Text>) {
   router.change("POST /container-types", add_type)
@@ -28,4 +28,25 @@ fn add_type(operator: Operator, edit tx: Tx, new: NewType) -> Created<ContainerT
 
 fn list_types(_: User, paging: Wanted<100>) -> Page<ContainerType> {
   db.page<ContainerType>(access.container_types(), "id", paging.page())
+}
+
+pub data Item is Json { container_type_id: Int, quantity: Quantity }
+
+// Returns the deposit on one sack's items, or fails with 400.
+pub fn price(edit tx: Tx, items: [Item]) -> SackCents {
+  ids = items.map(item => item.container_type_id)
+  types = tx.all<ContainerType>("select * from {access.container_types()} where id = any({ids})")
+  deposits = Map.of(types, each => (each.id.value, each.deposit_cents))
+
+  var contents = List<Priced>()
+  for item in items {
+    deposit_cents = deposits.get(item.container_type_id)
+      else fail error.bad_request("There's no such container type.", code: "unknown_container_type")
+    contents.push(Priced { quantity: item.quantity, deposit_cents })
+  }
+
+  deposit.value_of(contents) else fail error.bad_request(
+    "A sack holds at most {deposit.max_containers} containers.",
+    code: "too_many_containers",
+  )
 }

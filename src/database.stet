@@ -36,5 +36,25 @@ pub Migrations is db.Schema {
       "container_type",
       "new.deposit_cents = old.deposit_cents",
     ),
+    db.step(
+      "create_books",
+      """
+        create table books (id bigint primary key check (id = 1), next_closing_id bigint not null);
+        insert into books values (1, 1)
+        """,
+    ),
+    db.step(
+      "create_sack",
+      """
+        create table sack (
+          id bigserial primary key,
+          tag text not null unique,
+          shop_id bigint not null references account,
+          contents jsonb not null,
+          declared_cents bigint not null check (declared_cents > 0),
+          declared_at timestamptz not null default now());
+        create index sack_by_shop on sack (shop_id, id)
+        """,
+    ),
   ]
 }

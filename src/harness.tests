@@ -3,7 +3,7 @@ import json
 import keys { FakeKeys }
 import sql
 import server/db { Schema }
-import server/scenarios { TestClient, as_user }
+import server/scenarios { Reply, TestClient, as_user }
 import server/test_db
 import ./access { Role }
 import ./database
@@ -42,4 +42,39 @@ pub fn refusal_of(statement: Sql) -> Text {
   }
 
   ""
+}
+
+// ## A small network
+
+// The ids of its container types. A can is worth 25 cents, and a bottle 8.
+pub const can = 1
+pub const bottle = 2
+
+// Ann and Bo are shops, and Cola and Beer are producers.
+pub data Network { ann: Party, bo: Party, driver: Party, center: Party, cola: Party, beer: Party }
+
+pub fn add_container_types() {
+  _ = admin().post("/container-types", `{"name":"can","deposit_cents":25}`)
+  _ = admin().post("/container-types", `{"name":"bottle","deposit_cents":8}`)
+}
+
+pub fn with_network(scene: fn(Network)) {
+  with_server(() => {
+    add_container_types()
+    scene(Network {
+      ann: add_party("ann", :shop),
+      bo: add_party("bo", :shop),
+      driver: add_party("dirk", :driver),
+      center: add_party("center", :center),
+      cola: add_party("cola", :producer),
+      beer: add_party("beer", :producer),
+    })
+  })
+}
+
+data Item is json.Json { container_type_id: Int, quantity: Int }
+
+pub fn Party.declare(self, tag: Str, cans: Int) -> Reply {
+  contents = [Item { container_type_id: can, quantity: cans }]
+  @client.post("/sacks", json.object().put("tag", tag).put("contents", contents).finish())
 }

@@ -12,10 +12,12 @@ import ./access { Role }
 import ./accounts
 import ./container_types
 import ./database
+import ./sacks
 
 fn add_routes(edit router: http.Router<Text>) {
   accounts.add_routes(edit router)
   container_types.add_routes(edit router)
+  sacks.add_routes(edit router)
   router.health("/healthz", () => true)
 }
 
@@ -34,9 +36,9 @@ pub fn main() {
   // Check the settings first, since a migration can't be undone.
   http_config.validate(host)
 
-  // Transactions behave as if they ran one at a time, across all copies of the server. So what a
-  // handler has checked is still true when it commits.
-  var opened = db.open_from_settings(db.all_serializable())
+  // Writes take turns by `access.lock_books`. At the serializable level, a long closing would
+  // instead lose to each short write that overlapped it, and might never finish.
+  var opened = db.open_from_settings(db.all_read_committed())
   opened.migrate<database.Migrations>()
 
   // Up to four cores serve requests. They share what's created above, and the database's

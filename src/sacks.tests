@@ -1,0 +1,65 @@
+import keys
+import tasks
+import server/scenarios
+import ./harness { admin, with_network }
+
+with scenarios, Keys, keys.KeyChecks = harness.secrets()
+
+test "a shop declares a sack, and only it and the operators see it" {
+  with_network(net => {
+    sack = net.ann.client.post(
+      "/sacks",
+      """
+        \{"tag":"A-1","contents":[\{"container_type_id":1,"quantity":100},\{"container_type_id":2,"quantity":3}]}
+        """,
+    )
+    expect sack.status() == 201 and sack.int_at("declared_cents") == 2524
+    expect sack.int_at("contents.1.quantity") == 3
+
+    path = "/sacks/{sack.int_at("id")}"
+    expect net.ann.client.get(path).body == sack.body and admin().get(path).body == sack.body
+    expect net.bo.client.get(path).status() == 404
+    expect net.bo.client.get("/sacks?tag=A-1").int_at("items.size") == 0
+    expect net.center.client.get(path).status() == 403
+    expect net.driver.declare("D-1", 1).status() == 403
+  })
+}
+
+test "a declaration that makes no sense is refused" {
+  with_network(net => {
+    for (contents, code) in [
+      (`[]`, "empty_sack"),
+      (`[{"container_type_id":9,"quantity":1}]`, "unknown_container_type"),
+      (
+        `[{"container_type_id":1,"quantity":1},{"container_type_id":1,"quantity":2}]`,
+        "repeated_line",
+      ),
+      (
+        `[{"container_type_id":1,"quantity":10000},{"container_type_id":2,"quantity":1}]`,
+        "too_many_containers",
+      ),
+    ] {
+      reply = net.ann.client.post("/sacks", `{"tag":"A-1","contents":` + contents + `}`)
+      expect reply.status() == 400 and reply.text_at("code") == code
+    }
+
+    for tag in ["", "a-1", "A 1", "A".repeat(41)] { expect net.ann.declare(tag, 1).status() == 400 }
+    for cans in [-1, 0, 10_001] { expect net.ann.declare("A-1", cans).status() == 400 }
+  })
+}
+
+test "when two shops declare a tag at once, one gets it" {
+  with_network(net => {
+    shops = [net.ann, net.bo]
+    expect tasks.map_index(2, i => shops[i].declare("A-1", 10).status()).sorted() == [201, 409]
+  })
+}
+
+test "withdrawing a sack frees its tag" {
+  with_network(net => {
+    path = "/sacks/{net.ann.declare("A-1", 10).int_at("id")}"
+    expect net.bo.client.delete(path).status() == 404
+    expect net.ann.client.delete(path).status() == 204
+    expect net.bo.declare("A-1", 12).status() == 201
+  })
+}
