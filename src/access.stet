@@ -61,6 +61,15 @@ pub Shop is verbs.Caller<Text> {
   }
 }
 
+pub check Driver { pub readonly user: User }
+
+pub Driver is verbs.Caller<Text> {
+  checks = ["driver"]
+  fn admit(take by: SignedIn<Text>, _given: (), edit _tx: NoDatabase) -> Driver {
+    Driver { user: user_in_role(by, :driver) }
+  }
+}
+
 fn user_in_role(caller: SignedIn<Text>, role: Role) -> User {
   user = user_of(caller)
   if user.role != role { fail error.forbidden() }
@@ -158,4 +167,39 @@ pub fn sacks_seen_by(user: User) -> sql.Rows<Sacks> {
     :shop => "shop_id = {user.id}"
     :driver | :center | :producer => fail error.forbidden()
   })
+}
+
+// ## Loads
+
+pub type Loads {}
+
+Loads is tables.Shared {
+  name = "load"
+  fixed = ["driver_id", "center_id"]
+}
+
+pub Loads is row_ids.Table {
+  Key = Int
+  fn column() -> row_ids.Column { Loads.whole().ids_in("id") }
+}
+
+pub fn Books.loads(self) -> sql.Writable<Loads, sql.Everyone> { Loads.rows() }
+
+pub fn loads_seen_by(user: User) -> sql.Rows<Loads> {
+  Loads.rows().read_only().where(match user.role {
+    :operator => "true"
+    :driver => "driver_id = {user.id}"
+    :center => "center_id = {user.id}"
+    :shop | :producer => fail error.forbidden()
+  })
+}
+
+// A sack, without anything that its shop declared or is paid.
+pub data Cargo is Row { id: Int, tag: Text, shop_id: Int, load_id: Int?, collected_at: Moment? }
+
+pub fn cargo_seen_by(user: User) -> sql.Rows<Cargo> {
+  """
+    select id, tag, shop_id, load_id, collected_at from {Sacks.rows()}
+    where load_id in (select id from {loads_seen_by(user)})
+    """
 }

@@ -51,3 +51,11 @@ fn replace_token(operator: Operator, edit tx: Tx, id: Int) -> http.Response {
 fn revoke_token(operator: Operator, edit tx: Tx, id: Int) {
   tx.must_change("update {access.all_accounts(operator)} set token_hash = null where id = {id}")
 }
+
+// Returns whether each id is that of an account in this role, which the user may see.
+pub fn all_have_role(edit tx: Tx, user: User, ids: [Int], role: Role) -> Bool {
+  found = tx.all<Int>(
+    "select id from {access.accounts_seen_by(user)} where id = any({ids}) and role = {role}"
+  )
+  found.size == Set.of(ids).size
+}

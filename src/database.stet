@@ -56,5 +56,28 @@ pub Migrations is db.Schema {
         create index sack_by_shop on sack (shop_id, id)
         """,
     ),
+    db.step(
+      "create_load",
+      """
+        create table load (
+          id bigserial primary key,
+          driver_id bigint not null references account,
+          center_id bigint not null references account,
+          opened_at timestamptz not null default now(),
+          delivered_at timestamptz);
+        create index load_by_driver on load (driver_id, id);
+        create index load_by_center on load (center_id, id);
+        alter table sack
+          add load_id bigint references load,
+          add collected_at timestamptz,
+          add check ((load_id is null) = (collected_at is null));
+        create index sack_by_load on sack (load_id, id)
+        """,
+    ),
+    db_rules.on_update(
+      "pickup_is_final",
+      "sack",
+      "old.load_id is null or new.load_id = old.load_id",
+    ),
   ]
 }

@@ -78,3 +78,16 @@ pub fn Party.declare(self, tag: Str, cans: Int) -> Reply {
   contents = [Item { container_type_id: can, quantity: cans }]
   @client.post("/sacks", json.object().put("tag", tag).put("contents", contents).finish())
 }
+
+pub fn Network.open_load(self) -> Int {
+  @driver.client.post("/loads", json.object().put("center_id", @center.id).finish()).int_at("id")
+}
+
+pub fn Party.pick_up(self, load: Int, shop: Party, tag: Str) -> Reply {
+  @client.post(
+    "/loads/{load}/pickups",
+    json.object().put("shop_id", shop.id).put("tag", tag).finish(),
+  )
+}
+
+pub fn Party.deliver(self, load: Int) -> Reply { @client.post("/loads/{load}/delivery", "") }

@@ -12,12 +12,14 @@ import ./access { Role }
 import ./accounts
 import ./container_types
 import ./database
+import ./loads
 import ./sacks
 
 fn add_routes(edit router: http.Router<Text>) {
   accounts.add_routes(edit router)
   container_types.add_routes(edit router)
   sacks.add_routes(edit router)
+  loads.add_routes(edit router)
   router.health("/healthz", () => true)
 }
 

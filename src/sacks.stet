@@ -37,10 +37,18 @@ pub data Sack {
   contents: json.AsText<List<Item>>,
   declared_cents: SackCents,
   declared_at: Moment,
+  load_id: Int?,
+  collected_at: Moment?,
 }
 
 pub Sack is Row
 pub Sack is Json { writes_null = true }
+
+pub fn Sack.has_left_shop(self) -> Bool { @load_id is not none }
+
+pub fn already_collected() -> error.Error {
+  error.conflict("That sack has left its shop.", code: "already_collected")
+}
 
 data Declaration is Json { tag: Tag, contents: List<Item> }
 
@@ -54,8 +62,11 @@ fn declare(shop: Shop, edit tx: Tx, new: Declaration) -> Created<Sack> {
   declared_cents = container_types.price(edit tx, new.contents)
 
   books = access.lock_books(edit tx)
-  waiting =
-    row.required(tx.one<Int>("select count(*) from {books.sacks()} where shop_id = {shop.user.id}"))
+  waiting = row.required(
+    tx.one<Int>(
+      "select count(*) from {books.sacks()} where shop_id = {shop.user.id} and load_id is null"
+    )
+  )
   if waiting >= max_waiting_sacks {
     fail error.conflict("Too many sacks are waiting for a pickup.", code: "too_many_sacks")
   }
@@ -73,6 +84,7 @@ fn declare(shop: Shop, edit tx: Tx, new: Declaration) -> Created<Sack> {
 fn withdraw(user: User, edit tx: Tx, id: Int) {
   books = access.lock_books(edit tx)
   sack = error.found(tx.find<Sack>(access.sacks_seen_by(user), id))
+  if sack.has_left_shop() { fail already_collected() }
   tx.must_change("delete from {books.sacks()} where id = {sack.id}")
 }
 

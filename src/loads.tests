@@ -1,0 +1,48 @@
+import keys
+import tasks
+import server/scenarios
+import ./harness { add_party, refusal_of, with_network }
+
+with scenarios, Keys, keys.KeyChecks = harness.secrets()
+
+test "a driver records a pickup, which the shop and the center then see" {
+  with_network(net => {
+    sack = "/sacks/{net.ann.declare("A-1", 100).int_at("id")}"
+    load = net.open_load()
+    expect net.driver.pick_up(load, net.ann, "A-1").status() == 201
+    expect net.ann.client.get(sack).int_at("load_id") == load
+    expect net.ann.client.delete(sack).text_at("code") == "already_collected"
+
+    manifest = net.center.client.get("/loads/{load}/pickups")
+    expect manifest.text_at("items.0.tag") == "A-1" and not manifest.contains("cents")
+    expect add_party("rival", :center).client.get("/loads/{load}/pickups").status() == 404
+    expect net.ann.client.get("/loads").status() == 403
+  })
+}
+
+test "a pickup needs a declared sack, and an open load of the driver's own" {
+  with_network(net => {
+    _ = net.ann.declare("A-1", 100)
+    load = net.open_load()
+    expect net.driver.client.post("/loads", "\{\"center_id\":{net.ann.id}}").status() == 400
+    expect net.driver.pick_up(load, net.ann, "A-2").text_at("code") == "not_declared"
+    expect net.driver.pick_up(load, net.bo, "A-1").text_at("code") == "not_declared"
+    expect add_party("dora", :driver).pick_up(load, net.ann, "A-1").status() == 404
+    expect net.center.pick_up(load, net.ann, "A-1").status() == 403
+
+    delivered = net.driver.deliver(load)
+    scenarios.wait(1h)
+    expect delivered.status() == 200 and net.center.deliver(load).body == delivered.body
+    expect net.driver.pick_up(load, net.ann, "A-1").text_at("code") == "load_delivered"
+  })
+}
+
+test "a sack goes on one load, even if two take it at once" {
+  with_network(net => {
+    _ = net.ann.declare("A-1", 100)
+    trips = [net.open_load(), net.open_load()]
+    statuses = tasks.map_index(2, i => net.driver.pick_up(trips[i], net.ann, "A-1").status())
+    expect statuses.sorted() == [201, 409]
+    expect refusal_of("update sack set load_id = 3 - load_id").contains("pickup_is_final")
+  })
+}
