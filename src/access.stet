@@ -203,3 +203,18 @@ pub fn cargo_seen_by(user: User) -> sql.Rows<Cargo> {
     where load_id in (select id from {loads_seen_by(user)})
     """
 }
+
+// ## Money
+
+pub type Entries {}
+Entries is tables.Shared { name = "entry" }
+
+pub fn Books.entries(self) -> sql.Writable<Entries, sql.Everyone> { Entries.rows() }
+
+pub fn entries_seen_by(user: User) -> sql.Rows<Entries> {
+  Entries.rows().read_only().where(match user.role {
+    :operator => "true"
+    :shop => "shop_id = {user.id}"
+    :driver | :center | :producer => fail error.forbidden()
+  })
+}

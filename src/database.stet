@@ -79,5 +79,42 @@ pub Migrations is db.Schema {
       "sack",
       "old.load_id is null or new.load_id = old.load_id",
     ),
+    db.step(
+      "create_entry",
+      """
+        alter table sack
+          add advance_status text not null default 'unpaid',
+          add advance_cents bigint not null default 0,
+          add counted_cents bigint,
+          add check (advance_cents between 0 and declared_cents),
+          add unique (shop_id, id);
+        drop index sack_by_shop;
+        create table entry (
+          id bigserial primary key,
+          closing_id bigint not null,
+          shop_id bigint not null,
+          sack_id bigint not null,
+          kind text not null,
+          cents bigint not null,
+          posted_at timestamptz not null default now(),
+          constraint entry_is_for_sacks_shop
+            foreign key (shop_id, sack_id) references sack (shop_id, id));
+        create unique index advance_moves_once on entry (sack_id, kind)
+          where kind in ('advance', 'deduction');
+        create index entry_by_sack on entry (sack_id);
+        create index entry_by_shop on entry (shop_id, id);
+        create index entry_by_closing on entry (closing_id, id)
+        """,
+    ),
+    db_rules.on_update("entry_is_final", "entry", "false"),
+    db_rules.on_delete("entry_is_kept", "entry", "false"),
+    db_rules.always(
+      "sack_adds_up",
+      "sack",
+      """
+        (select coalesce(sum(cents), 0) from entry where sack_id = sack.id)
+          = coalesce(counted_cents, case when advance_status = 'outstanding' then advance_cents else 0 end)
+        """,
+    ),
   ]
 }

@@ -91,3 +91,13 @@ pub fn Party.pick_up(self, load: Int, shop: Party, tag: Str) -> Reply {
 }
 
 pub fn Party.deliver(self, load: Int) -> Reply { @client.post("/loads/{load}/delivery", "") }
+
+// Returns the shop's entries, as in "advance 1250, credit 2400".
+pub fn Party.entries(self) -> Text {
+  page = @client.get("/entries")
+  List
+    .filled_by(page.int_at("items.size"), i => {
+      "{page.text_at("items.{i}.kind")} {page.int_at("items.{i}.cents")}"
+    })
+    .join(", ")
+}

@@ -10,6 +10,8 @@ import server/row_ids { Id }
 import server/verbs { Verbs }
 import ./access { Driver, Loads, Sacks, User }
 import ./accounts
+import ./advance
+import ./ledger
 import ./sacks { Sack, Tag }
 
 pub fn add_routes(edit router: http.Router<Text>) {
@@ -68,6 +70,12 @@ fn record_pickup(driver: Driver, edit tx: Tx, id: Int, new: NewPickup) -> Create
   ) else fail error.conflict("That shop hasn't declared that tag.", code: "not_declared")
   if sack.has_left_shop() { fail sacks.already_collected() }
 
+  ledger.post(
+    edit tx,
+    books,
+    sack.id.value,
+    :collected(advance.advance_for(sack.declared_cents, [])),
+  )
   Created(row.required(tx.execute_one<Pickup>("""
     update {books.sacks()} set load_id = {id}, collected_at = now() where id = {sack.id} returning *
     """)))

@@ -12,6 +12,7 @@ import ./access { Role }
 import ./accounts
 import ./container_types
 import ./database
+import ./ledger
 import ./loads
 import ./sacks
 
@@ -20,6 +21,7 @@ fn add_routes(edit router: http.Router<Text>) {
   container_types.add_routes(edit router)
   sacks.add_routes(edit router)
   loads.add_routes(edit router)
+  ledger.add_routes(edit router)
   router.health("/healthz", () => true)
 }
 

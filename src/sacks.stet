@@ -11,6 +11,7 @@ import server/verbs { Verbs }
 import ./access { Sacks, Shop, User }
 import ./container_types { Item }
 import ./deposit { SackCents }
+import ./standing { AdvanceStatus }
 
 pub fn add_routes(edit router: http.Router<Text>) {
   router.change("POST /sacks", declare)
@@ -39,6 +40,9 @@ pub data Sack {
   declared_at: Moment,
   load_id: Int?,
   collected_at: Moment?,
+  advance_status: AdvanceStatus,
+  advance_cents: SackCents,
+  counted_cents: SackCents?,
 }
 
 pub Sack is Row
