@@ -70,6 +70,15 @@ pub Driver is verbs.Caller<Text> {
   }
 }
 
+pub check Center { pub readonly user: User }
+
+pub Center is verbs.Caller<Text> {
+  checks = ["center"]
+  fn admit(take by: SignedIn<Text>, _given: (), edit _tx: NoDatabase) -> Center {
+    Center { user: user_in_role(by, :center) }
+  }
+}
+
 fn user_in_role(caller: SignedIn<Text>, role: Role) -> User {
   user = user_of(caller)
   if user.role != role { fail error.forbidden() }
@@ -202,6 +211,39 @@ pub fn cargo_seen_by(user: User) -> sql.Rows<Cargo> {
     select id, tag, shop_id, load_id, collected_at from {Sacks.rows()}
     where load_id in (select id from {loads_seen_by(user)})
     """
+}
+
+// ## Counts
+
+pub type Counts {}
+
+Counts is tables.Shared {
+  name = "sack_count"
+  fixed = ["load_id", "center_id", "tag", "cents"]
+}
+
+pub Counts is row_ids.Table {
+  Key = Int
+  fn column() -> row_ids.Column { Counts.whole().ids_in("id") }
+}
+
+pub type CountLines {}
+CountLines is tables.Shared { name = "count_line" }
+
+pub fn Books.counts(self) -> sql.Writable<Counts, sql.Everyone> { Counts.rows() }
+pub fn Books.count_lines(self) -> sql.Writable<CountLines, sql.Everyone> { CountLines.rows() }
+
+pub fn counts_seen_by(user: User) -> sql.Rows<Counts> {
+  Counts.rows().read_only().where(match user.role {
+    :operator => "true"
+    :center => "center_id = {user.id}"
+    :shop => "sack_id in (select id from {Sacks.rows()} where sack.shop_id = {user.id})"
+    :driver | :producer => fail error.forbidden()
+  })
+}
+
+pub fn count_lines_seen_by(user: User) -> sql.Rows<CountLines> {
+  CountLines.rows().read_only().where("count_id in (select id from {counts_seen_by(user)})")
 }
 
 // ## Money

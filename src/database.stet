@@ -116,5 +116,56 @@ pub Migrations is db.Schema {
           = coalesce(counted_cents, case when advance_status = 'outstanding' then advance_cents else 0 end)
         """,
     ),
+    db.step(
+      "create_count",
+      """
+        create table sack_count (
+          id bigserial primary key,
+          load_id bigint not null references load,
+          center_id bigint not null references account,
+          reference text not null,
+          tag text,
+          cents bigint not null,
+          status text not null,
+          reason text not null,
+          sack_id bigint unique references sack,
+          reported_at timestamptz not null default now(),
+          unique (center_id, reference),
+          check ((status = 'matched') = (sack_id is not null)));
+        create index count_by_load on sack_count (load_id, id);
+        create index count_by_status on sack_count (status, id);
+        create index count_by_tag on sack_count (tag);
+        create table count_line (
+          count_id bigint not null references sack_count,
+          producer_id bigint not null references account,
+          container_type_id bigint not null references container_type,
+          quantity bigint not null check (quantity > 0),
+          primary key (count_id, producer_id, container_type_id));
+        create index line_by_type on count_line (container_type_id);
+        alter table entry
+          add count_id bigint references sack_count,
+          add check ((kind in ('credit', 'reversal')) = (count_id is not null));
+        create index entry_by_count on entry (count_id)
+        """,
+    ),
+    db_rules.on_update("line_is_final", "count_line", "false"),
+    db_rules.always(
+      "count_adds_up",
+      "sack_count",
+      """
+        cents = (
+          select coalesce(sum(line.quantity * container_type.deposit_cents), 0)
+          from count_line line join container_type on container_type.id = line.container_type_id
+          where line.count_id = sack_count.id)
+        """,
+    ),
+    db_rules.always(
+      "count_is_credited_once",
+      "sack_count",
+      """
+        (select coalesce(sum(entry.cents), 0) from entry where entry.count_id = sack_count.id)
+          = case when status = 'matched' then cents else 0 end
+        """,
+    ),
   ]
 }

@@ -101,3 +101,37 @@ pub fn Party.entries(self) -> Text {
     })
     .join(", ")
 }
+
+// Has each shop declare a sack of cans, and takes them all to the center. Returns the load's id.
+pub fn Network.haul(self, sacks: [(Party, Str, Int)]) -> Int {
+  load = @open_load()
+  for (shop, tag, cans) in sacks {
+    expect shop.declare(tag, cans).status() == 201
+    expect @driver.pick_up(load, shop, tag).status() == 201
+  }
+
+  expect @driver.deliver(load).status() == 200
+  load
+}
+
+data Line is json.Json { producer_id: Int, container_type_id: Int, quantity: Int }
+data Report { reference: Text, tag: Text?, lines: List<Line> }
+Report is json.Json { writes_null = true }
+
+// Each line is a producer, a container type and a quantity.
+pub fn Party.report(self, load: Int, reference: Str, tag: Str?, lines: [(Int, Int, Int)]) -> Reply {
+  @client.post("/loads/{load}/counts", json.encode(Report {
+    reference,
+    tag,
+    lines: lines.map(line => Line {
+      producer_id: line.0,
+      container_type_id: line.1,
+      quantity: line.2,
+    }),
+  }))
+}
+
+// Reports a sack of Cola's cans, and returns the reason for the count's status.
+pub fn Network.count(self, load: Int, reference: Str, tag: Str?, cans: Int) -> Text {
+  @center.report(load, reference, tag, [(@cola.id, can, cans)]).text_at("reason")
+}

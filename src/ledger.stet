@@ -12,10 +12,19 @@ import ./standing { Event, Kind, Standing }
 pub fn add_routes(edit router: http.Router<Text>) { router.read("GET /entries", list_entries) }
 
 data SackMoney is Row { id: Int, shop_id: Int, standing: Standing }
-data NewEntry is Row { closing_id: Int, shop_id: Int, sack_id: Int, kind: Kind, cents: Int }
 
-// Saves what an event does to a sack's standing, along with the entries that it makes.
-pub fn post(edit tx: Tx, books: Books, sack_id: Int, event: Event) {
+data NewEntry is Row {
+  closing_id: Int,
+  shop_id: Int,
+  sack_id: Int,
+  count_id: Int?,
+  kind: Kind,
+  cents: Int,
+}
+
+// Saves what an event does to a sack's standing, along with the entries that it makes. A credit
+// or a reversal names its count, which is how the count's producers come to be billed.
+pub fn post(edit tx: Tx, books: Books, sack_id: Int, event: Event, count_id: Int? = none) {
   sack = row.required(tx.find<SackMoney>(books.sacks(), sack_id))
   var after = copy sack
   for posting in after.standing.apply(event) {
@@ -23,6 +32,7 @@ pub fn post(edit tx: Tx, books: Books, sack_id: Int, event: Event) {
       closing_id: books.next_closing_id,
       shop_id: sack.shop_id,
       sack_id,
+      count_id: if posting.kind is :credit | :reversal { count_id } else { none },
       kind: posting.kind,
       cents: posting.cents,
     })
@@ -36,6 +46,7 @@ data Entry {
   closing_id: Int,
   shop_id: Int,
   sack_id: Int,
+  count_id: Int?,
   kind: Kind,
   cents: Int,
   posted_at: Moment,

@@ -11,6 +11,7 @@ import server/http
 import ./access { Role }
 import ./accounts
 import ./container_types
+import ./counts
 import ./database
 import ./ledger
 import ./loads
@@ -22,6 +23,7 @@ fn add_routes(edit router: http.Router<Text>) {
   sacks.add_routes(edit router)
   loads.add_routes(edit router)
   ledger.add_routes(edit router)
+  counts.add_routes(edit router)
   router.health("/healthz", () => true)
 }
 
