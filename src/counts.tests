@@ -80,6 +80,15 @@ test "the database keeps a count's lines and its credit equal" {
       .contains("count_adds_up")
     expect refusal_of("update count_line set producer_id = {net.beer.id}").contains("line_is_final")
     expect refusal_of("update sack_count set sack_id = null, status = 'held'")
+      .contains("sack_and_count_agree")
+
+    // These leave the sack's total right, but would bill a held count's producers in place of its
+    // own.
+    _ = net.count(net.haul([]), "r2", none, 80)
+    expect refusal_of("""
+      insert into entry (closing_id, shop_id, sack_id, count_id, kind, cents)
+      values (1, {net.ann.id}, 1, 1, 'reversal', -2000), (1, {net.ann.id}, 1, 2, 'credit', 2000)
+      """)
       .contains("count_is_credited_once")
   })
 }

@@ -167,5 +167,18 @@ pub Migrations is db.Schema {
           = case when status = 'matched' then cents else 0 end
         """,
     ),
+    // A sack names its count too, so that one index finds a shop's latest counted sacks.
+    db.step(
+      "link_sack_to_count",
+      """
+        alter table sack_count add unique (id, sack_id);
+        alter table sack
+          add count_id bigint unique,
+          add check ((count_id is null) = (counted_cents is null)),
+          add constraint sack_and_count_agree foreign key (count_id, id)
+            references sack_count (id, sack_id) deferrable initially deferred;
+        create index sack_by_shop_and_count on sack (shop_id, count_id)
+        """,
+    ),
   ]
 }

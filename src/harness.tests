@@ -135,3 +135,9 @@ pub fn Party.report(self, load: Int, reference: Str, tag: Str?, lines: [(Int, In
 pub fn Network.count(self, load: Int, reference: Str, tag: Str?, cans: Int) -> Text {
   @center.report(load, reference, tag, [(@cola.id, can, cans)]).text_at("reason")
 }
+
+// Returns the reason for the status of each of a load's counts, in the order they were reported.
+pub fn reasons_on(load: Int) -> Text {
+  page = admin().get("/counts?load_id={load}")
+  List.filled_by(page.int_at("items.size"), i => page.text_at("items.{i}.reason")).join(", ")
+}

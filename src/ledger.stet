@@ -11,7 +11,7 @@ import ./standing { Event, Kind, Standing }
 
 pub fn add_routes(edit router: http.Router<Text>) { router.read("GET /entries", list_entries) }
 
-data SackMoney is Row { id: Int, shop_id: Int, standing: Standing }
+data SackMoney is Row { id: Int, shop_id: Int, count_id: Int?, standing: Standing }
 
 data NewEntry is Row {
   closing_id: Int,
@@ -38,6 +38,7 @@ pub fn post(edit tx: Tx, books: Books, sack_id: Int, event: Event, count_id: Int
     })
   }
 
+  after.count_id = if after.standing.counted_cents is none { none } else { count_id }
   tx.save(books.sacks(), sack, after)
 }
 

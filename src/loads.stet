@@ -8,9 +8,9 @@ import server/owned { Wanted }
 import server/row
 import server/row_ids { Id }
 import server/verbs { Verbs }
-import ./access { Driver, Loads, Sacks, User }
+import ./access { Books, Driver, Loads, Sacks, User }
 import ./accounts
-import ./advance
+import ./advance { PastSack }
 import ./ledger
 import ./sacks { Sack, Tag }
 
@@ -70,15 +70,18 @@ fn record_pickup(driver: Driver, edit tx: Tx, id: Int, new: NewPickup) -> Create
   ) else fail error.conflict("That shop hasn't declared that tag.", code: "not_declared")
   if sack.has_left_shop() { fail sacks.already_collected() }
 
-  ledger.post(
-    edit tx,
-    books,
-    sack.id.value,
-    :collected(advance.advance_for(sack.declared_cents, [])),
-  )
+  cents = advance.advance_for(sack.declared_cents, history_of(edit tx, books, sack.shop_id))
+  ledger.post(edit tx, books, sack.id.value, :collected(cents))
   Created(row.required(tx.execute_one<Pickup>("""
     update {books.sacks()} set load_id = {id}, collected_at = now() where id = {sack.id} returning *
     """)))
+}
+
+fn history_of(edit tx: Tx, books: Books, shop_id: Int) -> List<PastSack> {
+  tx.all<PastSack>("""
+    select * from {books.sacks()} where shop_id = {shop_id} and count_id is not null
+    order by count_id desc limit {advance.history_size}
+    """)
 }
 
 // The driver or the center says that the load has arrived, which fixes its list of sacks. Both may,

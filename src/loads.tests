@@ -1,7 +1,7 @@
 import keys
 import tasks
 import server/scenarios
-import ./harness { add_party, refusal_of, with_network }
+import ./harness { Network, Party, add_party, refusal_of, with_network }
 
 with scenarios, Keys, keys.KeyChecks = harness.secrets()
 
@@ -44,5 +44,22 @@ test "a sack goes on one load, even if two take it at once" {
     statuses = tasks.map_index(2, i => net.driver.pick_up(trips[i], net.ann, "A-1").status())
     expect statuses.sorted() == [201, 409]
     expect refusal_of("update sack set load_id = 3 - load_id").contains("pickup_is_final")
+  })
+}
+
+// Hauls and counts a sack that's declared as 100 cans, and returns what it was advanced.
+fn advance_when_counted_as(net: Network, shop: Party, tag: Str, cans: Int) -> Int {
+  _ = net.count(net.haul([(shop, tag, 100)]), tag, tag, cans)
+  shop.client.get("/sacks?tag={tag}").int_at("items.0.advance_cents")
+}
+
+test "an advance follows the shop's own last ten counted sacks" {
+  with_network(net => {
+    _ = net.haul([(net.ann, "NEVER-COUNTED", 100)])
+    expect advance_when_counted_as(net, net.ann, "SHORT", 10) == 1250
+
+    advances = List.filled_by(11, i => advance_when_counted_as(net, net.ann, "A-{i}", 100))
+    expect advances == [250, 1250, 1750, 1937, 2050, 2125, 2178, 2218, 2250, 2275, 2500]
+    expect advance_when_counted_as(net, net.bo, "B-1", 100) == 1250
   })
 }

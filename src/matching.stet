@@ -10,30 +10,72 @@ pub Status is Row
 // Why a count has its status.
 pub table Reason      | status: Status {
   tag                 | :matched
+  only_missing_sack   | :matched
   untagged            | :held
   tag_not_on_load     | :held
   tag_already_counted | :held
+  displaced           | :held  // It was the only missing sack, until that sack's tag was read.
 }
 
 pub Reason is Json
 pub Reason is Row
 
-// A sack on the count's load. It's missing if no count is matched to it.
-pub data Carried is Row { id: Int, tag: Text, count_id: Int? }
+// A sack on a load. It's missing if no count is matched to it.
+pub data Carried is Row {
+  id: Int,
+  tag: Text,
+  count_id: Int?,
+  matched_by: Reason?,
+  was_tag_read: Bool,  // by any count, on any load
+}
 
-pub type Verdict = credit(sack_id: Int) | hold(Reason)
+// A count on that load which has no sack.
+pub data Held is Row { id: Int, reason: Reason }
 
-// Decides what a new count's tag says.
+pub type Verdict = credit(sack_id: Int) | displace(sack_id: Int, count_id: Int) | hold(Reason)
+
+// Decides what a new count's tag says. A tag is better evidence than elimination, which goes wrong
+// if the truck had a sack that nobody recorded.
 pub fn by_tag(tag: Str?, load: [Carried]) -> Verdict {
-  claim if result is :credit(id) {
-    any sack in load { sack.id == id and tag == sack.tag and sack.count_id is none }
-  }
-
-  claim if result is :hold(reason) {
-    reason.status == :held and (reason == :untagged) == (tag is none)
+  claim match result {
+    :credit(id) => any sack in load { sack.id == id and tag == sack.tag and sack.count_id is none }
+    :displace(id, count_id) => any sack in load {
+      sack.id == id
+        and tag == sack.tag
+        and sack.count_id == count_id
+        and sack.matched_by == :only_missing_sack
+    }
+    :hold(reason) => reason.status == :held and (reason == :untagged) == (tag is none)
   }
 
   read = tag else return :hold(:untagged)
   sack = load.first_where(each => each.tag == read) else return :hold(:tag_not_on_load)
-  if sack.count_id is none { :credit(sack.id) } else { :hold(:tag_already_counted) }
+  count_id = sack.count_id else return :credit(sack.id)
+  if sack.matched_by == :only_missing_sack { return :displace(sack.id, count_id) }
+  :hold(:tag_already_counted)
+}
+
+pub data Match { count_id: Int, sack_id: Int }
+
+// Returns the match that a load leaves no doubt about, if there's one. Any other held count could
+// be the missing sack too, even one whose tag was misread, so it leaves a doubt.
+pub fn by_elimination(load: [Carried], held: [Held]) -> Match? {
+  claim (result is not none)
+    == (held.size == 1
+      and held[0].reason == :untagged
+      and load.count(sack => sack.count_id is none) == 1
+      and load.all(sack => sack.count_id is not none or not sack.was_tag_read))
+
+  // The sack is missing from this load, no other shop's sack is passed over, and no other count is.
+  claim if result is some(found) {
+    (any sack in load { sack.id == found.sack_id and sack.count_id is none })
+      and (every sack in load { sack.id == found.sack_id or sack.count_id is not none })
+      and (every count in held { count.id == found.count_id })
+  }
+
+  [count] = held else return none
+  missing = load.filter(each => each.count_id is none)
+  [sack] = missing else return none
+  if count.reason != :untagged or sack.was_tag_read { return none }
+  Match { count_id: count.id, sack_id: sack.id }
 }

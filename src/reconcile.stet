@@ -4,20 +4,37 @@ import server/row
 import ./access { Books }
 import ./deposit { SackCents }
 import ./ledger
-import ./matching { Carried, Reason }
+import ./matching { Carried, Held, Reason }
 
 pub fn place_new_count(edit tx: Tx, books: Books, load_id: Int, count_id: Int, tag: Str?) {
   match matching.by_tag(tag, sacks_on(edit tx, books, load_id)) {
     :credit(sack_id) => credit(edit tx, books, count_id, sack_id, :tag)
+    :displace(sack_id, guess_id) => {
+      set_aside(edit tx, books, guess_id, :displaced)
+      credit(edit tx, books, count_id, sack_id, :tag)
+    }
     :hold(reason) => set_aside(edit tx, books, count_id, reason)
+  }
+
+  narrow_down(edit tx, books, load_id)
+}
+
+// Call this whenever a load has lost a missing sack or a held count, or gained a count.
+pub fn narrow_down(edit tx: Tx, books: Books, load_id: Int) {
+  held =
+    tx.all<Held>("select * from {books.counts()} where load_id = {load_id} and status = 'held'")
+  if held.is_empty() { return }
+  if matching.by_elimination(sacks_on(edit tx, books, load_id), held) is some(found) {
+    credit(edit tx, books, found.count_id, found.sack_id, :only_missing_sack)
   }
 }
 
 fn sacks_on(edit tx: Tx, books: Books, load_id: Int) -> List<Carried> {
   tx.all<Carried>("""
-    select sack.id, sack.tag, sack_count.id as count_id
-    from {books.sacks()} left join {books.counts()} on sack_count.sack_id = sack.id
-    where sack.load_id = {load_id} order by sack.id
+    select id, tag, count_id,
+      (select reason from {books.counts()} where sack_count.id = sack.count_id) as matched_by,
+      (select 1 from {books.counts()} where sack_count.tag = sack.tag limit 1) is not null as was_tag_read
+    from {books.sacks()} where load_id = {load_id} order by id
     """)
 }
 
@@ -32,10 +49,16 @@ fn credit(edit tx: Tx, books: Books, count_id: Int, sack_id: Int, reason: Reason
   ledger.post(edit tx, books, sack_id, :counted(cents), count_id)
 }
 
+// Leaves a count with no sack. If it had one, its credit and its producers' bills are reversed.
 fn set_aside(edit tx: Tx, books: Books, count_id: Int, reason: Reason) {
   require reason.status != :matched
 
+  if tx.one<Int>("select id from {books.sacks()} where count_id = {count_id}") is some(sack_id) {
+    ledger.post(edit tx, books, sack_id, :released, count_id)
+  }
+
   tx.must_change("""
-    update {books.counts()} set status = {reason.status}, reason = {reason} where id = {count_id}
+    update {books.counts()} set sack_id = null, status = {reason.status}, reason = {reason}
+    where id = {count_id}
     """)
 }

@@ -42,6 +42,7 @@ pub data Sack {
   collected_at: Moment?,
   advance_status: AdvanceStatus,
   advance_cents: SackCents,
+  count_id: Int?,
   counted_cents: SackCents?,
 }
 
