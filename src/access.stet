@@ -85,6 +85,8 @@ fn user_in_role(caller: SignedIn<Text>, role: Role) -> User {
   user
 }
 
+pub fn as_user(operator: Operator) -> User { user_of(http.caller_of_staff(operator)) }
+
 fn user_of(caller: SignedIn<Text>) -> User {
   id = caller.id.to_int() else panic("sign_in returns an account's id")
   User { id, role: Role.all[caller.role] }

@@ -180,5 +180,18 @@ pub Migrations is db.Schema {
         create index sack_by_shop_and_count on sack (shop_id, count_id)
         """,
     ),
+    db.step(
+      "add_sack_status",
+      """
+        alter table sack
+          add written_off_in bigint,
+          add status text not null generated always as (case
+            when count_id is not null then 'counted'
+            when written_off_in is not null then 'written_off'
+            when load_id is not null then 'collected'
+            else 'declared' end) stored;
+        create index sack_by_status on sack (status, id)
+        """,
+    ),
   ]
 }

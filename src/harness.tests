@@ -141,3 +141,7 @@ pub fn reasons_on(load: Int) -> Text {
   page = admin().get("/counts?load_id={load}")
   List.filled_by(page.int_at("items.size"), i => page.text_at("items.{i}.reason")).join(", ")
 }
+
+pub fn assign_count(count_id: Int, sack_id: Int) -> Reply {
+  admin().post("/counts/{count_id}/assignment", json.object().put("sack_id", sack_id).finish())
+}

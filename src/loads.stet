@@ -68,7 +68,7 @@ fn record_pickup(driver: Driver, edit tx: Tx, id: Int, new: NewPickup) -> Create
   sack = tx.one<Sack>(
     "select * from {books.sacks()} where tag = {new.tag} and shop_id = {new.shop_id}"
   ) else fail error.conflict("That shop hasn't declared that tag.", code: "not_declared")
-  if sack.has_left_shop() { fail sacks.already_collected() }
+  if sack.status != :declared { fail sacks.already_collected() }
 
   cents = advance.advance_for(sack.declared_cents, history_of(edit tx, books, sack.shop_id))
   ledger.post(edit tx, books, sack.id.value, :collected(cents))

@@ -11,6 +11,7 @@ import server/http
 import ./access { Role }
 import ./accounts
 import ./container_types
+import ./corrections
 import ./counts
 import ./database
 import ./ledger
@@ -24,6 +25,7 @@ fn add_routes(edit router: http.Router<Text>) {
   loads.add_routes(edit router)
   ledger.add_routes(edit router)
   counts.add_routes(edit router)
+  corrections.add_routes(edit router)
   router.health("/healthz", () => true)
 }
 

@@ -2,8 +2,8 @@
 import json { Json }
 import sql { Row }
 
-// A held count moves no money until it's matched.
-pub type Status = matched | held
+// A held count moves no money until it's matched, and a void one never will.
+pub type Status = matched | held | void
 pub Status is Json
 pub Status is Row
 
@@ -11,10 +11,13 @@ pub Status is Row
 pub table Reason      | status: Status {
   tag                 | :matched
   only_missing_sack   | :matched
+  operator            | :matched
   untagged            | :held
   tag_not_on_load     | :held
   tag_already_counted | :held
   displaced           | :held  // It was the only missing sack, until that sack's tag was read.
+  released            | :held  // An operator took it back from a sack.
+  voided              | :void
 }
 
 pub Reason is Json

@@ -19,7 +19,7 @@ pub fn place_new_count(edit tx: Tx, books: Books, load_id: Int, count_id: Int, t
   narrow_down(edit tx, books, load_id)
 }
 
-// Call this whenever a load has lost a missing sack or a held count, or gained a count.
+// Assigns an untagged count, if the load has come down to that and one missing sack.
 pub fn narrow_down(edit tx: Tx, books: Books, load_id: Int) {
   held =
     tx.all<Held>("select * from {books.counts()} where load_id = {load_id} and status = 'held'")
@@ -39,7 +39,7 @@ fn sacks_on(edit tx: Tx, books: Books, load_id: Int) -> List<Carried> {
 }
 
 // Matches a held count to a sack that has none.
-fn credit(edit tx: Tx, books: Books, count_id: Int, sack_id: Int, reason: Reason) {
+pub fn credit(edit tx: Tx, books: Books, count_id: Int, sack_id: Int, reason: Reason) {
   require reason.status == :matched
 
   cents = row.required(tx.execute_one<SackCents>("""
@@ -50,7 +50,7 @@ fn credit(edit tx: Tx, books: Books, count_id: Int, sack_id: Int, reason: Reason
 }
 
 // Leaves a count with no sack. If it had one, its credit and its producers' bills are reversed.
-fn set_aside(edit tx: Tx, books: Books, count_id: Int, reason: Reason) {
+pub fn set_aside(edit tx: Tx, books: Books, count_id: Int, reason: Reason) {
   require reason.status != :matched
 
   if tx.one<Int>("select id from {books.sacks()} where count_id = {count_id}") is some(sack_id) {

@@ -31,10 +31,15 @@ fn is_tag(text: Str) -> Bool {
   1 <= text.size <= 40 and text.bytes.all(c => tag_characters.has(c))
 }
 
+pub type Status = declared | collected | counted | written_off
+pub Status is Json
+pub Status is Row
+
 pub data Sack {
   id: Id<Sacks>,
   tag: Text,
   shop_id: Int,
+  status: Status,
   contents: json.AsText<List<Item>>,
   declared_cents: SackCents,
   declared_at: Moment,
@@ -48,8 +53,6 @@ pub data Sack {
 
 pub Sack is Row
 pub Sack is Json { writes_null = true }
-
-pub fn Sack.has_left_shop(self) -> Bool { @load_id is not none }
 
 pub fn already_collected() -> error.Error {
   error.conflict("That sack has left its shop.", code: "already_collected")
@@ -69,7 +72,7 @@ fn declare(shop: Shop, edit tx: Tx, new: Declaration) -> Created<Sack> {
   books = access.lock_books(edit tx)
   waiting = row.required(
     tx.one<Int>(
-      "select count(*) from {books.sacks()} where shop_id = {shop.user.id} and load_id is null"
+      "select count(*) from {books.sacks()} where shop_id = {shop.user.id} and status = 'declared'"
     )
   )
   if waiting >= max_waiting_sacks {
@@ -89,16 +92,20 @@ fn declare(shop: Shop, edit tx: Tx, new: Declaration) -> Created<Sack> {
 fn withdraw(user: User, edit tx: Tx, id: Int) {
   books = access.lock_books(edit tx)
   sack = error.found(tx.find<Sack>(access.sacks_seen_by(user), id))
-  if sack.has_left_shop() { fail already_collected() }
+
+  // A sack may have entries without a pickup, if an operator once assigned it a count.
+  entry = tx.one<Int>("select id from {books.entries()} where sack_id = {id} limit 1")
+  if sack.status != :declared or entry is not none { fail already_collected() }
   tx.must_change("delete from {books.sacks()} where id = {sack.id}")
 }
 
-data Filter is http.Query { shop_id: Int? = none, tag: Tag? = none }
+data Filter is http.Query { shop_id: Int? = none, tag: Tag? = none, status: Status? = none }
 
 fn list_sacks(user: User, filter: Filter, paging: Wanted<100>) -> Page<Sack> {
   var rows = access.sacks_seen_by(user)
   if filter.shop_id is some(shop_id) { rows = rows.where("shop_id = {shop_id}") }
   if filter.tag is some(tag) { rows = rows.where("tag = {tag}") }
+  if filter.status is some(status) { rows = rows.where("status = {status}") }
   db.page<Sack>(rows, "id", paging.page())
 }
 

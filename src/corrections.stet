@@ -1,0 +1,95 @@
+// What operators do about the counts and sacks that didn't match by themselves, or matched wrongly.
+import error
+import json { Json }
+import server/db { Page, Tx }
+import server/http
+import server/owned { Wanted }
+import server/row
+import server/verbs { Verbs }
+import ./access { Operator }
+import ./counts { Count }
+import ./ledger
+import ./reconcile
+import ./sacks { Sack }
+
+pub fn add_routes(edit router: http.Router<Text>) {
+  router.query("GET /counts/:id/candidates", list_candidates)
+  router.change("POST /counts/:id/assignment", assign)
+  router.change("DELETE /counts/:id/assignment", release)
+  router.change("POST /counts/:id/void", void)
+  router.change("POST /sacks/:id/write-off", write_off)
+}
+
+// Lists the sacks that are missing from a count's load.
+fn list_candidates(operator: Operator, edit tx: Tx, id: Int, paging: Wanted<100>) -> Page<Sack> {
+  user = access.as_user(operator)
+  count = error.found(tx.find<Count>(access.counts_seen_by(user), id))
+  missing = access.sacks_seen_by(user).where("load_id = {count.load_id} and count_id is null")
+  tx.page<Sack>(missing, "id", paging.page())
+}
+
+data Assignment is Json { sack_id: Int }
+
+// The sack may be from another load, or from none, since drivers make mistakes too.
+fn assign(_: Operator, edit tx: Tx, id: Int, to: Assignment) -> Count {
+  books = access.lock_books(edit tx)
+  count = error.found(tx.find<Count>(books.counts(), id))
+  if count.status != :held {
+    fail error.conflict("That count isn't held.", code: "not_held")
+  }
+
+  sack = tx.find<Sack>(books.sacks(), to.sack_id)
+    else fail error.bad_request("There's no such sack.", code: "unknown_sack")
+  if sack.count_id is not none { fail already_counted() }
+
+  reconcile.credit(edit tx, books, id, to.sack_id, :operator)
+  reconcile.narrow_down(edit tx, books, count.load_id)
+  if sack.load_id is some(load_id) and load_id != count.load_id {
+    reconcile.narrow_down(edit tx, books, load_id)
+  }
+
+  row.required(tx.find<Count>(books.counts(), id))
+}
+
+// Takes a count back from the wrong sack. It's then held until an operator assigns it.
+fn release(_: Operator, edit tx: Tx, id: Int) -> Count {
+  books = access.lock_books(edit tx)
+  count = error.found(tx.find<Count>(books.counts(), id))
+  if count.status != :matched {
+    fail error.conflict("That count isn't matched.", code: "not_matched")
+  }
+
+  reconcile.set_aside(edit tx, books, id, :released)
+  row.required(tx.find<Count>(books.counts(), id))
+}
+
+// Cancels a count that's wrong, or a duplicate. This doesn't narrow the load down, because a
+// recount may be on its way, and that could be the missing sack too.
+fn void(_: Operator, edit tx: Tx, id: Int) -> Count {
+  books = access.lock_books(edit tx)
+  reconcile.set_aside(edit tx, books, id, :voided)
+  row.required(tx.find<Count>(books.counts(), id))
+}
+
+// Gives up on a missing sack, which deducts its advance. It's still credited if it turns up.
+fn write_off(_: Operator, edit tx: Tx, id: Int) -> Sack {
+  books = access.lock_books(edit tx)
+  sack = error.found(tx.find<Sack>(books.sacks(), id))
+  match sack.status {
+    :declared => fail error.conflict("That sack hasn't been collected.", code: "not_collected")
+    :counted => fail already_counted()
+    :written_off => sack
+    :collected => {
+      ledger.post(edit tx, books, id, :written_off)
+      row.required(
+        tx.execute_one<Sack>(
+          "update {books.sacks()} set written_off_in = {books.next_closing_id} where id = {id} returning *"
+        )
+      )
+    }
+  }
+}
+
+fn already_counted() -> error.Error {
+  error.conflict("That sack has been counted.", code: "already_counted")
+}
