@@ -108,6 +108,13 @@ pub fn lock_books(edit tx: Tx) -> Books {
   Books { next_closing_id: row.required(next) }
 }
 
+// Entries that are posted from now on belong to the closing after this one.
+pub fn Books.start_next_period(self, edit tx: Tx) {
+  tx.must_change(
+    "update {BooksRow.rows()} set next_closing_id = {@next_closing_id + 1} where id = 1"
+  )
+}
+
 // ## Accounts
 
 pub type Accounts {}
@@ -257,6 +264,27 @@ pub fn Books.entries(self) -> sql.Writable<Entries, sql.Everyone> { Entries.rows
 
 pub fn entries_seen_by(user: User) -> sql.Rows<Entries> {
   Entries.rows().read_only().where(match user.role {
+    :operator => "true"
+    :shop => "shop_id = {user.id}"
+    :driver | :center | :producer => fail error.forbidden()
+  })
+}
+
+// ## Closings
+
+pub type Closings {}
+Closings is tables.Shared { name = "closing" }
+
+pub type Settlements {}
+Settlements is tables.Shared { name = "settlement" }
+
+pub fn Books.closings(self) -> sql.Writable<Closings, sql.Everyone> { Closings.rows() }
+pub fn Books.settlements(self) -> sql.Writable<Settlements, sql.Everyone> { Settlements.rows() }
+
+pub fn all_closings(_: Operator) -> sql.Rows<Closings> { Closings.rows().read_only() }
+
+pub fn settlements_seen_by(user: User) -> sql.Rows<Settlements> {
+  Settlements.rows().read_only().where(match user.role {
     :operator => "true"
     :shop => "shop_id = {user.id}"
     :driver | :center | :producer => fail error.forbidden()

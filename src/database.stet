@@ -193,5 +193,43 @@ pub Migrations is db.Schema {
         create index sack_by_status on sack (status, id)
         """,
     ),
+    db.step(
+      "create_closing",
+      """
+        create table closing (
+          id bigint primary key,
+          closed_at timestamptz not null default now(),
+          credited_cents bigint not null,
+          payout_cents bigint not null);
+        create table settlement (
+          closing_id bigint not null references closing deferrable initially deferred,
+          shop_id bigint not null references account,
+          advanced_cents bigint not null,
+          credited_cents bigint not null,
+          deducted_cents bigint not null,
+          debt_before_cents bigint not null,
+          payout_cents bigint not null,
+          debt_after_cents bigint not null,
+          primary key (closing_id, shop_id));
+        create index settlement_by_shop on settlement (shop_id, closing_id)
+        """,
+    ),
+    db_rules.on_update("closing_is_final", "closing", "false"),
+    db_rules.on_update("settlement_is_final", "settlement", "false"),
+    db_rules.on_delete("settlement_is_kept", "settlement", "false"),
+    db_rules.on_insert(
+      "entry_is_in_open_period",
+      "entry",
+      "new.closing_id = (select next_closing_id from books)",
+    ),
+    db_rules.on_insert(
+      "closing_settles_every_entry",
+      "closing",
+      """
+        (select coalesce(sum(cents), 0) from entry where closing_id = new.id)
+          - (select coalesce(sum(debt_after_cents), 0) from settlement where closing_id = new.id - 1)
+          = (select coalesce(sum(payout_cents - debt_after_cents), 0) from settlement where closing_id = new.id)
+        """,
+    ),
   ]
 }

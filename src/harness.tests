@@ -145,3 +145,5 @@ pub fn reasons_on(load: Int) -> Text {
 pub fn assign_count(count_id: Int, sack_id: Int) -> Reply {
   admin().post("/counts/{count_id}/assignment", json.object().put("sack_id", sack_id).finish())
 }
+
+pub fn close_books() -> Reply { admin().post("/closings", "") }

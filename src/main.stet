@@ -10,6 +10,7 @@ import server/db { Db }
 import server/http
 import ./access { Role }
 import ./accounts
+import ./closings
 import ./container_types
 import ./corrections
 import ./counts
@@ -26,6 +27,7 @@ fn add_routes(edit router: http.Router<Text>) {
   ledger.add_routes(edit router)
   counts.add_routes(edit router)
   corrections.add_routes(edit router)
+  closings.add_routes(edit router)
   router.health("/healthz", () => true)
 }
 

@@ -1,0 +1,84 @@
+// A closing settles every entry since the last one. What it writes never changes.
+import json { Json }
+import sql { Row }
+import server/db { Page, Tx }
+import server/http { Created }
+import server/owned { Wanted }
+import server/row
+import server/verbs { Verbs }
+import ./access { Books, Operator, User }
+import ./settlement { Outcome, Totals }
+
+pub fn add_routes(edit router: http.Router<Text>) {
+  router.with(http.Options { time_limit: 5m }, group => group.change("POST /closings", close))
+  router.read("GET /closings", list_closings)
+  router.read("GET /settlements", list_settlements)
+}
+
+data Closing is Json, Row { id: Int, closed_at: Moment, credited_cents: Int, payout_cents: Int }
+
+fn close(_: Operator, edit tx: Tx) -> Created<Closing> {
+  books = access.lock_books(edit tx)
+  id = books.next_closing_id
+  settle_shops(edit tx, books)
+
+  closing = row.required(tx.execute_one<Closing>("""
+    insert into {books.closings()} (id, credited_cents, payout_cents) values (
+      {id},
+      (select coalesce(sum(credited_cents), 0) from {books.settlements()} where settlement.closing_id = {id}),
+      (select coalesce(sum(payout_cents), 0) from {books.settlements()} where settlement.closing_id = {id}))
+    returning *
+    """))
+  books.start_next_period(edit tx)
+  Created(closing)
+}
+
+data ShopTotals is Row { shop_id: Int, totals: Totals }
+data NewSettlement is Row { closing_id: Int, shop: ShopTotals, outcome: Outcome }
+
+// Each shop with an entry or a debt gets a settlement, so a debt is always in the last closing's.
+fn settle_shops(edit tx: Tx, books: Books) {
+  closing_id = books.next_closing_id
+  shops = tx.all<ShopTotals>("""
+    select shop_id,
+      coalesce(sum(cents) filter (where kind = 'advance'), 0)::bigint as advanced_cents,
+      coalesce(sum(cents) filter (where kind in ('credit', 'reversal')), 0)::bigint as credited_cents,
+      coalesce(-sum(cents) filter (where kind = 'deduction'), 0)::bigint as deducted_cents,
+      coalesce(sum(cents) filter (where kind = 'debt'), 0)::bigint as debt_before_cents
+    from (
+      select shop_id, kind, cents from {books.entries()} where closing_id = {closing_id}
+      union all
+      select shop_id, 'debt', debt_after_cents from {books.settlements()}
+      where closing_id = {closing_id - 1} and debt_after_cents > 0) item
+    group by shop_id order by shop_id
+    """)
+  _ = tx.insert_all(
+    books.settlements(),
+    shops.map(shop => {
+      NewSettlement { closing_id, shop, outcome: settlement.settle(shop.totals) }
+    }),
+  )
+}
+
+fn list_closings(operator: Operator, paging: Wanted<100>) -> Page<Closing> {
+  db.page<Closing>(access.all_closings(operator), "id desc", paging.page())
+}
+
+data Settlement is Json, Row {
+  closing_id: Int,
+  shop_id: Int,
+  advanced_cents: Int,
+  credited_cents: Int,
+  deducted_cents: Int,
+  debt_before_cents: Int,
+  payout_cents: Int,
+  debt_after_cents: Int,
+}
+
+data Filter is http.Query { closing_id: Int? = none }
+
+fn list_settlements(user: User, filter: Filter, paging: Wanted<100>) -> Page<Settlement> {
+  var rows = access.settlements_seen_by(user)
+  if filter.closing_id is some(closing_id) { rows = rows.where("closing_id = {closing_id}") }
+  db.page<Settlement>(rows, "closing_id desc, shop_id desc", paging.page())
+}

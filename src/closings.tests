@@ -1,0 +1,82 @@
+import keys
+import tasks
+import server/scenarios
+import ./harness { Party, admin, close_books, refusal_of, with_network }
+
+with scenarios, Keys, keys.KeyChecks = harness.secrets()
+
+// Returns what was advanced, credited, deducted, owed before, paid and owed after.
+fn Party.settlement(self, closing_id: Int) -> List<Int> {
+  page = @client.get("/settlements?closing_id={closing_id}")
+  if page.int_at("items.size") == 0 { return [] }
+  ["advanced", "credited", "deducted", "debt_before", "payout", "debt_after"].map(
+    name => page.int_at("items.0.{name}_cents")
+  )
+}
+
+test "one closing pays the advance, and the next pays the rest" {
+  with_network(net => {
+    load = net.haul([(net.ann, "A-1", 100)])
+    expect net.ann.client.post("/closings", "").status() == 403
+    expect close_books().int_at("payout_cents") == 1250
+
+    _ = net.count(load, "r1", "A-1", 90)
+    expect close_books().int_at("credited_cents") == 2250
+    expect close_books().int_at("payout_cents") == 0
+    expect net.ann.settlement(1) == [1250, 0, 0, 0, 1250, 0]
+    expect net.ann.settlement(2) == [0, 2250, 1250, 0, 1000, 0]
+    expect net.ann.settlement(3).is_empty() and net.bo.settlement(1).is_empty()
+    expect admin().get("/closings").int_at("items.size") == 3
+  })
+}
+
+test "an advance that was too large is carried as a debt, through idle closings too" {
+  with_network(net => {
+    (first, _) = (net.haul([(net.ann, "A-1", 100)]), close_books())
+    _ = (net.count(first, "r1", "A-1", 10), close_books(), close_books())
+    _ = (net.count(net.haul([(net.ann, "A-2", 100)]), "r2", "A-2", 100), close_books())
+    expect net.ann.settlement(2) == [0, 250, 1250, 0, 0, 1000]
+    expect net.ann.settlement(3) == [0, 0, 0, 1000, 0, 1000]
+    expect net.ann.settlement(4) == [250, 2500, 250, 1000, 1500, 0]
+  })
+}
+
+test "closings that race each other and a count pay everything once" {
+  with_network(net => {
+    load = net.haul([(net.ann, "A-1", 100)])
+    simulate(only: [], () => {
+      _ = tasks.map_index(3, i => {
+        if i == 1 {
+          expect net.count(load, "r1", "A-1", 90) == "tag"
+        } else {
+          expect close_books().status() == 201
+        }
+      })
+    })
+
+    expect close_books().int_at("id") == 3
+    expect [1, 2, 3].sum(id => net.ann.settlement(id).get(4) else 0) == 2250
+  })
+}
+
+test "a closing that's retried after any failure is done once" {
+  with_network(net => {
+    _ = net.count(net.haul([(net.ann, "A-1", 100)]), "r1", "A-1", 90)
+    operator = admin().with_header("idempotency-key", "march")
+    _ = simulate(() => operator.post("/closings", ""))
+    expect operator.post("/closings", "").int_at("payout_cents") == 2250
+    expect admin().get("/closings").int_at("items.size") == 1
+  })
+}
+
+test "the database keeps a closing from changing" {
+  with_network(net => {
+    _ = (net.haul([(net.ann, "A-1", 100)]), close_books())
+    expect refusal_of("update settlement set shop_id = {net.bo.id}").contains("settlement_is_final")
+    expect refusal_of("""
+      insert into entry (closing_id, shop_id, sack_id, kind, cents)
+      values (1, {net.ann.id}, 1, 'deduction', 0)
+      """)
+      .contains("entry_is_in_open_period")
+  })
+}
