@@ -290,3 +290,28 @@ pub fn settlements_seen_by(user: User) -> sql.Rows<Settlements> {
     :driver | :center | :producer => fail error.forbidden()
   })
 }
+
+pub type Invoices {}
+Invoices is tables.Shared { name = "invoice" }
+
+pub type InvoiceLines {}
+InvoiceLines is tables.Shared { name = "invoice_line" }
+
+pub fn Books.invoices(self) -> sql.Writable<Invoices, sql.Everyone> { Invoices.rows() }
+pub fn Books.invoice_lines(self) -> sql.Writable<InvoiceLines, sql.Everyone> { InvoiceLines.rows() }
+
+pub fn invoices_seen_by(user: User) -> sql.Rows<Invoices> {
+  Invoices.rows().read_only().where(match user.role {
+    :operator => "true"
+    :producer => "producer_id = {user.id}"
+    :shop | :driver | :center => fail error.forbidden()
+  })
+}
+
+pub fn invoice_lines_seen_by(user: User) -> sql.Rows<InvoiceLines> {
+  InvoiceLines.rows()
+    .read_only()
+    .where(
+      "(closing_id, producer_id) in (select closing_id, producer_id from {invoices_seen_by(user)})"
+    )
+}

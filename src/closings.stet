@@ -7,6 +7,7 @@ import server/owned { Wanted }
 import server/row
 import server/verbs { Verbs }
 import ./access { Books, Operator, User }
+import ./invoices
 import ./settlement { Outcome, Totals }
 
 pub fn add_routes(edit router: http.Router<Text>) {
@@ -15,16 +16,25 @@ pub fn add_routes(edit router: http.Router<Text>) {
   router.read("GET /settlements", list_settlements)
 }
 
-data Closing is Json, Row { id: Int, closed_at: Moment, credited_cents: Int, payout_cents: Int }
+data Closing is Json, Row {
+  id: Int,
+  closed_at: Moment,
+  credited_cents: Int,
+  billed_cents: Int,
+  payout_cents: Int,
+}
 
 fn close(_: Operator, edit tx: Tx) -> Created<Closing> {
   books = access.lock_books(edit tx)
   id = books.next_closing_id
   settle_shops(edit tx, books)
+  billed_cents = invoices.bill_producers(edit tx, books)
 
+  // The database refuses this row unless the producers are billed just what the shops are credited.
   closing = row.required(tx.execute_one<Closing>("""
-    insert into {books.closings()} (id, credited_cents, payout_cents) values (
+    insert into {books.closings()} (id, billed_cents, credited_cents, payout_cents) values (
       {id},
+      {billed_cents},
       (select coalesce(sum(credited_cents), 0) from {books.settlements()} where settlement.closing_id = {id}),
       (select coalesce(sum(payout_cents), 0) from {books.settlements()} where settlement.closing_id = {id}))
     returning *

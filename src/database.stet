@@ -231,5 +231,33 @@ pub Migrations is db.Schema {
           = (select coalesce(sum(payout_cents - debt_after_cents), 0) from settlement where closing_id = new.id)
         """,
     ),
+    db.step(
+      "create_invoice",
+      """
+        alter table closing
+          add billed_cents bigint not null,
+          add constraint closing_balances check (billed_cents = credited_cents);
+        create table invoice (
+          id bigserial primary key,
+          closing_id bigint not null references closing deferrable initially deferred,
+          producer_id bigint not null references account,
+          total_cents bigint not null,
+          unique (closing_id, producer_id));
+        create index invoice_by_producer on invoice (producer_id, id);
+        create table invoice_line (
+          closing_id bigint not null,
+          producer_id bigint not null,
+          container_type_id bigint not null references container_type,
+          quantity bigint not null,
+          deposit_cents bigint not null,
+          cents bigint not null generated always as (quantity * deposit_cents) stored,
+          primary key (closing_id, producer_id, container_type_id),
+          foreign key (closing_id, producer_id) references invoice (closing_id, producer_id)
+            deferrable initially deferred)
+        """,
+    ),
+    db_rules.on_update("invoice_is_final", "invoice", "false"),
+    db_rules.on_update("invoice_line_is_final", "invoice_line", "false"),
+    db_rules.on_delete("invoice_line_is_kept", "invoice_line", "false"),
   ]
 }

@@ -15,6 +15,7 @@ import ./container_types
 import ./corrections
 import ./counts
 import ./database
+import ./invoices
 import ./ledger
 import ./loads
 import ./sacks
@@ -28,6 +29,7 @@ fn add_routes(edit router: http.Router<Text>) {
   counts.add_routes(edit router)
   corrections.add_routes(edit router)
   closings.add_routes(edit router)
+  invoices.add_routes(edit router)
   router.health("/healthz", () => true)
 }
 
