@@ -283,6 +283,11 @@ pub fn Books.settlements(self) -> sql.Writable<Settlements, sql.Everyone> { Sett
 
 pub fn all_closings(_: Operator) -> sql.Rows<Closings> { Closings.rows().read_only() }
 
+// Its totals are for operators, but that a closing has happened is no secret.
+pub fn has_closing(edit tx: Tx, id: Int) -> Bool {
+  tx.one<Int>("select id from {Closings.rows()} where id = {id}") is not none
+}
+
 pub fn settlements_seen_by(user: User) -> sql.Rows<Settlements> {
   Settlements.rows().read_only().where(match user.role {
     :operator => "true"
@@ -314,4 +319,32 @@ pub fn invoice_lines_seen_by(user: User) -> sql.Rows<InvoiceLines> {
     .where(
       "(closing_id, producer_id) in (select closing_id, producer_id from {invoices_seen_by(user)})"
     )
+}
+
+pub type UncountedSacks {}
+UncountedSacks is tables.Shared { name = "uncounted_sack" }
+
+pub fn Books.uncounted_sacks(self) -> sql.Writable<UncountedSacks, sql.Everyone> {
+  UncountedSacks.rows()
+}
+
+pub data UncountedSack is Json, Row {
+  closing_id: Int,
+  sack_id: Int,
+  tag: Text,
+  shop_id: Int,
+  load_id: Int?,
+  collected_at: Moment?,
+  declared_cents: Int,
+  advance_cents: Int,
+  is_written_off: Bool,
+}
+
+// The columns that come from the sack are fixed once it's collected.
+pub fn uncounted_sacks_seen_by(user: User) -> sql.Rows<UncountedSack> {
+  """
+    select closing_id, sack_id, tag, shop_id, load_id, collected_at, declared_cents, advance_cents,
+      is_written_off
+    from {UncountedSacks.rows()} join {sacks_seen_by(user)} on sack.id = uncounted_sack.sack_id
+    """
 }

@@ -1,4 +1,5 @@
 // A closing settles every entry since the last one. What it writes never changes.
+import error
 import json { Json }
 import sql { Row }
 import server/db { Page, Tx }
@@ -6,13 +7,14 @@ import server/http { Created }
 import server/owned { Wanted }
 import server/row
 import server/verbs { Verbs }
-import ./access { Books, Operator, User }
+import ./access { Books, Operator, UncountedSack, User }
 import ./invoices
 import ./settlement { Outcome, Totals }
 
 pub fn add_routes(edit router: http.Router<Text>) {
   router.with(http.Options { time_limit: 5m }, group => group.change("POST /closings", close))
   router.read("GET /closings", list_closings)
+  router.query("GET /closings/:id/uncounted-sacks", list_uncounted_sacks)
   router.read("GET /settlements", list_settlements)
 }
 
@@ -22,21 +24,24 @@ data Closing is Json, Row {
   credited_cents: Int,
   billed_cents: Int,
   payout_cents: Int,
+  uncounted_sacks: Int,
+  held_counts: Int,
 }
 
 fn close(_: Operator, edit tx: Tx) -> Created<Closing> {
   books = access.lock_books(edit tx)
   id = books.next_closing_id
-  settle_shops(edit tx, books)
+  settlements = settle_shops(edit tx, books)
   billed_cents = invoices.bill_producers(edit tx, books)
+  uncounted_sacks = record_uncounted_sacks(edit tx, books)
+  held_counts =
+    row.required(tx.one<Int>("select count(*) from {books.counts()} where status = 'held'"))
 
   // The database refuses this row unless the producers are billed just what the shops are credited.
   closing = row.required(tx.execute_one<Closing>("""
-    insert into {books.closings()} (id, billed_cents, credited_cents, payout_cents) values (
-      {id},
-      {billed_cents},
-      (select coalesce(sum(credited_cents), 0) from {books.settlements()} where settlement.closing_id = {id}),
-      (select coalesce(sum(payout_cents), 0) from {books.settlements()} where settlement.closing_id = {id}))
+    insert into {books.closings()} (id, credited_cents, billed_cents, payout_cents, uncounted_sacks, held_counts)
+    values ({id}, {settlements.sum(each => each.shop.totals.credited_cents)}, {billed_cents},
+      {settlements.sum(each => each.outcome.payout_cents)}, {uncounted_sacks}, {held_counts})
     returning *
     """))
   books.start_next_period(edit tx)
@@ -47,7 +52,7 @@ data ShopTotals is Row { shop_id: Int, totals: Totals }
 data NewSettlement is Row { closing_id: Int, shop: ShopTotals, outcome: Outcome }
 
 // Each shop with an entry or a debt gets a settlement, so a debt is always in the last closing's.
-fn settle_shops(edit tx: Tx, books: Books) {
+fn settle_shops(edit tx: Tx, books: Books) -> List<NewSettlement> {
   closing_id = books.next_closing_id
   shops = tx.all<ShopTotals>("""
     select shop_id,
@@ -62,16 +67,40 @@ fn settle_shops(edit tx: Tx, books: Books) {
       where closing_id = {closing_id - 1} and debt_after_cents > 0) item
     group by shop_id order by shop_id
     """)
-  _ = tx.insert_all(
-    books.settlements(),
-    shops.map(shop => {
-      NewSettlement { closing_id, shop, outcome: settlement.settle(shop.totals) }
-    }),
-  )
+  settlements = shops.map(shop => {
+    NewSettlement { closing_id, shop, outcome: settlement.settle(shop.totals) }
+  })
+
+  _ = tx.insert_all(books.settlements(), settlements)
+  settlements
+}
+
+// Returns how many there are. A written-off sack is listed a last time, by the closing that
+// follows.
+fn record_uncounted_sacks(edit tx: Tx, books: Books) -> Int {
+  closing_id = books.next_closing_id
+  tx.execute_and_count("""
+    insert into {books.uncounted_sacks()} (closing_id, sack_id, is_written_off)
+    select {closing_id}, sack.id, sack.status = 'written_off' from {books.sacks()}
+    where sack.status = 'collected'
+      or (sack.status = 'written_off' and sack.written_off_in = {closing_id})
+    """)
 }
 
 fn list_closings(operator: Operator, paging: Wanted<100>) -> Page<Closing> {
   db.page<Closing>(access.all_closings(operator), "id desc", paging.page())
+}
+
+// A closing that hasn't happened gets 404, so that it isn't taken for one with nothing missing.
+fn list_uncounted_sacks(
+  user: User,
+  edit tx: Tx,
+  id: Int,
+  paging: Wanted<100>,
+) -> Page<UncountedSack> {
+  rows = access.uncounted_sacks_seen_by(user).where("closing_id = {id}")
+  if not access.has_closing(edit tx, id) { fail error.not_found() }
+  tx.page<UncountedSack>(rows, "sack_id", paging.page())
 }
 
 data Settlement is Json, Row {

@@ -41,6 +41,29 @@ test "an advance that was too large is carried as a debt, through idle closings 
   })
 }
 
+fn uncounted_tags(client: scenarios.TestClient, closing_id: Int) -> Text {
+  page = client.get("/closings/{closing_id}/uncounted-sacks")
+  List.filled_by(page.int_at("items.size"), i => page.text_at("items.{i}.tag")).join(" ")
+}
+
+test "a collected sack is on each closing's list until it's counted or written off" {
+  with_network(net => {
+    _ = net.ann.declare("IN-SHOP", 100)
+    load = net.haul([(net.ann, "LATE", 100), (net.bo, "LOST", 100), (net.bo, "FINE", 100)])
+    _ = (net.count(load, "r1", "FINE", 100), net.count(load, "r2", "STRAY", 100))
+    first = close_books()
+    expect first.int_at("uncounted_sacks") == 2 and first.int_at("held_counts") == 1
+
+    _ = (net.count(load, "r3", "LATE", 100), close_books())
+    _ = (admin().post("/sacks/3/write-off", ""), close_books(), close_books())
+    expect [1, 2, 3, 4].map(id => uncounted_tags(admin(), id)) == ["LATE LOST", "LOST", "LOST", ""]
+    expect admin().get("/closings/2/uncounted-sacks").json_at("items.0.is_written_off") == "false"
+    expect admin().get("/closings/3/uncounted-sacks").json_at("items.0.is_written_off") == "true"
+    expect uncounted_tags(net.bo.client, 1) == "LOST"
+    expect admin().get("/closings/5/uncounted-sacks").status() == 404
+  })
+}
+
 test "closings that race each other and a count pay everything once" {
   with_network(net => {
     load = net.haul([(net.ann, "A-1", 100)])

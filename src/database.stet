@@ -259,5 +259,19 @@ pub Migrations is db.Schema {
     db_rules.on_update("invoice_is_final", "invoice", "false"),
     db_rules.on_update("invoice_line_is_final", "invoice_line", "false"),
     db_rules.on_delete("invoice_line_is_kept", "invoice_line", "false"),
+    db.step(
+      "create_uncounted_sack",
+      """
+        alter table closing
+          add uncounted_sacks bigint not null default 0,
+          add held_counts bigint not null default 0;
+        create table uncounted_sack (
+          closing_id bigint not null references closing deferrable initially deferred,
+          sack_id bigint not null references sack,
+          is_written_off boolean not null,
+          primary key (closing_id, sack_id));
+        create index uncounted_by_sack on uncounted_sack (sack_id)
+        """,
+    ),
   ]
 }
