@@ -30,6 +30,10 @@ test "a pickup needs a declared sack, and an open load of the driver's own" {
     expect add_party("dora", :driver).pick_up(load, net.ann, "A-1").status() == 404
     expect net.center.pick_up(load, net.ann, "A-1").status() == 403
 
+    for stranger in [add_party("dan", :driver), add_party("rival", :center)] {
+      expect stranger.deliver(load).status() == 404
+    }
+
     delivered = net.driver.deliver(load)
     scenarios.wait(1h)
     expect delivered.status() == 200 and net.center.deliver(load).body == delivered.body
