@@ -32,8 +32,11 @@ fn list_types(_: User, paging: Wanted<100>) -> Page<ContainerType> {
 
 pub data Item is Json { container_type_id: Int, quantity: Quantity }
 
+// `contents` is in the order of the items.
+pub data Valuation { contents: List<Priced>, cents: SackCents }
+
 // Returns the deposit on one sack's items, or fails with 400.
-pub fn price(edit tx: Tx, items: [Item]) -> SackCents {
+pub fn price(edit tx: Tx, items: [Item]) -> Valuation {
   ids = items.map(item => item.container_type_id)
   types = tx.all<ContainerType>("select * from {access.container_types()} where id = any({ids})")
   deposits = Map.of(types, each => (each.id.value, each.deposit_cents))
@@ -45,8 +48,9 @@ pub fn price(edit tx: Tx, items: [Item]) -> SackCents {
     contents.push(Priced { quantity: item.quantity, deposit_cents })
   }
 
-  deposit.value_of(contents) else fail error.bad_request(
+  cents = deposit.value_of(contents) else fail error.bad_request(
     "A sack holds at most {deposit.max_containers} containers.",
     code: "too_many_containers",
   )
+  Valuation { contents, cents }
 }

@@ -11,7 +11,7 @@ import server/row_ids { Id }
 import server/verbs { Verbs }
 import ./access { Center, Counts, User }
 import ./accounts
-import ./container_types { Item }
+import ./container_types { Item, Valuation }
 import ./deposit { Quantity, SackCents }
 import ./loads { Load }
 import ./matching { Reason, Status }
@@ -40,7 +40,7 @@ pub Count is Row
 pub Count is Json { writes_null = true }
 
 data Line is Json, Row { producer_id: Int, container_type_id: Int, quantity: Quantity }
-data SavedLine is Row { count_id: Int, line: Line }
+data SavedLine is Row { count_id: Int, line: Line, deposit_cents: Int }
 
 // The center's own name for a count. Without it, an untagged sack that's reported twice would look
 // like two sacks.
@@ -52,7 +52,7 @@ data Report is Json { reference: Reference, tag: Tag??, lines: List<Line> }
 
 fn report(center: Center, edit tx: Tx, id: Int, new: Report) -> Created<Count> {
   tag = error.check_field("tag", new.tag, "is needed, and is null if the sack had none")
-  cents = value_of_lines(edit tx, center, new.lines)
+  value = value_of_lines(edit tx, center, new.lines)
 
   books = access.lock_books(edit tx)
   load = error.found(tx.find<Load>(access.loads_seen_by(center.user), id))
@@ -63,18 +63,23 @@ fn report(center: Center, edit tx: Tx, id: Int, new: Report) -> Created<Count> {
   // It's added as held, and then matched if it can be.
   count_id = tx.execute_one<Int>("""
     insert into {books.counts()} (load_id, center_id, reference, tag, cents, status, reason)
-    values ({id}, {load.center_id}, {new.reference}, {tag}, {cents}, 'held', 'untagged')
+    values ({id}, {load.center_id}, {new.reference}, {tag}, {value.cents}, 'held', 'untagged')
     on conflict (center_id, reference) do nothing returning id
     """)
     else fail error.conflict("A count has that reference.", code: "already_reported")
-  _ = tx.insert_all(books.count_lines(), new.lines.map(line => SavedLine { count_id, line }))
+  _ = tx.insert_all(
+    books.count_lines(),
+    List.filled_by(new.lines.size, i => {
+      SavedLine { count_id, line: new.lines[i], deposit_cents: value.contents[i].deposit_cents }
+    }),
+  )
 
   reconcile.place_new_count(edit tx, books, id, count_id, tag)
   Created(row.required(tx.find<Count>(books.counts(), count_id)))
 }
 
 // There may be no lines, if nothing in the sack had a deposit.
-fn value_of_lines(edit tx: Tx, center: Center, lines: [Line]) -> SackCents {
+fn value_of_lines(edit tx: Tx, center: Center, lines: [Line]) -> Valuation {
   error.check(
     Set.of(lines.map(line => (line.producer_id, line.container_type_id))).size == lines.size,
     "A producer's container type is listed twice.",

@@ -76,8 +76,10 @@ test "a sack that's reported three times at once is credited once" {
 test "the database keeps a count's lines and its credit equal" {
   with_network(net => {
     _ = net.count(net.haul([(net.ann, "A-1", 100)]), "r1", "A-1", 80)
-    expect refusal_of("insert into count_line values (1, {net.beer.id}, 1, 1)")
+    expect refusal_of("insert into count_line values (1, {net.beer.id}, 1, 1, 25)")
       .contains("count_adds_up")
+    expect refusal_of("insert into count_line values (1, {net.beer.id}, 1, 1, 0)")
+      .contains("line_has_types_deposit")
     expect refusal_of("update count_line set producer_id = {net.beer.id}").contains("line_is_final")
     expect refusal_of("update sack_count set sack_id = null, status = 'held'")
       .contains("sack_and_count_agree")

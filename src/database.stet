@@ -119,6 +119,7 @@ pub Migrations is db.Schema {
     db.step(
       "create_count",
       """
+        alter table container_type add unique (id, deposit_cents);
         create table sack_count (
           id bigserial primary key,
           load_id bigint not null references load,
@@ -138,10 +139,12 @@ pub Migrations is db.Schema {
         create table count_line (
           count_id bigint not null references sack_count,
           producer_id bigint not null references account,
-          container_type_id bigint not null references container_type,
+          container_type_id bigint not null,
           quantity bigint not null check (quantity > 0),
-          primary key (count_id, producer_id, container_type_id));
-        create index line_by_type on count_line (container_type_id);
+          deposit_cents bigint not null,
+          primary key (count_id, producer_id, container_type_id),
+          constraint line_has_types_deposit foreign key (container_type_id, deposit_cents)
+            references container_type (id, deposit_cents));
         alter table entry
           add count_id bigint references sack_count,
           add check ((kind in ('credit', 'reversal')) = (count_id is not null));
@@ -154,8 +157,7 @@ pub Migrations is db.Schema {
       "sack_count",
       """
         cents = (
-          select coalesce(sum(line.quantity * container_type.deposit_cents), 0)
-          from count_line line join container_type on container_type.id = line.container_type_id
+          select coalesce(sum(line.quantity * line.deposit_cents), 0) from count_line line
           where line.count_id = sack_count.id)
         """,
     ),

@@ -20,14 +20,13 @@ pub fn bill_producers(edit tx: Tx, books: Books) -> Int {
   closing_id = books.next_closing_id
   tx.execute("""
     insert into {books.invoice_lines()} (closing_id, producer_id, container_type_id, quantity, deposit_cents)
-    select {closing_id}, net.producer_id, net.container_type_id, net.quantity, container_type.deposit_cents
+    select {closing_id}, net.producer_id, net.container_type_id, net.quantity, net.deposit_cents
     from (
-      select count_line.producer_id, count_line.container_type_id,
+      select count_line.producer_id, count_line.container_type_id, count_line.deposit_cents,
         sum(count_line.quantity * case when entry.kind = 'credit' then 1 else -1 end) as quantity
       from {books.entries()} join {books.count_lines()} on count_line.count_id = entry.count_id
       where entry.closing_id = {closing_id}
-      group by count_line.producer_id, count_line.container_type_id) net
-    join {access.container_types()} on container_type.id = net.container_type_id
+      group by count_line.producer_id, count_line.container_type_id, count_line.deposit_cents) net
     where net.quantity <> 0
     """)
   tx.execute("""

@@ -67,7 +67,7 @@ fn declare(shop: Shop, edit tx: Tx, new: Declaration) -> Created<Sack> {
     "A container type is listed twice.",
     code: "repeated_line",
   )
-  declared_cents = container_types.price(edit tx, new.contents)
+  declared_cents = container_types.price(edit tx, new.contents).cents
 
   books = access.lock_books(edit tx)
   waiting = row.required(
