@@ -51,6 +51,13 @@ pub fn by_tag(tag: Str?, load: [Carried]) -> Verdict {
     :hold(reason) => reason.status == :held and (reason == :untagged) == (tag is none)
   }
 
+  // A count isn't kept from the sack that has its tag, unless that has been counted.
+  claim if result is :hold(_) and load.any(sack => tag == sack.tag) {
+    any sack in load {
+      tag == sack.tag and sack.count_id is not none and sack.matched_by != :only_missing_sack
+    }
+  }
+
   read = tag else return :hold(:untagged)
   sack = load.first_where(each => each.tag == read) else return :hold(:tag_not_on_load)
   count_id = sack.count_id else return :credit(sack.id)
