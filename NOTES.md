@@ -11,7 +11,8 @@ SPEC.md is a brief, so these were decided here. Each is for the owner to confirm
 3. **When is an advance paid?** It's fixed at the pickup, and paid with the next closing's
    settlement, so that money only ever leaves by a settlement. The service makes no bank transfers.
 4. **What is past accuracy?** README.md gives the formula. Its numbers (the last 10 sacks, and at
-   most 50% until 3 are counted) aren't from the spec.
+   most 50% until 3 are counted) aren't from the spec. Nothing caps a shop's total of
+   outstanding advances, so one with a good record is advanced in full on a sudden large declaration.
 5. **Who pays for a count that belongs to no known sack?** Nobody, until it's matched. Billing its
    producers first would bill containers that no shop is credited for.
 
@@ -26,3 +27,26 @@ SPEC.md is a brief, so these were decided here. Each is for the owner to confirm
 6. A sack of mine that was collected and not counted is on every closing's list, until it's counted
    or written off.
 7. No other shop or producer sees my sacks or my money.
+
+## Other rules
+- A tag is 1 to 40 capital letters, digits or hyphens. It's used once, unless its sack is withdrawn.
+- A container type's deposit never changes. A new deposit is a new type.
+- A sack has to be declared before its pickup. If a center finds one that wasn't, the shop declares it
+  afterward and an operator assigns the count. A sack with no recorded pickup gets no advance.
+- A center's `reference` is used once, even if its count is voided, so a recount needs a new one.
+- A count may have no lines. Containers that have no producer carry no deposit, and are left out.
+- A count whose tag isn't on its load, or has been counted, is held. While it is, no untagged count on
+  that load is assigned automatically.
+- A sack whose tag any count has named, even a void one, isn't given an untagged count automatically.
+- If a sack was given an untagged count automatically, and its tag is then read on the same load, the
+  tagged count takes its place. An operator's assignment is never displaced.
+- A count that was displaced or released is only matched again by an operator.
+- Voiding a count doesn't by itself assign another, since a recount may be on its way.
+- Taking a count back from a sack doesn't restore its advance. Its next count is then paid in full.
+- A written-off sack is on the next closing's list, marked so, and on no later one. It's still
+  credited if it turns up.
+- An invoice with a negative total is a credit note. Invoices have no VAT or handling fees.
+- A shop with no entries and no debt gets no settlement, and a producer with nothing to bill no invoice.
+- Drivers and centers never see what a shop declared or was advanced.
+- Limits: 10,000 containers in a sack, a deposit of 100 euros, 1,000 sacks on a load, 1,000 sacks
+  waiting at a shop, and 64 KiB in a request.

@@ -1,4 +1,112 @@
 # Bottle Sack Clearing
 
-An HTTP service on Postgres that matches shops' sacks of empties to counting center results,
-corrects advance payments and bills the drink producers. SPEC.md has the brief, and NOTES.md the rules.
+An HTTP service on Postgres for a bottle deposit network. Shops declare tagged sacks of empties,
+drivers record pickups, and counting centers report each sack's contents by producer. The service
+advances money to the shops and matches counts to sacks. Each closing yields shop settlements,
+producer invoices, and a list of the sacks that were collected but never counted.
+
+NOTES.md has the open questions, and the rules that must always hold.
+
+## Running it
+It needs Postgres 14 or later. This starts it on a development database:
+
+    export ADMIN_TOKEN=$(openssl rand -hex 16)
+    stet build
+    kit/bin/with-database tmp/main &
+
+Elsewhere, set `DATABASE_URL` and `ADMIN_TOKEN` (16 bytes or more), and run the program itself. It
+listens on `HOST` and `PORT` (127.0.0.1:8080), and `HOSTS` lists the names that it answers to.
+Several copies can share a database.
+
+Once it's listening, this follows one sack, whose tag is torn off on the way:
+
+    api() { curl -s -H "Authorization: Bearer $1" "127.0.0.1:8080$2" "${@:3}"; echo; }
+    token() { api $ADMIN_TOKEN /accounts/$1/token -X POST | cut -d'"' -f4; }
+    for role in shop driver center producer; do   # These are accounts 2 to 5.
+      api $ADMIN_TOKEN /accounts --json '{"name":"First '$role'","role":"'$role'"}'
+    done
+    shop=$(token 2) driver=$(token 3) center=$(token 4) producer=$(token 5)
+    api $ADMIN_TOKEN /container-types --json '{"name":"one-way can","deposit_cents":25}'
+
+    api $shop /sacks --json '{"tag":"DE-0001","contents":[{"container_type_id":1,"quantity":100}]}'
+    api $driver /loads --json '{"center_id":4}'
+    api $driver /loads/1/pickups --json '{"shop_id":2,"tag":"DE-0001"}'
+    api $driver /loads/1/delivery -X POST
+    api $ADMIN_TOKEN /closings -X POST    # pays an advance of 1250 cents
+    api $center /loads/1/counts --json \
+      '{"reference":"r1","tag":null,"lines":[{"producer_id":5,"container_type_id":1,"quantity":96}]}'
+    api $ADMIN_TOKEN /closings -X POST    # credits 2400, deducts 1250, and pays 1150
+    api $shop /settlements
+    api $producer /invoices/1             # 96 cans at 25 cents
+
+## How it works
+- **Advances.** A pickup earns a share of the sack's declared deposit, rounded down. The share is
+  how much of the declared value was confirmed in the shop's last 10 counted sacks, where no sack
+  confirms more than was declared for it. It's half for a new shop, and at most half until 3 sacks
+  are counted.
+- **Matching.** A count goes to the sack on its load that has its tag. An untagged count is assigned
+  as soon as its load is down to one missing sack and that one unmatched count. Any other is `held`
+  for an operator, and its `reason` says why.
+- **Settlements.** A shop is paid its new advances and its counted deposits, less the advances on
+  sacks that were counted or written off. If that's negative, it's carried to the next closing.
+- **Corrections.** Releasing or voiding a count reverses its credit and its bills in the next closing.
+
+## Routes
+Send a bearer token. Money is in euro cents. A list is `{"items": […], "next": "…"}`, and takes
+`?after=NEXT` and `?limit=`, up to 100. A refusal has an `error`, and usually a `code`. A write that's
+repeated with the same `Idempotency-Key` header is done once, apart from issuing a token.
+
+| Route | Who | Body or filters |
+|-|-|-|
+| `POST /accounts` | operator | `name`, `role`: shop, driver, center, producer or operator |
+| `POST`, `DELETE /accounts/:id/token` | operator | Issues a token in place of the last, or revokes it |
+| `GET /accounts` | anyone | `?role`. Drivers also see shops and centers, and centers see producers |
+| `POST /container-types` | operator | `name`, `deposit_cents` |
+| `GET /container-types` | anyone | |
+| `POST /sacks` | shop | `tag`, `contents`: [`container_type_id`, `quantity`] |
+| `DELETE /sacks/:id` | shop, operator | Withdraws a sack before its pickup |
+| `GET /sacks`, `/sacks/:id` | shop, operator | `?shop_id`, `?tag`, `?status`: declared, collected, counted or written_off |
+| `POST /loads` | driver | `center_id` |
+| `POST /loads/:id/pickups` | driver | `shop_id`, `tag` |
+| `POST /loads/:id/delivery` | driver, center, operator | Ends the pickups, and allows counts |
+| `GET /loads`, `/loads/:id/pickups` | driver, center, operator | |
+| `POST /loads/:id/counts` | center | `reference`, `tag` (null if torn off), `lines`: [`producer_id`, `container_type_id`, `quantity`] |
+| `GET /counts`, `/counts/:id` | center, shop, operator | `?load_id`, `?sack_id`, `?status`: matched, held or void |
+| `GET /counts/:id/candidates` | operator | The sacks that are missing from its load |
+| `POST`, `DELETE /counts/:id/assignment` | operator | Assigns a held count to `sack_id`, or releases a matched one |
+| `POST /counts/:id/void` | operator | Cancels a wrong count |
+| `POST /sacks/:id/write-off` | operator | Gives up on a missing sack |
+| `GET /entries` | shop, operator | Each advance, credit, deduction and reversal. `?closing_id`, `?shop_id`, `?sack_id` |
+| `POST`, `GET /closings` | operator | |
+| `GET /closings/:id/uncounted-sacks` | shop, operator | |
+| `GET /settlements` | shop, operator | `?closing_id` |
+| `GET /invoices`, `/invoices/:id` | producer, operator | `?closing_id` |
+
+Everyone but an operator reaches only their own rows. `GET /healthz` needs no token.
+
+## What's proved, checked and tested
+**Proved,** of the functions that decide. The SQL that feeds them and saves their answers is only tested.
+- A sack is worth each line's quantity times its deposit.
+- An advance follows the formula above for the history that was found, and is never more than was
+  declared.
+- In any possible order of pickup, counts, releases and write-offs, a sack has at most one advance. That's
+  deducted in full, once, when the sack is first counted or written off. Its credits less its
+  reversals are its current count.
+- Of the sacks and held counts found for a load, an untagged count is assigned just when it's the
+  only held count, one sack is missing, and that sack's tag has never been read. It goes to that sack.
+- A tagged count is only matched automatically to a sack with that tag.
+- A settlement's payout less its new debt is what the shop earned less its old debt. Neither is
+  negative, and a shop that's left in debt isn't paid.
+
+**Checked by the database at each commit:**
+- A count has at most one sack, a sack at most one advance and one deduction, and the entries of each
+  add up.
+- A closing bills the producers just what it credits the shops, and pays or carries all of its entries.
+- A deposit, an entry, a settlement or an invoice is never edited, and no entry joins a past closing.
+
+**Only tested:** which producer is billed for what, the list of uncounted sacks, who may see what,
+and races, retries and crashes. src/model.tests compares the server with a plain model, and
+test/full_load.py takes the largest load through two copies of the built program.
+
+Writes take turns on one lock, so they wait while a closing runs. On four cores, a closing of 20,000
+shops and 100,000 counts took 3 seconds.
