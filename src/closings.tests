@@ -103,3 +103,12 @@ test "the database keeps a closing from changing" {
       .contains("entry_is_in_open_period")
   })
 }
+
+test "the database refuses a closing that leaves an entry unsettled" {
+  with_network(net => {
+    _ = net.haul([(net.ann, "A-1", 100)])
+    expect refusal_of(
+      "insert into closing (id, credited_cents, billed_cents, payout_cents) values (1, 0, 0, 0)"
+    ).contains("closing_settles_every_entry")
+  })
+}
