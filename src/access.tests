@@ -75,3 +75,33 @@ test "no sequence of requests breaks a rule of the database, or gets a 500" (see
   set_time_limit(5m)
   request_search.run(with_container_types, seed, set_up_customer, requests: 300)
 }
+
+// The tests above can't try these, since they only work once or need a second page.
+test "a sack is only withdrawn by its shop or an operator, and only picked up by a driver" {
+  harness.with_network(net => {
+    _ = net.ann.declare("A-1", 10)
+    for other in [net.driver, net.center, net.cola] {
+      expect other.client.delete("/sacks/1").status() == 403
+    }
+
+    expect net.ann.pick_up(net.open_load(), net.ann, "A-1").status() == 403
+    expect admin().delete("/sacks/1").status() == 204
+  })
+}
+
+test "an operator's cursor shows a shop nothing of another's" {
+  harness.with_network(net => {
+    load = net.haul([(net.ann, "A-1", 10), (net.ann, "A-2", 10), (net.ann, "A-3", 10)])
+    _ = (
+      net.count(load, "r1", "A-1", 10),
+      close_books(),
+      net.count(load, "r2", "A-2", 10),
+      close_books(),
+    )
+    for path in ["/sacks", "/counts", "/entries", "/settlements", "/closings/1/uncounted-sacks"] {
+      second_page = "{path}?after={admin().get("{path}?limit=1").text_at("next")}"
+      expect net.ann.client.get(second_page).int_at("items.size") > 0
+      expect net.bo.client.get(second_page).int_at("items.size") == 0
+    }
+  })
+}
