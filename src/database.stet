@@ -275,5 +275,54 @@ pub Migrations is db.Schema {
         create index uncounted_by_sack on uncounted_sack (sack_id)
         """,
     ),
+
+    // A closing is written whole, by one transaction. `now()` is when this transaction began, so
+    // only its own closing has that time.
+    db_rules.on_insert(
+      "settlement_is_in_new_closing",
+      "settlement",
+      "(select closed_at from closing where id = new.closing_id) = now()",
+    ),
+    db_rules.on_insert(
+      "invoice_is_in_new_closing",
+      "invoice",
+      "(select closed_at from closing where id = new.closing_id) = now()",
+    ),
+    db_rules.on_insert(
+      "invoice_line_is_in_new_closing",
+      "invoice_line",
+      "(select closed_at from closing where id = new.closing_id) = now()",
+    ),
+    db_rules.on_insert(
+      "uncounted_sack_is_in_new_closing",
+      "uncounted_sack",
+      "(select closed_at from closing where id = new.closing_id) = now()",
+    ),
+    db_rules.on_delete("closing_is_kept", "closing", "false"),
+    db_rules.on_update("uncounted_sack_is_final", "uncounted_sack", "false"),
+    db_rules.on_delete("uncounted_sack_is_kept", "uncounted_sack", "false"),
+
+    // A past list of uncounted sacks shows these columns as they are now.
+    db_rules.on_update(
+      "collected_sack_is_final",
+      "sack",
+      """
+        old.load_id is null or (
+          new.tag = old.tag and new.shop_id = old.shop_id and new.collected_at = old.collected_at
+          and new.declared_cents = old.declared_cents and new.advance_cents = old.advance_cents)
+        """,
+    ),
+
+    // Otherwise a period could be opened again after its closing, or skipped with its entries.
+    db_rules.always(
+      "open_period_follows_last_closing",
+      "books",
+      "next_closing_id = (select coalesce(max(closing.id), 0) + 1 from closing)",
+    ),
+    db_rules.on_update(
+      "periods_advance_by_one",
+      "books",
+      "new.next_closing_id = old.next_closing_id + 1",
+    ),
   ]
 }

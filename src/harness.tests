@@ -34,9 +34,14 @@ pub fn add_party(name: Str, role: Role) -> Party {
 
 // Sends a statement straight to the database, as a faulty route might, and returns why it was
 // refused. That's empty if it wasn't.
-pub fn refusal_of(statement: Sql) -> Text {
+pub fn refusal_of(statement: Sql) -> Text { refusal_of_all([statement]) }
+
+// The same, for the statements of one transaction.
+pub fn refusal_of_all(statements: [Sql]) -> Text {
   with db.Pool = db.new_pool(), db.Db = test_db.of_scene() {
-    db.transaction(tx => tx.execute(db.unchecked(statement))) catch e {
+    db.transaction(tx => {
+      for statement in statements { tx.execute(db.unchecked(statement)) }
+    }) catch e {
       return e.operator_message()
     }
   }
