@@ -324,5 +324,37 @@ pub Migrations is db.Schema {
       "books",
       "new.next_closing_id = old.next_closing_id + 1",
     ),
+
+    // Producers are billed from a count's lines, and shops are paid its entries' cents. These keep
+    // the two equal, and the money with the count's own sack.
+    db_rules.on_update(
+      "count_is_final",
+      "sack_count",
+      """
+        new.load_id = old.load_id and new.cents = old.cents and new.tag is not distinct from old.tag
+          and (old.status <> 'void' or new.status = 'void')
+        """,
+    ),
+    db_rules.on_delete("count_is_kept", "sack_count", "false"),
+    db_rules.on_delete("line_is_kept", "count_line", "false"),
+    db_rules.on_insert(
+      "entry_is_for_whole_count",
+      "entry",
+      """
+        new.count_id is null or new.cents = case when new.kind = 'credit' then 1 else -1 end
+          * (select sack_count.cents from sack_count where sack_count.id = new.count_id)
+        """,
+    ),
+    db_rules.always(
+      "count_is_credited_to_its_sack",
+      "sack_count",
+      """
+        (sack_id is null or cents = (select counted_cents from sack where sack.id = sack_count.sack_id))
+          and not exists (
+            select 1 from entry where entry.count_id = sack_count.id group by entry.sack_id
+            having sum(entry.cents)
+              <> case when entry.sack_id = sack_count.sack_id then sack_count.cents else 0 end)
+        """,
+    ),
   ]
 }
