@@ -356,5 +356,40 @@ pub Migrations is db.Schema {
               <> case when entry.sack_id = sack_count.sack_id then sack_count.cents else 0 end)
         """,
     ),
+
+    // The rules on a closing compare two sets of rows by grouping their union. A join could be
+    // planned as a nested loop, since the planner has no statistics on the new closing's rows.
+    db_rules.on_insert(
+      "closing_bills_each_producer",
+      "closing",
+      """
+        not exists (
+          select 1 from (
+            select line.producer_id, line.container_type_id, line.deposit_cents,
+              line.quantity * sign(entry.cents)::bigint as quantity
+            from entry join count_line line on line.count_id = entry.count_id
+            where entry.closing_id = new.id
+            union all
+            select producer_id, container_type_id, deposit_cents, -quantity from invoice_line
+            where closing_id = new.id) item
+          group by item.producer_id, item.container_type_id, item.deposit_cents
+          having sum(item.quantity) <> 0)
+        """,
+    ),
+    db_rules.on_insert("invoice_line_bills_something", "invoice_line", "new.quantity <> 0"),
+    db_rules.on_insert(
+      "invoice_adds_up",
+      "invoice",
+      """
+        new.total_cents = (
+          select sum(cents) from invoice_line
+          where closing_id = new.closing_id and producer_id = new.producer_id)
+        """,
+    ),
+    db_rules.on_insert(
+      "closing_totals_its_invoices",
+      "closing",
+      "new.billed_cents = (select coalesce(sum(total_cents), 0) from invoice where closing_id = new.id)",
+    ),
   ]
 }

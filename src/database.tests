@@ -2,7 +2,7 @@
 import keys
 import sql
 import server/scenarios
-import ./harness { admin, close_books, refusal_of, refusal_of_all, with_network }
+import ./harness { admin, bottle, can, close_books, refusal_of, refusal_of_all, with_network }
 
 with scenarios, Keys, keys.KeyChecks = harness.secrets()
 
@@ -116,5 +116,81 @@ test "a sack knows of its count, even one that's worth nothing" {
     _ = net.center.report(net.haul([(net.ann, "A-1", 100)]), "r1", "X", [])
     expect refusal_of("update sack_count set sack_id = 1, status = 'matched', reason = 'operator'")
       .contains("count_is_credited_to_its_sack")
+  })
+}
+
+// ## A new closing
+
+// Runs a scene just before closing 3. Ann and Bo are accounts 2 and 3, and Cola and Beer are 6
+// and 7.
+// - Ann owes 1000 cents for sack 1. Her sack 4 is missing, and sack 5 is still in her shop.
+// - Bo's sack 2 has just been counted, and sack 3 has just been written off.
+fn before_third_closing(scene: fn()) {
+  with_network(net => {
+    load = net.haul([(net.ann, "A-1", 100), (net.bo, "B-1", 100), (net.bo, "B-2", 100)])
+    _ = (close_books(), net.count(load, "r1", "A-1", 10), close_books())
+
+    (cola, beer) = (net.cola.id, net.beer.id)
+    _ = net.center.report(load, "r2", "B-1", [(cola, can, 80), (beer, can, 30), (beer, bottle, 25)])
+    _ = admin().post("/sacks/3/write-off", "")
+    _ = (net.haul([(net.ann, "A-2", 100)]), net.ann.declare("A-3", 100))
+    scene()
+  })
+}
+
+// Closing 3, written by hand. The defaults are right, so a test only gives what's wrong.
+data Draft {
+  // shop, advanced, credited, deducted, debt before, payout, debt after
+  settlements: Sql = "(2, 250, 0, 0, 1000, 0, 750), (3, 0, 2950, 2500, 0, 450, 0)",
+  // producer, container type, quantity, deposit
+  lines: Sql = "(6, 1, 80, 25), (7, 1, 30, 25), (7, 2, 25, 8)",
+  // producer, total
+  invoices: Sql = "(6, 2000), (7, 950)",
+  // sack, whether it's written off
+  uncounted: Sql = "(3, true), (4, false)",
+  // credited, billed, payout, uncounted sacks, held counts
+  totals: Sql = "2950, 2950, 450, 2, 0",
+}
+
+fn Draft.refusal(self) -> Text {
+  refusal_of_all([
+    "insert into settlement select 3, * from (values {@settlements}) item",
+    "insert into invoice_line select 3, * from (values {@lines}) item",
+    "insert into invoice (closing_id, producer_id, total_cents) select 3, * from (values {@invoices}) item",
+    "insert into uncounted_sack select 3, * from (values {@uncounted}) item",
+    """
+      insert into closing (id, credited_cents, billed_cents, payout_cents, uncounted_sacks, held_counts)
+      values (3, {@totals})
+      """,
+    "update books set next_closing_id = 4",
+  ])
+}
+
+test "a closing that's right is accepted" {
+  before_third_closing(() => { expect Draft {}.refusal() == "" })
+}
+
+test "a closing bills each producer for its own containers, at their deposit" {
+  before_third_closing(() => {
+    // Each of these has the right grand total.
+    for draft in [
+      // Cola is billed for one of Beer's cans.
+      Draft {
+        lines: "(6, 1, 81, 25), (7, 1, 29, 25), (7, 2, 25, 8)",
+        invoices: "(6, 2025), (7, 925)",
+      },
+      // Beer's 25 bottles are billed as 8 cans.
+      Draft { lines: "(6, 1, 80, 25), (7, 1, 38, 25)" },
+      // Cola's cans are billed at another deposit.
+      Draft { lines: "(6, 1, 40, 50), (7, 1, 30, 25), (7, 2, 25, 8)" },
+    ] {
+      expect draft.refusal().contains("closing_bills_each_producer")
+    }
+
+    expect Draft { invoices: "(6, 950), (7, 2000)" }.refusal().contains("invoice_adds_up")
+    expect Draft { invoices: "(6, 2000), (7, 950), (5, 0)" }.refusal().contains("invoice_adds_up")
+    expect Draft { lines: "{Draft {}.lines}, (6, 2, 0, 8)" }.refusal()
+      .contains("invoice_line_bills_something")
+    expect Draft { totals: "0, 0, 450, 2, 0" }.refusal().contains("closing_totals_its_invoices")
   })
 }
