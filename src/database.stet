@@ -391,5 +391,52 @@ pub Migrations is db.Schema {
       "closing",
       "new.billed_cents = (select coalesce(sum(total_cents), 0) from invoice where closing_id = new.id)",
     ),
+
+    // A shop has a settlement just if it has an entry or a debt, and that holds its own.
+    db_rules.on_insert(
+      "closing_settles_shop_by_shop",
+      "closing",
+      """
+        not exists (
+          select 1 from (
+            select shop_id, true as is_due,
+              case when kind = 'advance' then cents else 0 end as advanced,
+              case when count_id is not null then cents else 0 end as credited,
+              case when kind = 'deduction' then -cents else 0 end as deducted,
+              0::bigint as debt
+            from entry where closing_id = new.id
+            union all
+            select shop_id, true, 0, 0, 0, debt_after_cents from settlement
+            where closing_id = new.id - 1 and debt_after_cents > 0
+            union all
+            select shop_id, false, -advanced_cents, -credited_cents, -deducted_cents, -debt_before_cents
+            from settlement where closing_id = new.id) item
+          group by item.shop_id
+          having bool_and(item.is_due) or not bool_or(item.is_due)
+            or sum(item.advanced) <> 0 or sum(item.credited) <> 0
+            or sum(item.deducted) <> 0 or sum(item.debt) <> 0)
+        """,
+    ),
+    db.step(
+      "add_settlement_adds_up",
+      """
+        alter table settlement add constraint settlement_adds_up check (
+          payout_cents - debt_after_cents
+            = advanced_cents + credited_cents - deducted_cents - debt_before_cents
+          and least(payout_cents, debt_after_cents) = 0) not valid
+        """,
+    ),
+    db.step(
+      "validate_settlement_adds_up",
+      "alter table settlement validate constraint settlement_adds_up",
+    ),
+    db_rules.on_insert(
+      "closing_totals_its_settlements",
+      "closing",
+      """
+        new.credited_cents = (select coalesce(sum(credited_cents), 0) from settlement where closing_id = new.id)
+          and new.payout_cents = (select coalesce(sum(payout_cents), 0) from settlement where closing_id = new.id)
+        """,
+    ),
   ]
 }

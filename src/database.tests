@@ -194,3 +194,38 @@ test "a closing bills each producer for its own containers, at their deposit" {
     expect Draft { totals: "0, 0, 450, 2, 0" }.refusal().contains("closing_totals_its_invoices")
   })
 }
+
+test "a closing gives each shop its own entries and its own debt" {
+  before_third_closing(() => {
+    // In each of these, the payouts less the debts have the right grand total.
+    wrong: List<Sql> = [
+      // Ann and Bo have each other's settlement.
+      "(3, 250, 0, 0, 1000, 0, 750), (2, 0, 2950, 2500, 0, 450, 0)",
+      // Ann has a cent of Bo's credit, or of his deduction. Bo has a cent of her advance, or her
+      // debt.
+      "(2, 250, 1, 0, 1000, 0, 749), (3, 0, 2949, 2500, 0, 449, 0)",
+      "(2, 250, 0, 1, 1000, 0, 751), (3, 0, 2950, 2499, 0, 451, 0)",
+      "(2, 249, 0, 0, 1000, 0, 751), (3, 1, 2950, 2500, 0, 451, 0)",
+      "(2, 250, 0, 0, 999, 0, 749), (3, 0, 2950, 2500, 1, 449, 0)",
+      // Ann has none, and Bo has hers too.
+      "(3, 250, 2950, 2500, 1000, 0, 300)",
+      // The driver has one.
+      "{Draft {}.settlements}, (4, 0, 0, 0, 0, 0, 0)",
+    ]
+    for settlements in wrong {
+      expect Draft { settlements }.refusal().contains("closing_settles_shop_by_shop")
+    }
+
+    // Bo's payout goes toward Ann's debt, or Ann is paid while she's in debt.
+    misdirected: List<Sql> = [
+      "(2, 250, 0, 0, 1000, 0, 300), (3, 0, 2950, 2500, 0, 0, 0)",
+      "(2, 250, 0, 0, 1000, 250, 1000), (3, 0, 2950, 2500, 0, 450, 0)",
+    ]
+    for settlements in misdirected {
+      expect Draft { settlements }.refusal().contains("settlement_adds_up")
+    }
+
+    expect Draft { totals: "2950, 2950, 451, 2, 0" }.refusal()
+      .contains("closing_totals_its_settlements")
+  })
+}
