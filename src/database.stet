@@ -438,5 +438,35 @@ pub Migrations is db.Schema {
           and new.payout_cents = (select coalesce(sum(payout_cents), 0) from settlement where closing_id = new.id)
         """,
     ),
+
+    // A pickup brings one advance. That's outstanding only while the sack is missing, and is then
+    // deducted in full.
+    db_rules.always(
+      "sack_has_its_advance",
+      "sack",
+      """
+        case advance_status
+          when 'unpaid' then load_id is null and advance_cents = 0 and written_off_in is null
+          when 'outstanding' then load_id is not null and count_id is null and written_off_in is null
+          when 'deducted' then load_id is not null
+        end
+        and (
+          select count(*) from entry where entry.sack_id = sack.id and entry.count_id is null)
+          = case advance_status when 'unpaid' then 0 when 'outstanding' then 1 else 2 end
+        and not exists (
+          select 1 from entry where entry.sack_id = sack.id and entry.count_id is null and not (
+            (entry.kind = 'advance' and entry.cents = sack.advance_cents)
+            or (entry.kind = 'deduction' and entry.cents = -sack.advance_cents
+              and sack.advance_status = 'deducted')))
+        """,
+    ),
+    db_rules.on_update(
+      "sack_is_not_deducted_early",
+      "sack",
+      """
+        old.advance_status = 'deducted' or new.advance_status <> 'deducted'
+          or (select sack.status from sack where sack.id = new.id) in ('counted', 'written_off')
+        """,
+    ),
   ]
 }

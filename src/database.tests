@@ -119,6 +119,45 @@ test "a sack knows of its count, even one that's worth nothing" {
   })
 }
 
+// ## Advances
+
+test "an advance is deducted when its sack is counted or written off, and not before" {
+  with_network(net => {
+    _ = net.haul([(net.ann, "A-1", 100)])
+    add: Sql = "insert into entry (closing_id, shop_id, sack_id, kind, cents) values"
+    deduct: List<Sql> = [
+      "{add} (1, {net.ann.id}, 1, 'deduction', -1250)",
+      "update sack set advance_status = 'deducted'",
+    ]
+    write_off: List<Sql> = ["update sack set written_off_in = 1"]
+    expect refusal_of_all(deduct).contains("sack_is_not_deducted_early")
+    expect refusal_of_all(write_off).contains("sack_has_its_advance")
+    expect refusal_of_all(deduct + write_off) == ""
+  })
+}
+
+test "a sack has an advance just if it was picked up, and no entries of another kind" {
+  with_network(net => {
+    (ann, load) = (net.ann.id, net.open_load())
+    _ = net.ann.declare("A-1", 100)
+    add: Sql = "insert into entry (closing_id, shop_id, sack_id, kind, cents) values"
+    pick_up: Sql = "update sack set load_id = {load}, collected_at = now()"
+    advance: Sql = "update sack set advance_status = 'outstanding', advance_cents = 1250"
+    wrong: List<List<Sql>> = [
+      [pick_up],
+      [advance, "{add} (1, {ann}, 1, 'advance', 1250)"],
+      [advance, pick_up, "{add} (1, {ann}, 1, 'bonus', 1250)"],
+      [advance, pick_up, "{add} (1, {ann}, 1, 'advance', 1300), (1, {ann}, 1, 'deduction', -50)"],
+    ]
+    for statements in wrong {
+      expect refusal_of_all(statements).contains("sack_has_its_advance")
+    }
+
+    expect refusal_of("update sack set advance_cents = 2501").contains("sack_check")
+    expect refusal_of_all([advance, pick_up, "{add} (1, {ann}, 1, 'advance', 1250)"]) == ""
+  })
+}
+
 // ## A new closing
 
 // Runs a scene just before closing 3. Ann and Bo are accounts 2 and 3, and Cola and Beer are 6
