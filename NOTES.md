@@ -43,8 +43,9 @@ SPEC.md is a brief, so these were decided here. Each is for the owner to confirm
 - A count that was displaced or released is only matched again by an operator.
 - Voiding a count doesn't by itself assign another, since a recount may be on its way.
 - Taking a count back from a sack doesn't restore its advance. Its next count is then paid in full.
-- A written-off sack is on the next closing's list, marked so, and on no later one. It's still
-  credited if it turns up.
+- A written-off sack is on the next closing's list, marked so, unless it has a count by then. It's on
+  no later one, even if that count is taken back. It's still credited if it turns up.
+- Any other collected sack is listed again once its count is taken back.
 - An invoice with a negative total is a credit note. Invoices have no VAT or handling fees.
 - A shop with no entries and no debt gets no settlement, and a producer with nothing to bill no invoice.
 - Drivers and centers never see what a shop declared or was advanced.

@@ -468,5 +468,37 @@ pub Migrations is db.Schema {
           or (select sack.status from sack where sack.id = new.id) in ('counted', 'written_off')
         """,
     ),
+
+    db_rules.on_insert(
+      "closing_lists_each_missing_sack",
+      "closing",
+      """
+        not exists (
+          select 1 from (
+            select id as sack_id, written_off_in is not null as is_written_off from sack
+            where status in ('collected', 'written_off') and coalesce(written_off_in, new.id) = new.id
+            union all
+            select sack_id, is_written_off from uncounted_sack where closing_id = new.id) item
+          group by item.sack_id, item.is_written_off having count(*) <> 2)
+        """,
+    ),
+    db_rules.on_insert(
+      "closing_totals_what_is_open",
+      "closing",
+      """
+        new.uncounted_sacks = (select count(*) from uncounted_sack where closing_id = new.id)
+          and new.held_counts = (select count(*) from sack_count where status = 'held')
+        """,
+    ),
+
+    // A sack that's written off in any other period would leave the list with no last notice.
+    db_rules.on_update(
+      "write_off_is_in_open_period",
+      "sack",
+      """
+        new.written_off_in is not distinct from old.written_off_in
+          or (old.written_off_in is null and new.written_off_in = (select next_closing_id from books))
+        """,
+    ),
   ]
 }

@@ -268,3 +268,37 @@ test "a closing gives each shop its own entries and its own debt" {
       .contains("closing_totals_its_settlements")
   })
 }
+
+test "a closing lists just the sacks that are missing or were written off since the last" {
+  before_third_closing(() => {
+    wrong: List<Sql> = [
+      "(3, true)",
+      "(4, false)",
+      "(3, false), (4, false)",
+      "(3, true), (4, true)",
+      "(3, true), (5, false)",
+      "(3, true), (4, false), (2, false)",
+    ]
+    for uncounted in wrong {
+      expect Draft { uncounted }.refusal().contains("closing_lists_each_missing_sack")
+    }
+
+    miscounted: List<Sql> = ["2950, 2950, 450, 1, 0", "2950, 2950, 450, 2, 1"]
+    for totals in miscounted {
+      expect Draft { totals }.refusal().contains("closing_totals_what_is_open")
+    }
+  })
+}
+
+test "a write-off isn't dated to another period" {
+  before_third_closing(() => {
+    expect refusal_of("update sack set written_off_in = 2 where id = 3")
+      .contains("write_off_is_in_open_period")
+    for period in [2, 4] {
+      expect refusal_of_all([
+        "insert into entry (closing_id, shop_id, sack_id, kind, cents) values (3, 2, 4, 'deduction', -250)",
+        "update sack set advance_status = 'deducted', written_off_in = {period} where id = 4",
+      ]).contains("write_off_is_in_open_period")
+    }
+  })
+}
