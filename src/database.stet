@@ -500,5 +500,41 @@ pub Migrations is db.Schema {
           or (old.written_off_in is null and new.written_off_in = (select next_closing_id from books))
         """,
     ),
+
+    // These read the tables themselves, and so check the queries that feed matching.stet.
+    db_rules.always(
+      "match_fits_its_reason",
+      "sack_count",
+      """
+        case reason
+          when 'tag' then exists (
+            select 1 from sack
+            where sack.id = sack_count.sack_id and sack.load_id = sack_count.load_id
+              and sack.tag = sack_count.tag)
+          when 'only_missing_sack' then tag is null and exists (
+            select 1 from sack where sack.id = sack_count.sack_id and sack.load_id = sack_count.load_id)
+          else (reason = 'operator') = (status = 'matched')
+        end
+        """,
+    ),
+    db_rules.on_insert(
+      "new_count_is_not_a_guess",
+      "sack_count",
+      "new.reason <> 'only_missing_sack'",
+    ),
+    db_rules.on_update(
+      "guess_leaves_no_doubt",
+      "sack_count",
+      """
+        new.reason <> 'only_missing_sack' or (
+          old.reason = 'untagged'
+          and not exists (select 1 from sack where sack.load_id = new.load_id and sack.count_id is null)
+          and not exists (
+            select 1 from sack_count other where other.load_id = new.load_id and other.status = 'held')
+          and not exists (
+            select 1 from sack join sack_count reading on reading.tag = sack.tag
+            where sack.id = new.sack_id))
+        """,
+    ),
   ]
 }

@@ -2,7 +2,9 @@
 import keys
 import sql
 import server/scenarios
-import ./harness { admin, bottle, can, close_books, refusal_of, refusal_of_all, with_network }
+import ./harness {
+  admin, assign_count, bottle, can, close_books, refusal_of, refusal_of_all, with_network,
+}
 
 with scenarios, Keys, keys.KeyChecks = harness.secrets()
 
@@ -116,6 +118,81 @@ test "a sack knows of its count, even one that's worth nothing" {
     _ = net.center.report(net.haul([(net.ann, "A-1", 100)]), "r1", "X", [])
     expect refusal_of("update sack_count set sack_id = 1, status = 'matched', reason = 'operator'")
       .contains("count_is_credited_to_its_sack")
+  })
+}
+
+// ## Matching
+
+// Returns the statements that match count 1 to Ann's sack 1, which is advanced 1250 cents, and pay
+// her. The count has to be worth 2000.
+fn first_match(reason: Str) -> List<Sql> {
+  [
+    "update sack_count set sack_id = 1, status = 'matched', reason = {reason} where id = 1",
+    "update sack set count_id = 1, counted_cents = 2000, advance_status = 'deducted' where id = 1",
+    """
+      insert into entry (closing_id, shop_id, sack_id, count_id, kind, cents)
+      values (1, 2, 1, 1, 'credit', 2000), (1, 2, 1, null, 'deduction', -1250)
+      """,
+  ]
+}
+
+type Doubt = other_sack | written_off_sack | other_count | tag_read | tag_read_and_voided | released
+
+test "an untagged count isn't assigned automatically while there's a doubt" {
+  doubt = each(Doubt.all)
+  with_network(net => {
+    load = net.haul([(net.ann, "A-1", 100), (net.bo, "B-1", 100)])
+    _ = net.count(load, "r1", none, 80)
+    match doubt {
+      :other_sack => {}
+      :written_off_sack => _ = admin().post("/sacks/2/write-off", "")
+      :other_count => _ = net.count(load, "r2", "MISREAD", 80)
+      :tag_read => _ = net.count(net.haul([]), "r2", "A-1", 80)
+      :tag_read_and_voided => {
+        _ = (net.count(net.haul([]), "r2", "A-1", 80), admin().post("/counts/2/void", ""))
+      }
+      :released => {
+        _ = (assign_count(1, 2), admin().delete("/counts/1/assignment"))
+      }
+    }
+
+    // That leaves Ann's as the only missing sack.
+    if doubt is not :other_sack | :written_off_sack { _ = net.count(load, "r3", "B-1", 80) }
+
+    expect refusal_of_all(first_match("only_missing_sack")).contains("guess_leaves_no_doubt")
+    expect refusal_of_all(first_match("operator")) == ""
+  })
+}
+
+test "a count is only matched automatically on its own load, and not against its tag" {
+  (is_same_load, tag, reason) = each<(Bool, Str?, Str)>(
+    (false, none, "only_missing_sack"),
+    (false, "A-1", "tag"),
+    (true, "MISREAD", "only_missing_sack"),
+    (true, "MISREAD", "tag"),
+    (true, "MISREAD", "untagged"),
+  )
+  with_network(net => {
+    (own, other) = (net.haul([(net.ann, "A-1", 100)]), net.haul([]))
+    _ = net.count(if is_same_load { own } else { other }, "r1", tag, 80)
+
+    // Otherwise a misread tag would break the rule on doubts first.
+    expect refusal_of("update sack_count set reason = 'untagged'") == ""
+    expect refusal_of_all(first_match(reason)).contains("match_fits_its_reason")
+  })
+}
+
+test "a count can't skip the rule on doubts by being added as matched" {
+  with_network(net => {
+    load = net.haul([(net.ann, "A-1", 100), (net.bo, "B-1", 100)])
+    add: List<Sql> = [
+      """
+        insert into sack_count (load_id, center_id, reference, cents, status, reason, sack_id)
+        values ({load}, {net.center.id}, 'r1', 2000, 'matched', 'only_missing_sack', 1)
+        """,
+      "insert into count_line values (1, {net.cola.id}, 1, 80, 25)",
+    ]
+    expect refusal_of_all(add + first_match("")[1..]).contains("new_count_is_not_a_guess")
   })
 }
 
