@@ -54,8 +54,9 @@ def counted_load(load, closing):
         {entry} select {closing}, shop_id, id, null, 'advance', 1250 from sack where load_id = {load};
         commit;
         begin;
-        insert into sack_count (id, load_id, center_id, reference, tag, cents, status, reason, sack_id)
-          select id, {load}, {CENTER}, tag, tag, 2200, 'matched', 'tag', id {counted};
+        insert into sack_count (id, load_id, center_id, reference, tag, cents, status, reason)
+          select id, {load}, {CENTER}, tag, tag, 2200, 'held', 'untagged' {counted};
+        update sack_count set status = 'matched', reason = 'tag', sack_id = id where load_id = {load};
         insert into count_line select id, {FIRST_PRODUCER} + id % {PRODUCERS}, 1, 80, 25 {counted};
         insert into count_line select id, {FIRST_PRODUCER} + (id + 1) % {PRODUCERS}, 2, 25, 8 {counted};
         {entry} select {closing}, shop_id, id, id, 'credit', 2200 {counted};

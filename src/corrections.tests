@@ -48,6 +48,15 @@ test "a sack whose pickup wasn't recorded is credited with no advance, and gets 
   })
 }
 
+test "a sack that was wrongly given a count in its shop is still advanced at its pickup" {
+  with_network(net => {
+    _ = (net.ann.declare("A-1", 100), net.count(net.haul([]), "r1", none, 40), assign_count(1, 1))
+    _ = admin().delete("/counts/1/assignment")
+    expect net.driver.pick_up(net.open_load(), net.ann, "A-1").status() == 201
+    expect net.ann.entries() == "credit 1000, reversal -1000, advance 1250"
+  })
+}
+
 test "a released count stays held, even with one sack missing" {
   with_network(net => {
     load = net.haul([(net.ann, "A-1", 100), (net.bo, "B-1", 40)])

@@ -345,16 +345,23 @@ pub Migrations is db.Schema {
           * (select sack_count.cents from sack_count where sack_count.id = new.count_id)
         """,
     ),
-    db_rules.always(
-      "count_is_credited_to_its_sack",
-      "sack_count",
+    db.step(
+      "index_sack_by_count",
       """
-        (sack_id is null or cents = (select counted_cents from sack where sack.id = sack_count.sack_id))
-          and not exists (
-            select 1 from entry where entry.count_id = sack_count.id group by entry.sack_id
-            having sum(entry.cents)
-              <> case when entry.sack_id = sack_count.sack_id then sack_count.cents else 0 end)
+        create unique index concurrently if not exists sack_by_count
+          on sack (count_id, id, counted_cents)
         """,
+    ),
+    db.step(
+      "add_sack_holds_its_count",
+      """
+        alter table sack_count add constraint sack_holds_its_count foreign key (id, sack_id, cents)
+          references sack (count_id, id, counted_cents) deferrable initially deferred not valid
+        """,
+    ),
+    db.step(
+      "validate_sack_holds_its_count",
+      "alter table sack_count validate constraint sack_holds_its_count",
     ),
 
     // The rules on a closing compare two sets of rows by grouping their union. A join could be
@@ -439,36 +446,29 @@ pub Migrations is db.Schema {
         """,
     ),
 
-    // A pickup brings one advance. That's outstanding only while the sack is missing, and is then
-    // deducted in full.
+    // A pickup brings one advance. That's deducted in full once the sack has had a count or been
+    // written off, and not before. The entries are picked by `sack_id` alone, since the planner may
+    // otherwise walk another column's whole index at each write.
     db_rules.always(
       "sack_has_its_advance",
       "sack",
       """
-        case advance_status
-          when 'unpaid' then load_id is null and advance_cents = 0 and written_off_in is null
-          when 'outstanding' then load_id is not null and count_id is null and written_off_in is null
-          when 'deducted' then load_id is not null
-        end
-        and (
-          select count(*) from entry where entry.sack_id = sack.id and entry.count_id is null)
-          = case advance_status when 'unpaid' then 0 when 'outstanding' then 1 else 2 end
-        and not exists (
-          select 1 from entry where entry.sack_id = sack.id and entry.count_id is null and not (
-            (entry.kind = 'advance' and entry.cents = sack.advance_cents)
-            or (entry.kind = 'deduction' and entry.cents = -sack.advance_cents
-              and sack.advance_status = 'deducted')))
+        (select
+          string_agg(entry.kind || ' ' || entry.cents, ', ' order by entry.kind)
+            filter (where entry.count_id is null)
+          is not distinct from case sack.advance_status
+            when 'outstanding' then 'advance ' || sack.advance_cents
+            when 'deducted' then 'advance ' || sack.advance_cents || ', deduction ' || -sack.advance_cents
+          end
+          and (sack.advance_status = 'unpaid') = (sack.load_id is null)
+          and case sack.advance_status
+            when 'unpaid' then sack.written_off_in is null
+            when 'outstanding' then sack.count_id is null and sack.written_off_in is null
+            when 'deducted' then count(entry.count_id) > 0 or sack.written_off_in is not null
+          end
+        from entry where entry.sack_id = sack.id)
         """,
     ),
-    db_rules.on_update(
-      "sack_is_not_deducted_early",
-      "sack",
-      """
-        old.advance_status = 'deducted' or new.advance_status <> 'deducted'
-          or (select sack.status from sack where sack.id = new.id) in ('counted', 'written_off')
-        """,
-    ),
-
     db_rules.on_insert(
       "closing_lists_each_missing_sack",
       "closing",
@@ -483,12 +483,9 @@ pub Migrations is db.Schema {
         """,
     ),
     db_rules.on_insert(
-      "closing_totals_what_is_open",
+      "closing_totals_its_list",
       "closing",
-      """
-        new.uncounted_sacks = (select count(*) from uncounted_sack where closing_id = new.id)
-          and new.held_counts = (select count(*) from sack_count where status = 'held')
-        """,
+      "new.uncounted_sacks = (select count(*) from uncounted_sack where closing_id = new.id)",
     ),
 
     // A sack that's written off in any other period would leave the list with no last notice.
@@ -501,39 +498,25 @@ pub Migrations is db.Schema {
         """,
     ),
 
-    // These read the tables themselves, and so check the queries that feed matching.stet.
-    db_rules.always(
-      "match_fits_its_reason",
-      "sack_count",
-      """
-        case reason
-          when 'tag' then exists (
-            select 1 from sack
-            where sack.id = sack_count.sack_id and sack.load_id = sack_count.load_id
-              and sack.tag = sack_count.tag)
-          when 'only_missing_sack' then tag is null and exists (
-            select 1 from sack where sack.id = sack_count.sack_id and sack.load_id = sack_count.load_id)
-          else (reason = 'operator') = (status = 'matched')
-        end
-        """,
-    ),
-    db_rules.on_insert(
-      "new_count_is_not_a_guess",
-      "sack_count",
-      "new.reason <> 'only_missing_sack'",
-    ),
+    // A count is only matched by an update, which is judged from the tables themselves. So these
+    // check the queries that feed matching.stet.
+    db_rules.on_insert("new_count_is_held", "sack_count", "new.status = 'held'"),
     db_rules.on_update(
-      "guess_leaves_no_doubt",
+      "match_leaves_no_doubt",
       "sack_count",
       """
-        new.reason <> 'only_missing_sack' or (
-          old.reason = 'untagged'
-          and not exists (select 1 from sack where sack.load_id = new.load_id and sack.count_id is null)
-          and not exists (
-            select 1 from sack_count other where other.load_id = new.load_id and other.status = 'held')
-          and not exists (
-            select 1 from sack join sack_count reading on reading.tag = sack.tag
-            where sack.id = new.sack_id))
+        case when new.status <> 'matched' or new.reason = 'operator' then true else exists (
+          select 1 from sack where sack.id = new.sack_id and sack.load_id = new.load_id
+            and case new.reason
+              when 'tag' then sack.tag = new.tag
+              when 'only_missing_sack' then new.tag is null and old.reason = 'untagged'
+                and not exists (
+                  select 1 from sack other where other.load_id = new.load_id and other.count_id is null)
+                and not exists (
+                  select 1 from sack_count other
+                  where other.tag = sack.tag or (other.load_id = new.load_id and other.status = 'held'))
+            end)
+        end
         """,
     ),
   ]

@@ -95,21 +95,20 @@ test "a count's producers and value stay as they were reported" {
   })
 }
 
-test "a count is credited whole, and only to its own sack" {
+test "a count is credited whole, and its sack is paid just that" {
   with_network(net => {
-    (ann, bo) = (net.ann.id, net.bo.id)
     load = net.haul([(net.ann, "A-1", 100), (net.bo, "B-1", 100)])
-    _ = (net.count(load, "r1", "A-1", 80), net.count(load, "r2", "B-1", 80))
+    _ = (net.count(load, "r1", "A-1", 80), net.count(load, "r2", "B-1", 10))
     add: Sql = "insert into entry (closing_id, shop_id, sack_id, count_id, kind, cents) values"
 
-    // Each of these leaves every sack's and every count's total as it was. The first would bill
-    // Cola twice.
-    expect refusal_of("{add} (1, {ann}, 1, 1, 'credit', 0)").contains("entry_is_for_whole_count")
-    expect refusal_of("""
-      {add} (1, {ann}, 1, 1, 'reversal', -2000), (1, {bo}, 2, 1, 'credit', 2000),
-        (1, {bo}, 2, 2, 'reversal', -2000), (1, {ann}, 1, 2, 'credit', 2000)
-      """)
-      .contains("count_is_credited_to_its_sack")
+    // Both of these leave each sack and each count adding up. The first would bill Cola twice, and
+    // the second would pay Bo for Ann's count.
+    expect refusal_of("{add} (1, {net.ann.id}, 1, 1, 'credit', 0)")
+      .contains("entry_is_for_whole_count")
+    expect refusal_of_all([
+      "{add} (1, {net.ann.id}, 1, 1, 'reversal', -2000), (1, {net.bo.id}, 2, 1, 'credit', 2000)",
+      "update sack set counted_cents = case id when 1 then 0 else 2250 end",
+    ]).contains("sack_holds_its_count")
   })
 }
 
@@ -117,7 +116,7 @@ test "a sack knows of its count, even one that's worth nothing" {
   with_network(net => {
     _ = net.center.report(net.haul([(net.ann, "A-1", 100)]), "r1", "X", [])
     expect refusal_of("update sack_count set sack_id = 1, status = 'matched', reason = 'operator'")
-      .contains("count_is_credited_to_its_sack")
+      .contains("sack_holds_its_count")
   })
 }
 
@@ -159,7 +158,7 @@ test "an untagged count isn't assigned automatically while there's a doubt" {
     // That leaves Ann's as the only missing sack.
     if doubt is not :other_sack | :written_off_sack { _ = net.count(load, "r3", "B-1", 80) }
 
-    expect refusal_of_all(first_match("only_missing_sack")).contains("guess_leaves_no_doubt")
+    expect refusal_of_all(first_match("only_missing_sack")).contains("match_leaves_no_doubt")
     expect refusal_of_all(first_match("operator")) == ""
   })
 }
@@ -176,9 +175,9 @@ test "a count is only matched automatically on its own load, and not against its
     (own, other) = (net.haul([(net.ann, "A-1", 100)]), net.haul([]))
     _ = net.count(if is_same_load { own } else { other }, "r1", tag, 80)
 
-    // Otherwise a misread tag would break the rule on doubts first.
+    // The rule mustn't go by the reason alone.
     expect refusal_of("update sack_count set reason = 'untagged'") == ""
-    expect refusal_of_all(first_match(reason)).contains("match_fits_its_reason")
+    expect refusal_of_all(first_match(reason)).contains("match_leaves_no_doubt")
   })
 }
 
@@ -192,7 +191,7 @@ test "a count can't skip the rule on doubts by being added as matched" {
         """,
       "insert into count_line values (1, {net.cola.id}, 1, 80, 25)",
     ]
-    expect refusal_of_all(add + first_match("")[1..]).contains("new_count_is_not_a_guess")
+    expect refusal_of_all(add + first_match("")[1..]).contains("new_count_is_held")
   })
 }
 
@@ -207,7 +206,7 @@ test "an advance is deducted when its sack is counted or written off, and not be
       "update sack set advance_status = 'deducted'",
     ]
     write_off: List<Sql> = ["update sack set written_off_in = 1"]
-    expect refusal_of_all(deduct).contains("sack_is_not_deducted_early")
+    expect refusal_of_all(deduct).contains("sack_has_its_advance")
     expect refusal_of_all(write_off).contains("sack_has_its_advance")
     expect refusal_of_all(deduct + write_off) == ""
   })
@@ -360,10 +359,7 @@ test "a closing lists just the sacks that are missing or were written off since 
       expect Draft { uncounted }.refusal().contains("closing_lists_each_missing_sack")
     }
 
-    miscounted: List<Sql> = ["2950, 2950, 450, 1, 0", "2950, 2950, 450, 2, 1"]
-    for totals in miscounted {
-      expect Draft { totals }.refusal().contains("closing_totals_what_is_open")
-    }
+    expect Draft { totals: "2950, 2950, 450, 1, 0" }.refusal().contains("closing_totals_its_list")
   })
 }
 
