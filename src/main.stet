@@ -10,6 +10,7 @@ import server/db { Db }
 import server/http
 import ./access { Role }
 import ./accounts
+import ./advance
 import ./closings
 import ./container_types
 import ./corrections
@@ -18,7 +19,34 @@ import ./database
 import ./invoices
 import ./ledger
 import ./loads
+import ./matching
+import ./reconcile
 import ./sacks
+
+// These hold for every route, and tie the proved decisions to the calls that save them.
+
+// Only a count's tag, elimination or an operator matches it to a sack.
+claim never uses reconcile.credit except [
+  reconcile.place_new_count,
+  reconcile.narrow_down,
+  corrections.assign,
+]
+
+// A match by elimination is the one that `by_elimination` has just found.
+claim before reconcile.credit(_, _, count_id, sack_id, reason) inside db.change {
+  if reason == :only_missing_sack {
+    last matching.by_elimination(_, _) returned some(found)
+      and found.count_id == count_id
+      and found.sack_id == sack_id
+  }
+}
+
+// An advance is the one that `advance_for` has just worked out.
+claim before ledger.post(_, _, _, event, _) inside db.change {
+  if event is :collected(cents) {
+    last advance.advance_for(_, _) returned advanced and advanced == cents
+  }
+}
 
 fn add_routes(edit router: http.Router<Text>) {
   accounts.add_routes(edit router)

@@ -7,6 +7,20 @@ import ./ledger
 import ./matching { Carried, Held, Reason }
 
 pub fn place_new_count(edit tx: Tx, books: Books, load_id: Int, count_id: Int, tag: Str?) {
+  // Apart from elimination, it only matches the new count, to the sack that its own tag chose.
+  claim before credit(_, _, credited_id, sack_id, reason) {
+    if reason != :only_missing_sack {
+      reason == :tag
+        and credited_id == count_id
+        and last matching.by_tag(read, _) returned verdict
+        and read == tag
+        and match verdict {
+          :credit(id) | :displace(id, _) => id == sack_id
+          :hold(_) => false
+        }
+    }
+  }
+
   match matching.by_tag(tag, sacks_on(edit tx, books, load_id)) {
     :credit(sack_id) => credit(edit tx, books, count_id, sack_id, :tag)
     :displace(sack_id, guess_id) => {
@@ -21,6 +35,9 @@ pub fn place_new_count(edit tx: Tx, books: Books, load_id: Int, count_id: Int, t
 
 // Assigns an untagged count, if the load has come down to that and one missing sack.
 pub fn narrow_down(edit tx: Tx, books: Books, load_id: Int) {
+  // It can't pass a guess off as a tag's or an operator's match, which have fewer checks.
+  claim before credit(_, _, _, _, reason) { reason == :only_missing_sack }
+
   held =
     tx.all<Held>("select * from {books.counts()} where load_id = {load_id} and status = 'held'")
   if held.is_empty() { return }
