@@ -1,5 +1,6 @@
 // Runs generated days on the server and on a plain model, and compares them. The model has no
 // ledger. It only knows which count is whose now, and what everyone should have got in all.
+import json
 import keys
 import server/scenarios
 import ./harness { Network, admin, assign_count, bottle, can, close_books, with_network }
@@ -11,10 +12,13 @@ type CountIndex = Int where 0 <= it <= 3
 type Few = Int where 1 <= it <= 150
 type TagRead = right | torn_off | from_other_load | unknown
 
+// What a center finds in a sack. Cola and Beer each sell both kinds of container.
+data Found { cola_cans: Few, cola_bottles: Few?, beer_cans: Few?, beer_bottles: Few? }
+
 type Action =
-  | count(SackIndex, TagRead, Few)
-  | count_tagged(SackIndex, Few)  // These two are cases of their own to be drawn more often.
-  | count_untagged(SackIndex, Few)
+  | count(SackIndex, TagRead, Found)
+  | count_tagged(SackIndex, Found)  // These two are cases of their own to be drawn more often.
+  | count_untagged(SackIndex, Found)
   | assign(CountIndex, SackIndex)
   | release(CountIndex)
   | void(CountIndex)
@@ -22,20 +26,48 @@ type Action =
   | close
 
 // Each sack is declared as 100 cans by a new shop, so it's advanced 1250 cents.
-data ModelSack { shop: Int, load: Int, is_deducted: Bool = false, is_written_off: Bool = false }
+data ModelSack {
+  shop: Int,
+  load: Int,
+  is_deducted: Bool = false,
+  written_off_in: Int? = none,  // the closing that follows its write-off
+}
+
+// A producer, a container type and a quantity.
+type Line = (Int, Int, Int)
 
 data ModelCount {
   load: Int,
   tag: Text?,
-  cola_cents: Int,
-  beer_cents: Int,
+  lines: List<Line>,
   sack: Int? = none,
   is_guess: Bool = false,
   was_taken_back: Bool = false,
   is_void: Bool = false,
 }
 
-data Model { sacks: List<ModelSack>, counts: List<ModelCount> = [] }
+fn deposit_of(kind: Int) -> Int {
+  if kind == can { 25 } else { 8 }
+}
+
+fn ModelCount.cents(self) -> Int { @lines.sum(line => line.2 * deposit_of(line.1)) }
+fn ModelCount.is_held(self) -> Bool { @sack is none and not @is_void }
+
+// What a shop has had in all, and what it owes.
+data Account { advanced: Int = 0, credited: Int = 0, deducted: Int = 0, debt: Int = 0 }
+
+data Model {
+  sacks: List<ModelSack>,
+  counts: List<ModelCount> = [],
+  next_closing: Int = 1,
+
+  // As of the last closing: each shop's account, and each producer's containers of each type.
+  accounts: Map<Int, Account> = Map(),
+  billed: Map<(Int, Int), Int> = Map(),
+
+  // Each path that shows a part of a past closing, and what it showed then.
+  papers: Map<Text, Text> = Map(),
+}
 
 fn Model.count_of(self, sack: Int) -> Int? { @counts.find_where(count => count.sack == sack) }
 
@@ -57,7 +89,7 @@ fn Model.narrow(edit self, load: Int) {
   }
 
   for i, count in @counts {
-    if count.load == load and count.sack is none and not count.is_void { open.push(i) }
+    if count.load == load and count.is_held() { open.push(i) }
   }
 
   if missing.size != 1 or open.size != 1 { return }
@@ -66,7 +98,7 @@ fn Model.narrow(edit self, load: Int) {
   @give(open[0], missing[0], is_guess: true)
 }
 
-fn Model.report(edit self, net: Network, sack: Int, read: TagRead, cans: Int) {
+fn Model.report(edit self, net: Network, sack: Int, read: TagRead, found: Found) {
   load = if read == :from_other_load { 3 - @sacks[sack].load } else { @sacks[sack].load }
   tag: Text? = match read {
     :right | :from_other_load => "S-{sack}"
@@ -74,10 +106,16 @@ fn Model.report(edit self, net: Network, sack: Int, read: TagRead, cans: Int) {
     :unknown => "X"
   }
 
-  lines = [(net.cola.id, can, cans), (net.beer.id, bottle, 3)]
+  all_lines: List<Line> = [
+    (net.cola.id, can, found.cola_cans),
+    (net.cola.id, bottle, found.cola_bottles else 0),
+    (net.beer.id, can, found.beer_cans else 0),
+    (net.beer.id, bottle, found.beer_bottles else 0),
+  ]
+  lines = all_lines.filter(line => line.2 > 0)
   expect net.center.report(load, "r{@counts.size}", tag, lines).status() == 201
 
-  @counts.push(ModelCount { load, tag, cola_cents: cans * 25, beer_cents: 24 })
+  @counts.push(ModelCount { load, tag, lines })
   if read == :right {
     if @count_of(sack) is some(earlier) and @counts[earlier].is_guess { @take_back(earlier) }
     if @count_of(sack) is none { @give(@counts.size - 1, sack) }
@@ -88,11 +126,11 @@ fn Model.report(edit self, net: Network, sack: Int, read: TagRead, cans: Int) {
 
 fn Model.act(edit self, net: Network, action: Action) {
   match action {
-    :count(sack, read, cans) => @report(net, sack, read, cans)
-    :count_tagged(sack, cans) => @report(net, sack, :right, cans)
-    :count_untagged(sack, cans) => @report(net, sack, :torn_off, cans)
+    :count(sack, read, found) => @report(net, sack, read, found)
+    :count_tagged(sack, found) => @report(net, sack, :right, found)
+    :count_untagged(sack, found) => @report(net, sack, :torn_off, found)
     :assign(count, sack) => {
-      is_held = @counts.get(count) is some(found) and found.sack is none and not found.is_void
+      is_held = @counts.get(count) is some(known) and known.is_held()
       is_allowed = is_held and @count_of(sack) is none
       expect (assign_count(count + 1, sack + 1).status() == 200) == is_allowed
       if is_allowed {
@@ -102,7 +140,7 @@ fn Model.act(edit self, net: Network, action: Action) {
       }
     }
     :release(count) => {
-      is_allowed = @counts.get(count) is some(found) and found.sack is not none
+      is_allowed = @counts.get(count) is some(known) and known.sack is not none
       expect (admin().delete("/counts/{count + 1}/assignment").status() == 200) == is_allowed
       if is_allowed { @take_back(count) }
     }
@@ -119,7 +157,7 @@ fn Model.act(edit self, net: Network, action: Action) {
       expect (admin().post("/sacks/{sack + 1}/write-off", "").status() == 200) == is_allowed
       if is_allowed {
         @sacks[sack].is_deducted = true
-        @sacks[sack].is_written_off = true
+        @sacks[sack].written_off_in = @sacks[sack].written_off_in else @next_closing
       }
     }
     :close => @close(net)
@@ -130,37 +168,108 @@ fn column(page: scenarios.Reply, name: Str) -> List<Int> {
   List.filled_by(page.int_at("items.size"), i => page.int_at("items.{i}.{name}"))
 }
 
-fn Model.close(self, net: Network) {
-  id = close_books().int_at("id")
+// Returns each item's fields, with spaces between them.
+fn rows_of(page: scenarios.Reply, names: [Str]) -> List<Text> {
+  List.filled_by(page.int_at("items.size"), i => {
+    names.map(name => page.json_at("items.{i}.{name}")).join(" ")
+  })
+}
+
+fn Model.read_paper(edit self, path: Str) -> scenarios.Reply {
+  reply = admin().get(path)
+  @papers[path] = reply.body
+  reply
+}
+
+fn Model.close(edit self, net: Network) {
+  closing = close_books()
+  expect closing.int_at("id") == @next_closing
+  expect closing.int_at("held_counts") == @counts.count(count => count.is_held())
+  @check_settlements(net)
+  @check_invoices(net)
+  @check_uncounted_sacks()
+  @next_closing += 1
+}
+
+fn Model.check_settlements(edit self, net: Network) {
+  page = @read_paper("/settlements?closing_id={@next_closing}")
   for shop in [net.ann, net.bo] {
-    var earned = 0, deducted = 0
+    var now = Account {}, earned = 0
     for i, sack in @sacks {
       if sack.shop != shop.id { continue }
-      if sack.is_deducted { deducted += 1250 } else { earned += 1250 }
-      if @count_of(i) is some(at) { earned += @counts[at].cola_cents + @counts[at].beer_cents }
+      counted = @count_of(i).map(at => @counts[at].cents()) else 0
+      now.advanced += 1250
+      now.credited += counted
+      if sack.is_deducted { now.deducted += 1250 }
+      earned += if sack.is_deducted { counted } else { 1250 }
     }
 
-    settlements = shop.client.get("/settlements")
-    expect column(settlements, "payout_cents").sum()
-        - settlements.int_at("items.0.debt_after_cents")
+    before = copy @accounts.get(shop.id) else Account {}
+    (advanced, credited, deducted) = (
+      now.advanced - before.advanced,
+      now.credited - before.credited,
+      now.deducted - before.deducted,
+    )
+    balance = advanced + credited - deducted - before.debt
+    now.debt = max(-balance, 0)
+
+    // A shop with no settlement reads as zeros.
+    row = column(page, "shop_id").find(shop.id)
+    settled = ["advanced", "credited", "deducted", "debt_before", "payout", "debt_after"].map(
+      name => { row.map(at => page.int_at("items.{at}.{name}_cents")) else 0 }
+    )
+    expect settled == [advanced, credited, deducted, before.debt, max(balance, 0), now.debt]
+
+    // In all, it has had what was counted, and the advances on the sacks that are still missing.
+    expect column(shop.client.get("/settlements?limit=100"), "payout_cents").sum() - now.debt
       == earned
-    expect column(settlements, "deducted_cents").sum() == deducted
+    @accounts[shop.id] = now
   }
+}
 
-  matched = @counts.filter(count => count.sack is not none)
-  expect column(net.cola.client.get("/invoices"), "total_cents").sum()
-    == matched.sum(count => count.cola_cents)
-  expect column(net.beer.client.get("/invoices"), "total_cents").sum()
-    == matched.sum(count => count.beer_cents)
+fn Model.check_invoices(edit self, net: Network) {
+  credited = @counts.filter(count => count.sack is not none).flat_map(count => count.lines)
+  for producer in [net.cola, net.beer] {
+    var lines = List<Text>(), total = 0
+    for kind in [can, bottle] {
+      in_all = credited.filter(line => line.0 == producer.id and line.1 == kind).sum(line => line.2)
+      quantity = in_all - (@billed.get((producer.id, kind)) else 0)
+      @billed[(producer.id, kind)] = in_all
+      if quantity == 0 { continue }
 
-  listed = column(admin().get("/closings/{id}/uncounted-sacks"), "sack_id")
-  for i, sack in @sacks {
-    if @count_of(i) is not none {
-      expect not listed.has(i + 1)
-    } else if not sack.is_written_off {
-      expect listed.has(i + 1)
+      cents = quantity * deposit_of(kind)
+      total += cents
+      lines.push(
+        json.object()
+          .put("container_type_id", kind)
+          .put("quantity", quantity)
+          .put("deposit_cents", deposit_of(kind))
+          .put("cents", cents)
+          .finish()
+      )
+    }
+
+    ids = column(producer.client.get("/invoices?closing_id={@next_closing}"), "id")
+    expect ids.size == if lines.is_empty() { 0 } else { 1 }
+    for id in ids {
+      invoice = @read_paper("/invoices/{id}")
+      expect invoice.json_at("lines") == "[{lines.join(",")}]"
+      expect invoice.int_at("total_cents") == total
     }
   }
+}
+
+fn Model.check_uncounted_sacks(edit self) {
+  var expected = List<Text>()
+  for i, sack in @sacks {
+    is_given_up = sack.written_off_in is some(closing) and closing < @next_closing
+    if @count_of(i) is none and not is_given_up {
+      expected.push("{i + 1} {sack.written_off_in is not none}")
+    }
+  }
+
+  page = @read_paper("/closings/{@next_closing}/uncounted-sacks?limit=100")
+  expect rows_of(page, ["sack_id", "is_written_off"]) == expected
 }
 
 test "the server agrees with a plain model" (actions: [Action; 30]) {
@@ -181,5 +290,6 @@ test "the server agrees with a plain model" (actions: [Action; 30]) {
     }
 
     model.close(net)
+    for path, body in model.papers { expect admin().get(path).body == body }
   })
 }
