@@ -33,6 +33,8 @@ SPEC.md is a brief, so these were decided here. Each is for the owner to confirm
 - A container type's deposit never changes. A new deposit is a new type.
 - A sack has to be declared before its pickup. If a center finds one that wasn't, the shop declares it
   afterward and an operator assigns the count. A sack with no recorded pickup gets no advance.
+- A shop's last counted sacks go by when their counts were reported. A count that's released or voided
+  leaves its record, and advances that it has already affected stay as they were.
 - A center's `reference` is used once, even if its count is voided, so a recount needs a new one.
 - A count may have no lines. Containers that have no producer carry no deposit, and are left out.
 - A count whose tag isn't on its load, or has been counted, is held. While it is, no untagged count on

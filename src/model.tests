@@ -3,33 +3,52 @@
 import json
 import keys
 import server/scenarios
-import ./harness { Network, admin, assign_count, bottle, can, close_books, with_network }
+import ./harness { Network, Party, admin, assign_count, bottle, can, close_books, with_network }
 
 with scenarios, Keys, keys.KeyChecks = harness.secrets()
 
-type SackIndex = Int where 0 <= it <= 4
-type CountIndex = Int where 0 <= it <= 3
+// An action names a sack or a count by how many newer ones there are. There may be no such one.
+type SackAge = Int where 0 <= it <= 4
+type CountAge = Int where 0 <= it <= 3
 type Few = Int where 1 <= it <= 150
 type TagRead = right | torn_off | from_other_load | unknown
 
 // What a center finds in a sack. Cola and Beer each sell both kinds of container.
 data Found { cola_cans: Few, cola_bottles: Few?, beer_cans: Few?, beer_bottles: Few? }
 
+// What centers and operators do.
 type Action =
-  | count(SackIndex, TagRead, Found)
-  | count_tagged(SackIndex, Found)  // These two are cases of their own to be drawn more often.
-  | count_untagged(SackIndex, Found)
-  | assign(CountIndex, SackIndex)
-  | release(CountIndex)
-  | void(CountIndex)
-  | write_off(SackIndex)
+  | count(SackAge, TagRead, Found)
+  | count_tagged(SackAge, Found)  // These two are cases of their own to be drawn more often.
+  | count_untagged(SackAge, Found)
+  | assign(CountAge, SackAge)
+  | release(CountAge)
+  | void(CountAge)
+  | write_off(SackAge)
   | close
 
-// Each sack is declared as 100 cans by a new shop, so it's advanced 1250 cents.
+type Shop = ann | bo
+
+// What shops and drivers do. A sack is declared as a number of cans.
+type Errand =
+  | declare(Shop, Few)
+  | withdraw(SackAge)
+  | pick_up(SackAge)
+  | hand_over(Shop, Few)  // It's declared and picked up.
+  | deliver
+
+type Step = action(Action) | errand(Errand)
+
+// A sack's or a count's id is one more than its place in the model's list.
 data ModelSack {
-  shop: Int,
-  load: Int,
+  shop: Shop,
+  tag: Text,
+  declared: Int,
+  load: Int? = none,
+  advance: Int = 0,
   is_deducted: Bool = false,
+  was_credited: Bool = false,
+  is_withdrawn: Bool = false,
   written_off_in: Int? = none,  // the closing that follows its write-off
 }
 
@@ -57,8 +76,10 @@ fn ModelCount.is_held(self) -> Bool { @sack is none and not @is_void }
 data Account { advanced: Int = 0, credited: Int = 0, deducted: Int = 0, debt: Int = 0 }
 
 data Model {
-  sacks: List<ModelSack>,
+  sacks: List<ModelSack> = [],
   counts: List<ModelCount> = [],
+  last_load: Int = 0,
+  is_last_load_open: Bool = false,
   next_closing: Int = 1,
 
   // As of the last closing: each shop's account, and each producer's containers of each type.
@@ -69,12 +90,100 @@ data Model {
   papers: Map<Text, Text> = Map(),
 }
 
+fn Shop.party(self, net: Network) -> Party {
+  if self == :ann { net.ann } else { net.bo }
+}
+
+fn Model.sack_at(self, age: SackAge) -> Int { @sacks.size - 1 - age }
+fn Model.count_at(self, age: CountAge) -> Int { @counts.size - 1 - age }
+
 fn Model.count_of(self, sack: Int) -> Int? { @counts.find_where(count => count.sack == sack) }
+
+fn Model.is_uncounted(self, sack: Int) -> Bool {
+  @sacks.get(sack) is some(known) and not known.is_withdrawn and @count_of(sack) is none
+}
+
+fn Model.is_in_shop(self, sack: Int) -> Bool { @is_uncounted(sack) and @sacks[sack].load is none }
+
+fn Model.is_missing(self, sack: Int) -> Bool {
+  @is_uncounted(sack) and @sacks[sack].load is not none
+}
+
+// ## Shops and drivers
+
+// It takes the first free tag, so a withdrawn sack's is used again.
+fn Model.declare(edit self, net: Network, shop: Shop, cans: Int) {
+  var number = 0
+  while @sacks.any(sack => sack.tag == "S-{number}" and not sack.is_withdrawn) { number += 1 }
+  expect shop.party(net).declare("S-{number}", cans).int_at("id") == @sacks.size + 1
+  @sacks.push(ModelSack { shop, tag: "S-{number}", declared: cans * 25 })
+}
+
+// This is README.md's formula, on the shop's last ten counts.
+fn Model.advance_on(self, sack: ModelSack) -> Int {
+  var past = List<(Int, Int)>()
+  for count in @counts {
+    if count.sack is some(at) and @sacks[at].shop == sack.shop {
+      past.push((@sacks[at].declared, min(@sacks[at].declared, count.cents())))
+    }
+  }
+
+  if past.is_empty() { return sack.declared / 2 }
+  latest = past.last_items(10)
+  share = sack.declared * latest.sum(pair => pair.1) / latest.sum(pair => pair.0)
+  if past.size < 3 { min(share, sack.declared / 2) } else { share }
+}
+
+fn Model.open_load(edit self, net: Network) {
+  if not @is_last_load_open { @last_load = net.open_load() }
+  @is_last_load_open = true
+}
+
+fn Model.deliver(edit self, net: Network) {
+  @open_load(net)
+  expect net.driver.deliver(@last_load).status() == 200
+  @is_last_load_open = false
+}
+
+fn Model.pick_up(edit self, net: Network, at: Int) {
+  sack = copy @sacks.get(at) else return
+  if sack.is_withdrawn { return }  // Its tag may be another sack's by now.
+
+  @open_load(net)
+  status = net.driver.pick_up(@last_load, sack.shop.party(net), sack.tag).status()
+  expect status == if @is_in_shop(at) { 201 } else { 409 }
+  if @is_in_shop(at) {
+    @sacks[at].advance = @advance_on(sack)
+    @sacks[at].load = @last_load
+  }
+}
+
+fn Model.run_errand(edit self, net: Network, errand: Errand) {
+  match errand {
+    :declare(shop, cans) => @declare(net, shop, cans)
+    :withdraw(age) => {
+      sack = @sack_at(age)
+      is_allowed = @is_in_shop(sack) and not @sacks[sack].was_credited
+      shop = @sacks.get(sack)?.shop else :ann
+      expect (shop.party(net).client.delete("/sacks/{sack + 1}").status() == 204) == is_allowed
+      if is_allowed { @sacks[sack].is_withdrawn = true }
+    }
+    :pick_up(age) => @pick_up(net, @sack_at(age))
+    :hand_over(shop, cans) => {
+      @declare(net, shop, cans)
+      @pick_up(net, @sack_at(0))
+    }
+    :deliver => @deliver(net)
+  }
+}
+
+// ## Centers and operators
 
 fn Model.give(edit self, count: Int, sack: Int, is_guess: Bool = false) {
   @counts[count].sack = sack
   @counts[count].is_guess = is_guess
-  @sacks[sack].is_deducted = true
+  @sacks[sack].was_credited = true
+  @sacks[sack].is_deducted = @sacks[sack].load is not none
 }
 
 fn Model.take_back(edit self, count: Int) {
@@ -94,14 +203,22 @@ fn Model.narrow(edit self, load: Int) {
 
   if missing.size != 1 or open.size != 1 { return }
   if @counts[open[0]].tag is not none or @counts[open[0]].was_taken_back { return }
-  if @counts.any(count => count.tag == "S-{missing[0]}") { return }
+  if @counts.any(count => count.tag == @sacks[missing[0]].tag) { return }
   @give(open[0], missing[0], is_guess: true)
 }
 
-fn Model.report(edit self, net: Network, sack: Int, read: TagRead, found: Found) {
-  load = if read == :from_other_load { 3 - @sacks[sack].load } else { @sacks[sack].load }
+// A sack that has no pickup turns up on the latest load.
+fn Model.report(edit self, net: Network, age: SackAge, read: TagRead, found: Found) {
+  sack = copy @sacks.get(@sack_at(age)) else return
+  var load = sack.load else max(@last_load, 1)
+  if read == :from_other_load {
+    load = if load > 1 { load - 1 } else { 2 }
+  }
+
+  while load > @last_load or (load == @last_load and @is_last_load_open) { @deliver(net) }
+
   tag: Text? = match read {
-    :right | :from_other_load => "S-{sack}"
+    :right | :from_other_load => sack.tag
     :torn_off => none
     :unknown => "X"
   }
@@ -116,9 +233,9 @@ fn Model.report(edit self, net: Network, sack: Int, read: TagRead, found: Found)
   expect net.center.report(load, "r{@counts.size}", tag, lines).status() == 201
 
   @counts.push(ModelCount { load, tag, lines })
-  if read == :right {
-    if @count_of(sack) is some(earlier) and @counts[earlier].is_guess { @take_back(earlier) }
-    if @count_of(sack) is none { @give(@counts.size - 1, sack) }
+  if @sacks.find_where(each => each.tag == tag and each.load == load) is some(at) {
+    if @count_of(at) is some(earlier) and @counts[earlier].is_guess { @take_back(earlier) }
+    if @count_of(at) is none { @give(@counts.size - 1, at) }
   }
 
   @narrow(load)
@@ -126,34 +243,37 @@ fn Model.report(edit self, net: Network, sack: Int, read: TagRead, found: Found)
 
 fn Model.act(edit self, net: Network, action: Action) {
   match action {
-    :count(sack, read, found) => @report(net, sack, read, found)
-    :count_tagged(sack, found) => @report(net, sack, :right, found)
-    :count_untagged(sack, found) => @report(net, sack, :torn_off, found)
-    :assign(count, sack) => {
+    :count(age, read, found) => @report(net, age, read, found)
+    :count_tagged(age, found) => @report(net, age, :right, found)
+    :count_untagged(age, found) => @report(net, age, :torn_off, found)
+    :assign(count_age, sack_age) => {
+      (count, sack) = (@count_at(count_age), @sack_at(sack_age))
       is_held = @counts.get(count) is some(known) and known.is_held()
-      is_allowed = is_held and @count_of(sack) is none
+      is_allowed = is_held and @is_uncounted(sack)
       expect (assign_count(count + 1, sack + 1).status() == 200) == is_allowed
       if is_allowed {
         @give(count, sack)
         @narrow(@counts[count].load)
-        @narrow(@sacks[sack].load)
+        if @sacks[sack].load is some(load) { @narrow(load) }
       }
     }
-    :release(count) => {
+    :release(age) => {
+      count = @count_at(age)
       is_allowed = @counts.get(count) is some(known) and known.sack is not none
       expect (admin().delete("/counts/{count + 1}/assignment").status() == 200) == is_allowed
       if is_allowed { @take_back(count) }
     }
-    :void(count) => {
-      expect (admin().post("/counts/{count + 1}/void", "").status() == 200)
-        == (count < @counts.size)
-      if count < @counts.size {
+    :void(age) => {
+      count = @count_at(age)
+      expect (admin().post("/counts/{count + 1}/void", "").status() == 200) == (count >= 0)
+      if count >= 0 {
         @take_back(count)
         @counts[count].is_void = true
       }
     }
-    :write_off(sack) => {
-      is_allowed = @count_of(sack) is none
+    :write_off(age) => {
+      sack = @sack_at(age)
+      is_allowed = @is_missing(sack)
       expect (admin().post("/sacks/{sack + 1}/write-off", "").status() == 200) == is_allowed
       if is_allowed {
         @sacks[sack].is_deducted = true
@@ -163,6 +283,8 @@ fn Model.act(edit self, net: Network, action: Action) {
     :close => @close(net)
   }
 }
+
+// ## Closings
 
 fn column(page: scenarios.Reply, name: Str) -> List<Int> {
   List.filled_by(page.int_at("items.size"), i => page.int_at("items.{i}.{name}"))
@@ -193,15 +315,16 @@ fn Model.close(edit self, net: Network) {
 
 fn Model.check_settlements(edit self, net: Network) {
   page = @read_paper("/settlements?closing_id={@next_closing}")
-  for shop in [net.ann, net.bo] {
+  for which in Shop.all {
+    shop = which.party(net)
     var now = Account {}, earned = 0
     for i, sack in @sacks {
-      if sack.shop != shop.id { continue }
+      if sack.shop != which { continue }
       counted = @count_of(i).map(at => @counts[at].cents()) else 0
-      now.advanced += 1250
+      now.advanced += sack.advance
       now.credited += counted
-      if sack.is_deducted { now.deducted += 1250 }
-      earned += if sack.is_deducted { counted } else { 1250 }
+      if sack.is_deducted { now.deducted += sack.advance }
+      earned += if @is_missing(i) and not sack.is_deducted { sack.advance } else { counted }
     }
 
     before = copy @accounts.get(shop.id) else Account {}
@@ -263,7 +386,7 @@ fn Model.check_uncounted_sacks(edit self) {
   var expected = List<Text>()
   for i, sack in @sacks {
     is_given_up = sack.written_off_in is some(closing) and closing < @next_closing
-    if @count_of(i) is none and not is_given_up {
+    if @is_missing(i) and not is_given_up {
       expected.push("{i + 1} {sack.written_off_in is not none}")
     }
   }
@@ -272,24 +395,85 @@ fn Model.check_uncounted_sacks(edit self) {
   expect rows_of(page, ["sack_id", "is_written_off"]) == expected
 }
 
-test "the server agrees with a plain model" (actions: [Action; 30]) {
-  set_time_limit(120s)
+// ## Tests
+
+fn Model.check_sacks(self) {
+  var expected = List<Text>()
+  for i, sack in @sacks {
+    count_id = @count_of(i).map(at => "{at + 1}") else "null"
+    if not sack.is_withdrawn { expected.push("{i + 1} {count_id} {sack.advance}") }
+  }
+
+  expect rows_of(admin().get("/sacks?limit=100"), ["id", "count_id", "advance_cents"]) == expected
+}
+
+// The opening is only compared at its end, to save time.
+fn play(opening: [Step], steps: [Step]) {
   with_network(net => {
-    (ann, bo) = (net.ann, net.bo)
-    _ = net.haul([(ann, "S-0", 100), (bo, "S-1", 100)])
-    _ = net.haul([(ann, "S-2", 100), (bo, "S-3", 100), (bo, "S-4", 100)])
-    places = [(ann.id, 1), (bo.id, 1), (ann.id, 2), (bo.id, 2), (bo.id, 2)]
-    var model = Model { sacks: places.map(((shop, load)) => ModelSack { shop, load }) }
-    for action in actions {
-      model.act(net, action)
-      sacks = admin().get("/sacks")
-      for i in 0..5 {
-        expected = model.count_of(i).map(at => "{at + 1}") else "null"
-        expect sacks.json_at("items.{i}.count_id") == expected
+    var model = Model {}
+    for i, step in opening + steps {
+      match step {
+        :action(action) => model.act(net, action)
+        :errand(errand) => model.run_errand(net, errand)
       }
+
+      if i + 1 >= opening.size { model.check_sacks() }
     }
 
     model.close(net)
     for path, body in model.papers { expect admin().get(path).body == body }
   })
+}
+
+test "the server agrees with a plain model on two loads of sacks" (actions: [Action; 30]) {
+  set_time_limit(5m)
+  hauls: List<Errand> = [
+    :hand_over(:ann, 100),
+    :hand_over(:bo, 100),
+    :deliver,
+    :hand_over(:ann, 100),
+    :hand_over(:bo, 100),
+    :hand_over(:bo, 100),
+    :deliver,
+  ]
+  play(hauls.map(errand => Step.errand(errand)), actions.map(action => Step.action(action)))
+}
+
+// Each of Ann's past sacks is declared and counted differently, so that it matters which are used.
+fn past_sacks(how_many: Int) -> List<Step> {
+  var steps = List<Step>()
+  for i in 0..how_many {
+    found = Found { cola_cans: 20 + 9 * i, cola_bottles: none, beer_cans: none, beer_bottles: none }
+    steps.push(:errand(:hand_over(:ann, 140 - 5 * i)))
+    steps.push(:action(:count_tagged(0, found)))
+  }
+
+  steps
+}
+
+// A new shop, one that's only just trusted, and one whose oldest sack no longer matters.
+table Record | sacks: Int {
+  new        | 0
+  trusted    | 3
+  long       | 11
+}
+
+test "the server agrees with a plain model as sacks come and go" (
+  record: Record,
+  steps: [Step; 40],
+) {
+  set_time_limit(5m)
+  play(past_sacks(record.sacks), steps)
+}
+
+test "the server agrees with a plain model when a count leaves a shop's record" {
+  (record, taken_back) = (each(Record.trusted, :long), each(Action.release(1), :void(1)))
+  pickup: Step = :errand(:hand_over(:ann, 100))
+  play(past_sacks(record.sacks), [
+    pickup,
+    :action(taken_back),
+    pickup,
+    :action(:assign(1, 0)),
+    pickup,
+  ])
 }
