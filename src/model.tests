@@ -477,3 +477,10 @@ test "the server agrees with a plain model when a count leaves a shop's record" 
     pickup,
   ])
 }
+
+test "the server agrees with a plain model when a shop's first sack is counted after its second" {
+  found = Found { cola_cans: 99, cola_bottles: none, beer_cans: none, beer_bottles: none }
+  (pickup, late_count) =
+    ([Step.errand(:hand_over(:ann, 100))], [Step.action(:count_tagged(1, found))])
+  play(pickup[..] + past_sacks(1) + late_count + past_sacks(9), pickup)
+}
