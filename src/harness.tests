@@ -63,19 +63,19 @@ pub fn add_container_types() {
   _ = admin().post("/container-types", `{"name":"bottle","deposit_cents":8}`)
 }
 
-pub fn with_network(scene: fn(Network)) {
-  with_server(() => {
-    add_container_types()
-    scene(Network {
-      ann: add_party("ann", :shop),
-      bo: add_party("bo", :shop),
-      driver: add_party("dirk", :driver),
-      center: add_party("center", :center),
-      cola: add_party("cola", :producer),
-      beer: add_party("beer", :producer),
-    })
-  })
+pub fn add_network() -> Network {
+  add_container_types()
+  Network {
+    ann: add_party("ann", :shop),
+    bo: add_party("bo", :shop),
+    driver: add_party("dirk", :driver),
+    center: add_party("center", :center),
+    cola: add_party("cola", :producer),
+    beer: add_party("beer", :producer),
+  }
 }
+
+pub fn with_network(scene: fn(Network)) { with_server(() => scene(add_network())) }
 
 data Item is json.Json { container_type_id: Int, quantity: Int }
 

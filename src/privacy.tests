@@ -1,0 +1,114 @@
+// Plays each scene in two worlds that differ only in a secret. The outsiders then call every route,
+// and have to be sent the same bytes in both.
+import keys
+import server/scenarios { TestClient }
+import server/two_worlds
+import ./harness {
+  Network, Party, add_network, admin, assign_count, bottle, can, close_books, with_server,
+}
+
+with scenarios, Keys, keys.KeyChecks = harness.secrets()
+
+fn clients(parties: [Party]) -> List<TestClient> { parties.map(party => party.client) }
+
+// The library can't make this request up, since it only works once.
+fn try_to_withdraw(sack_id: Int, parties: [Party]) {
+  for party in parties {
+    expect party.client.delete("/sacks/{sack_id}").status() is 403 | 404
+  }
+}
+
+// Gives Bo and both producers something to read. One of Bo's sacks is counted, and one is missing.
+fn trade_with_bo(net: Network, name: Str) {
+  load = net.haul([(net.bo, "{name}-1", 60), (net.bo, "{name}-2", 70)])
+  _ = net.center.report(load, name, "{name}-1", [(net.cola.id, can, 50), (net.beer.id, bottle, 9)])
+}
+
+test "no other party can tell what a shop declared or was advanced" {
+  set_time_limit(5m)
+  two_worlds.run(with_server, worlds => {
+    net = add_network()
+    outsiders = [net.bo, net.driver, net.center, net.cola]
+    _ = worlds.secretly_either(
+      owner: net.ann.client,
+      outsiders: clients(outsiders),
+      () => net.ann.declare("A-1", 100),
+      () => net.ann.declare("A-1", 9_000),
+    )
+    try_to_withdraw(1, outsiders)
+
+    // Its tag is torn off, and its count fits only one of the declarations. The other ends in debt.
+    load = net.open_load()
+    _ = (net.driver.pick_up(load, net.ann, "A-1"), net.driver.deliver(load), close_books())
+    _ = net.count(load, "r1", none, 100)
+    trade_with_bo(net, "B")
+    _ = (close_books(), net.haul([(net.ann, "A-2", 100)]), close_books())
+  })
+}
+
+test "another shop, another producer and a driver can't tell what was counted in a sack" {
+  set_time_limit(5m)
+  two_worlds.run(with_server, worlds => {
+    net = add_network()
+    outsiders = [net.bo, net.beer, net.driver]
+    load = net.haul([(net.ann, "A-1", 100), (net.bo, "B-0", 100)])
+    _ = close_books()
+    _ = worlds.secretly_either(
+      owner: net.ann.client,
+      outsiders: clients(outsiders),
+      () => net.center.report(load, "r1", "A-1", [(net.cola.id, can, 100)]),
+      () => net.center.report(load, "r1", "A-1", [(net.cola.id, can, 1), (net.cola.id, bottle, 7)]),
+    )
+    try_to_withdraw(1, outsiders)
+    trade_with_bo(net, "B")
+    _ = (close_books(), net.haul([(net.ann, "A-2", 100), (net.bo, "B-3", 100)]), close_books())
+  })
+}
+
+test "a producer can't tell which shop its containers came from" {
+  set_time_limit(5m)
+  two_worlds.run(with_server, worlds => {
+    net = add_network()
+    _ = net.count(
+      net.haul([(net.ann, "A-1", 100), (net.bo, "B-1", 10), (net.bo, "B-2", 10)]),
+      "r1",
+      none,
+      80,
+    )
+    _ = worlds.secretly_either(
+      owner: net.ann.client,
+      outsiders: [net.cola.client],
+      () => assign_count(1, 1),
+      () => assign_count(1, 2),
+    )
+    try_to_withdraw(1, [net.cola])
+    _ = close_books()
+  })
+}
+
+// Ids are numbered across the network and a tag is used once, so Bo's next declaration would tell
+// him something (NOTES.md). That's why Ann's sacks come last, and that route is left out.
+test "another shop and another producer can't read that a shop has any sacks" {
+  set_time_limit(5m)
+  two_worlds.run(
+    with_server,
+    worlds => {
+      net = add_network()
+      outsiders = [net.bo, net.beer]
+      trade_with_bo(net, "B")
+      _ = worlds.secretly(owner: net.ann.client, outsiders: clients(outsiders), () => {
+        load = net.haul([(net.ann, "A-1", 100), (net.ann, "A-2", 100), (net.ann, "A-3", 100)])
+        _ = (net.count(load, "r1", "A-1", 90), admin().post("/sacks/4/write-off", ""))
+        net.ann.declare("A-4", 100)
+      })
+
+      for sack_id in 3..=6 { try_to_withdraw(sack_id, outsiders) }
+      _ = close_books()
+      worlds.also_get([
+        "/sacks?limit=2", "/counts?limit=1", "/entries?limit=4", "/settlements?limit=1",
+        "/closings/1/uncounted-sacks?limit=1",
+      ])
+    },
+    except: ["POST /sacks"],
+  )
+}
