@@ -37,10 +37,19 @@ test "no other party can tell what a shop declared or was advanced" {
     )
     try_to_withdraw(1, outsiders)
 
-    // Its tag is torn off, and its count fits only one of the declarations. The other ends in debt.
+    // These refusals need several inputs to agree, so the library wouldn't find them.
     load = net.open_load()
-    _ = (net.driver.pick_up(load, net.ann, "A-1"), net.driver.deliver(load), close_books())
-    _ = net.count(load, "r1", none, 100)
+    expect net.bo.declare("A-1", 100).status() == 409
+    expect [net.bo, net.ann, net.ann].map(shop => net.driver.pick_up(load, shop, "A-1").status())
+      == [409, 201, 409]
+    expect net.center.report(load, "r1", "A-1", []).status() == 409
+    _ = (net.driver.deliver(load), close_books())
+
+    // Its tag is torn off, and its count fits only one of the declarations. The other ends in debt.
+    // Then the tag is read after all, twice.
+    expect net.count(load, "r1", none, 100) == "only_missing_sack"
+    expect net.count(load, "r2", "A-1", 100) == "tag"
+    expect net.count(load, "r3", "A-1", 100) == "tag_already_counted"
     trade_with_bo(net, "B")
     _ = (close_books(), net.haul([(net.ann, "A-2", 100)]), close_books())
   })
