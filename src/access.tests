@@ -2,13 +2,20 @@ import keys
 import server/access_test { Customer }
 import server/request_search
 import server/scenarios
-import ./harness { Network, add_party, admin, assign_count, close_books, with_server }
+import ./harness { Network, add_party, admin, assign_count, close_books, refusal_of, with_server }
 
 with scenarios, Keys, keys.KeyChecks = harness.secrets()
+
+// The access test knows whose a row is by its id, so each table gets ids of its own.
+const separate_ids: Sql = """
+  select setval('sack_id_seq', 1000), setval('load_id_seq', 2000), setval('sack_count_id_seq', 3000),
+    setval('entry_id_seq', 4000), setval('invoice_id_seq', 5000)
+  """
 
 fn with_container_types(scene: fn()) {
   with_server(() => {
     harness.add_container_types()
+    expect refusal_of(separate_ids) == ""
     scene()
   })
 }
@@ -17,21 +24,41 @@ fn with_container_types(scene: fn()) {
 fn set_up_customer(name: Str) -> Customer {
   (shop, producer) = (add_party("{name} shop", :shop), add_party("{name} producer", :producer))
   (driver, center) = (add_party("{name} driver", :driver), add_party("{name} center", :center))
-  net = Network { ann: shop, bo: shop, driver, center, cola: producer, beer: producer }
-  tags = [1, 2, 3, 4, 5].map(n => "{name.upper_ascii()}-{n}")
+  branch = add_party("{name} branch", :shop)
+  net = Network { ann: shop, bo: branch, driver, center, cola: producer, beer: producer }
+  tags = List.filled_by(8, n => "{name.upper_ascii()}-{n}")
 
+  // The test repeats the release and the write-off, so both have to work when this is done.
   load = net.haul([(shop, tags[0], 100), (shop, tags[1], 100), (shop, tags[2], 100)])
   _ = net.count(load, "{name} 1", tags[0], 90)
   untagged = center.report(load, "{name} 2", none, [(producer.id, harness.can, 80)]).int_at("id")
   sack = shop.client.get("/sacks?tag={tags[1]}").int_at("items.0.id")
   _ = (assign_count(untagged, sack), admin().delete("/counts/{untagged}/assignment"))
-  _ = admin().post("/sacks/{sack}/write-off", "")
+  _ = (assign_count(untagged, sack), admin().post("/sacks/{sack + 1}/write-off", ""))
+  _ = net.count(load, "{name} 3", "STRAY", 70)
+  _ = net.haul([(shop, tags[3], 100), (branch, tags[4], 100)])
 
-  // One sack is withdrawn, one waits in the shop, and one is on a load that's still open.
-  _ = shop.client.delete("/sacks/{shop.declare(tags[3], 10).int_at("id")}")
-  _ = (shop.declare(tags[3], 10), shop.declare(tags[4], 10))
-  _ = driver.pick_up(net.open_load(), shop, tags[4])
-  _ = close_books()
+  // One sack waits in the shop, one is on a load that's still open, and one will be withdrawn.
+  _ = (shop.declare(tags[5], 10), shop.declare(tags[6], 10))
+  unwanted = shop.declare(tags[7], 10).int_at("id")
+  _ = driver.pick_up(net.open_load(), shop, tags[6])
+
+  // No money may move after this, or the other customer's closing would settle it.
+  closing = close_books().int_at("id")
+
+  // The test only tries a cursor on a route where the set-up has sent one.
+  for path in [
+    "/sacks",
+    "/counts",
+    "/entries",
+    "/settlements",
+    "/closings/{closing}/uncounted-sacks",
+  ] {
+    _ = shop.client.get("{path}?after={admin().get("{path}?limit=1").text_at("next")}")
+  }
+
+  // This only works once, so the others can only try it first if it comes last.
+  _ = shop.client.delete("/sacks/{unwanted}")
   Customer {
     people: [shop.client, driver.client, center.client, producer.client],
     staff: [admin()],
@@ -65,6 +92,10 @@ test "each route keeps the parties apart" {
     :shared_input("GET /closings/:id/uncounted-sacks", "id"),
     :shared_input("POST /loads", "center_id"),
     :shared_input("POST /loads/:id/counts", "producer_id"),
+
+    // It can't make up a tag that's both valid and new. The scene on declarations, below, stands
+    // in.
+    :untested("POST /sacks"),
   ])
 }
 
@@ -76,7 +107,32 @@ test "no sequence of requests breaks a rule of the database, or gets a 500" (see
   request_search.run(with_container_types, seed, set_up_customer, requests: 300)
 }
 
-// The tests above can't try these, since they only work once or need a second page.
+test "only a shop declares a sack, and only as its own" {
+  harness.with_network(net => {
+    body = `{"tag":"A-1","contents":[{"container_type_id":1,"quantity":10}]}`
+    expect scenarios.anonymous().post("/sacks", body).status() == 401
+    expect harness.with_token("forger", "0".repeat(64)).post("/sacks", body).status() == 401
+    for other in [net.driver.client, net.center.client, net.cola.client, admin()] {
+      expect other.post("/sacks", body).status() == 403
+    }
+
+    for_bo = body.replace(`{"tag"`, "\{\"shop_id\":{net.bo.id},\"tag\"")
+    expect net.ann.client.post("/sacks", for_bo).status() == 400
+
+    sack = net.ann.client.with_header("idempotency-key", "1").post("/sacks", body)
+    expect sack.int_at("shop_id") == net.ann.id
+
+    // Neither her tag nor her key lets Bo see her sack or replace it.
+    for bo in [net.bo.client, net.bo.client.with_header("idempotency-key", "1")] {
+      expect bo.post("/sacks", body).body
+        == `{"error":"That tag has been used.","code":"tag_taken"}`
+    }
+
+    expect admin().get("/sacks").json_at("items") == "[{sack.body}]"
+  })
+}
+
+// The generated tests can't try all of this, since these requests only work once.
 test "a sack is only withdrawn by its shop or an operator, and only picked up by a driver" {
   harness.with_network(net => {
     _ = net.ann.declare("A-1", 10)
