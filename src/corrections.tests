@@ -113,3 +113,29 @@ test "when two operators give one count to two sacks at once, one shop is credit
     expect [net.ann, net.bo].count(shop => shop.entries().contains("credit")) == 1
   })
 }
+
+test "a sack that's counted, written off and closed at once is deducted once, and listed until then" {
+  with_network(net => {
+    load = net.haul([(net.ann, "A-1", 100)])
+    var statuses = List<Int>()
+    simulate(only: [], () => {
+      statuses = tasks.map_index(3, i => match i {
+        0 => net.center.report(load, "r1", "A-1", [(net.cola.id, harness.can, 90)]).status()
+        1 => admin().post("/sacks/1/write-off", "").status()
+        else => harness.close_books().status()
+      })
+    })
+
+    // The write-off is refused if the count came first.
+    expect (statuses, net.ann.entries()) is (
+      [201, 409, 201],
+      "advance 1250, credit 2250, deduction -1250",
+    ) | ([201, 200, 201], "advance 1250, deduction -1250, credit 2250")
+
+    first = admin().get("/closings")
+    expect (first.int_at("items.0.uncounted_sacks"), first.int_at("items.0.credited_cents")) is (
+      1,
+      0,
+    ) | (0, 2250)
+  })
+}

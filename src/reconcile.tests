@@ -65,3 +65,24 @@ test "counts that arrive together still narrow the load down" {
     expect net.ann.entries() == "advance 1250, credit 1250, deduction -1250"
   })
 }
+
+test "a pickup that races the delivery and an untagged count is a candidate, or is refused" {
+  with_network(net => {
+    load = net.open_load()
+    _ = (
+      net.ann.declare("A-1", 100),
+      net.bo.declare("B-1", 100),
+      net.driver.pick_up(load, net.ann, "A-1"),
+    )
+    var outcomes = List<Text>()
+    simulate(only: [], () => {
+      outcomes = tasks.map_index(2, i => {
+        if i == 0 { return "{net.driver.pick_up(load, net.bo, "B-1").status()}" }
+        _ = net.center.deliver(load)
+        net.count(load, "r1", none, 90)
+      })
+    })
+
+    expect outcomes.join(" ") is "201 untagged" | "409 only_missing_sack"
+  })
+}
