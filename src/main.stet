@@ -23,7 +23,31 @@ import ./matching
 import ./reconcile
 import ./sacks
 
-// These hold for every route, and tie the proved decisions to the calls that save them.
+// These claims hold for every route.
+
+// A write locks the books before it reads them, or it could act on a row that has since changed.
+// `Books` is the only other way to these tables. This names each handler that locks, and not
+// `db.change`, since that may run a handler again.
+claim before access.lock_books(_) inside sacks.declare,
+    sacks.withdraw,
+    loads.open_load,
+    loads.record_pickup,
+    loads.deliver,
+    counts.report,
+    corrections.assign,
+    corrections.release,
+    corrections.void,
+    corrections.write_off,
+    closings.close {
+  not (access.sacks_seen_by called
+    or access.loads_seen_by called
+    or access.counts_seen_by called
+    or access.entries_seen_by called
+    or access.settlements_seen_by called
+    or access.invoices_seen_by called
+    or access.all_closings called
+    or access.has_closing called)
+}
 
 // Only a count's tag, elimination or an operator matches it to a sack.
 claim never uses reconcile.credit except [
