@@ -15,6 +15,11 @@ SPEC.md is a brief, so these were decided here. Each is for the owner to confirm
    outstanding advances, so one with a good record is advanced in full on a sudden large declaration.
 5. **Who pays for a count that belongs to no known sack?** Nobody, until it's matched. Billing its
    producers first would bill containers that no shop is credited for.
+6. **May a party tell how busy the network is?** Ids are numbered across the network, so the gaps
+   between a party's own show how many sacks, counts, entries or invoices the others have in all. A
+   tag is used once across it, so a shop that declares one learns whether it's taken, and a driver
+   learns whether a shop has declared a tag. None of that shows any contents or money, so rule 7 is
+   taken to allow it.
 
 ## Rules that must always hold
 1. Every container that I'm credited for is billed to one producer, at the same deposit, and nobody

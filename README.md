@@ -85,7 +85,9 @@ repeated with the same `Idempotency-Key` header is done once, apart from issuing
 Everyone but an operator reaches only their own rows. `GET /healthz` needs no token.
 
 ## What's proved, checked and tested
-**Proved,** of the functions that decide. The SQL that feeds them and saves their answers is only tested.
+The numbers are those of the rules in NOTES.md.
+
+**Proved,** of the functions that decide:
 - A sack is worth each line's quantity times its deposit.
 - An advance follows the formula above for the history that was found, and is never more than was
   declared.
@@ -98,15 +100,46 @@ Everyone but an operator reaches only their own rows. `GET /healthz` needs no to
 - A settlement's payout less its new debt is what the shop earned less its old debt. Neither is
   negative, and a shop that's left in debt isn't paid.
 
-**Checked by the database at each commit:**
-- A count has at most one sack, a sack at most one advance and one deduction, and the entries of each
-  add up.
-- A closing bills the producers just what it credits the shops, and pays or carries all of its entries.
-- A deposit, an entry, a settlement or an invoice is never edited, and no entry joins a past closing.
+**Proved,** of every route (src/main.stet and src/reconcile.stet):
+- The functions that save an automatic match and an advance are given what was just decided above.
+  The only other caller of the first is the operator's route for assigning a count.
+- A write that locks the books hasn't read a sack, a load, a count or any money before it does.
 
-**Only tested:** which producer is billed for what, the list of uncounted sacks, who may see what,
-and races, retries and crashes. src/model.tests compares the server with a plain model, and
-test/full_load.py takes the largest load through two copies of the built program.
+The proofs stop at the SQL. They don't say that a query finds the right rows, or that a statement
+saves what it's given.
+
+**Checked by the database at each commit,** whoever writes (src/database.stet):
+1. A count has at most one sack, which is credited just what the count's lines are worth. For each
+   producer, container type and deposit, a closing bills just the containers that were credited
+   since the last one, less those taken back. An invoice is the sum of its lines.
+2. A sack has an advance just if it was picked up. That's deducted once and in full, not before the
+   sack has had a count or been written off, and it's never outstanding while the sack is counted or
+   written off.
+3. An untagged count is only matched automatically to the last missing sack on its own load, when no
+   other count there is held and that sack's tag has never been read. A tagged one is only matched
+   automatically to the sack on its load that has its tag. The database takes the server's word that
+   a match was an operator's.
+4. An advance is no more than was declared. Each shop with an entry or a debt gets a settlement of
+   just its own entries and its own debt, and is paid or carries the balance.
+5. Nothing is added to a past closing, and none of its settlements, invoices or list is edited or
+   removed. Nor is a count's line or an entry, and a deposit never changes.
+6. A closing lists just the collected sacks that have no count, apart from those that were written
+   off before the last closing.
+
+The rules on closings and matches don't recheck what was saved before their migration. Tests send the
+database writes that it has to refuse (most are in src/database.tests), and ones that it has to accept.
+
+**Only tested:**
+- Which past sacks an advance is based on, that a match which leaves no doubt is made, and that a
+  reply shows what's stored. src/model.tests compares the server with a plain model, on generated
+  declarations, withdrawals, pickups, counts, corrections and closings.
+- Rule 7. src/access.tests tries the routes as the wrong party, by generated requests, or by plain
+  ones for `POST /sacks` and a shop's attempt at a pickup. src/privacy.tests plays four scenes twice,
+  and checks that no reply shows another party what a shop declared, a driver or another shop or
+  producer what was counted, a producer which shop it was, or another shop or producer that a shop
+  has sacks. Timing isn't compared, and NOTES.md says what ids and tags give away.
+- Races, retries and crashes. test/full_load.py takes the largest load through two copies of the
+  built program.
 
 Writes take turns on one lock, so they wait while a closing runs. On four cores, a closing of 20,000
-shops and 100,000 counts took 3 seconds.
+shops and 100,000 counts takes about 3 seconds. slow/large_closing.py measures that.
