@@ -134,10 +134,13 @@ database writes that it has to refuse (most are in src/database.tests), and ones
   reply shows what's stored. src/model.tests compares the server with a plain model, on generated
   declarations, withdrawals, pickups, counts, corrections and closings.
 - Rule 7. src/access.tests tries the routes as the wrong party, by generated requests, or by plain
-  ones for `POST /sacks` and a shop's attempt at a pickup. src/privacy.tests plays four scenes twice,
-  and checks that no reply shows another party what a shop declared, a driver or another shop or
-  producer what was counted, a producer which shop it was, or another shop or producer that a shop
-  has sacks. Timing isn't compared, and NOTES.md says what ids and tags give away.
+  ones for `POST /sacks` and a shop's attempt at a pickup. src/privacy.tests checks that:
+  - no other party can tell what a shop declared or was advanced
+  - a driver, another shop or another producer can't tell what was counted in a sack
+  - a producer can't tell which shop its containers came from
+  - another shop or producer can't read that a shop has any sacks
+
+  It doesn't compare timing, and NOTES.md says what ids and tags give away.
 - Races, retries and crashes. test/full_load.py takes the largest load through two copies of the
   built program.
 
