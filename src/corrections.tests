@@ -88,6 +88,25 @@ test "a voided count is reversed once, and makes way for a recount" {
   })
 }
 
+test "undoing an assignment undoes the automatic match that followed from it" {
+  with_network(net => {
+    load = net.haul([(net.ann, "A-1", 10), (net.bo, "B-1", 400)])
+
+    // Bo's sack is reported twice. An operator gives him one count, and then voids it as the copy.
+    _ = (net.count(load, "r1", none, 400), net.count(load, "r2", none, 400), assign_count(1, 2))
+    _ = admin().post("/counts/1/void", "")
+
+    // This is Ann's sack, but nothing says so. Either count could be either sack.
+    _ = net.count(load, "r3", none, 10)
+    expect reasons_on(load) == "voided, untagged, untagged"
+    expect net.ann.entries() == "advance 125, credit 10000, deduction -125, reversal -10000"
+
+    _ = assign_count(2, 2)
+    expect reasons_on(load) == "voided, operator, only_missing_sack"
+    expect net.ann.client.get("/sacks/1").int_at("counted_cents") == 250
+  })
+}
+
 test "a written-off sack has its advance deducted, and may still be the untagged one" {
   with_network(net => {
     load = net.haul([(net.ann, "A-1", 100), (net.bo, "B-1", 40)])
