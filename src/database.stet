@@ -519,5 +519,19 @@ pub Migrations is db.Schema {
         end
         """,
     ),
+
+    // That match only stands while no other sack on its load is missing. This isn't an `always`,
+    // since older builds left some that don't.
+    db_rules.on_update(
+      "missing_sack_reopens_its_load",
+      "sack",
+      """
+        case when new.count_id is not null or (old.count_id is null and old.load_id is not null) then true
+          else not exists (
+            select 1 from sack_count
+            where sack_count.load_id = new.load_id and sack_count.reason = 'only_missing_sack')
+        end
+        """,
+    ),
   ]
 }

@@ -195,6 +195,33 @@ test "a count can't skip the rule on doubts by being added as matched" {
   })
 }
 
+test "no sack goes missing from a load while an untagged count is assigned automatically there" {
+  with_network(net => {
+    load = net.haul([(net.ann, "A-1", 100), (net.bo, "B-1", 100)])
+    _ = (
+      net.count(load, "r1", none, 80),
+      net.count(load, "r2", "B-1", 80),
+      net.bo.declare("B-2", 1),
+    )
+    add: Sql = "insert into entry (closing_id, shop_id, sack_id, count_id, kind, cents) values"
+    release: List<Sql> = [
+      "update sack_count set sack_id = null, status = 'held', reason = 'released' where id = 2",
+      "update sack set count_id = null, counted_cents = null where id = 2",
+      "{add} (1, {net.bo.id}, 2, 2, 'reversal', -2000)",
+    ]
+    late_pickup: List<Sql> = [
+      "update sack set load_id = {load}, collected_at = now(), advance_status = 'outstanding' where id = 3",
+      "{add} (1, {net.bo.id}, 3, null, 'advance', 0)",
+    ]
+    for statements in [release, late_pickup] {
+      expect refusal_of_all(statements).contains("missing_sack_reopens_its_load")
+    }
+
+    expect refusal_of("update sack_count set reason = 'operator' where id = 1") == ""
+    expect refusal_of_all(release + late_pickup) == ""
+  })
+}
+
 // ## Advances
 
 test "an advance is deducted when its sack is counted or written off, and not before" {

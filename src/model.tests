@@ -189,6 +189,14 @@ fn Model.give(edit self, count: Int, sack: Int, is_guess: Bool = false) {
 fn Model.take_back(edit self, count: Int) {
   @counts[count].sack = none
   @counts[count].was_taken_back = true
+
+  // No shop keeps an untagged count that could be another's sack.
+  for sack in 0..@sacks.size {
+    if not @is_missing(sack) { continue }
+    for edit other in @counts {
+      if other.is_guess and @sacks[sack].load == other.load { other.sack = none }
+    }
+  }
 }
 
 fn Model.narrow(edit self, load: Int) {
@@ -483,4 +491,25 @@ test "the server agrees with a plain model when a shop's first sack is counted a
   (pickup, late_count) =
     ([Step.errand(:hand_over(:ann, 100))], [Step.action(:count_tagged(1, found))])
   play(pickup[..] + past_sacks(1) + late_count + past_sacks(9), pickup)
+}
+
+test "the server agrees with a plain model when a load is narrowed down and then reopened" {
+  found = Found { cola_cans: 99, cola_bottles: none, beer_cans: 7, beer_bottles: none }
+
+  // These are the ways to account for Bo's sack, which leave Ann's as the untagged one.
+  ways: List<List<Action>> = [
+    [:count_tagged(0, found)],
+    [:count_untagged(0, found), :assign(0, 0)],
+    [:count(0, :from_other_load, found), :assign(0, 0)],
+  ]
+  way = ways[each(0..ways.size)]
+  undo: List<Action> = [:close, each(Action.release(0), :void(0)), :close]
+  play(
+    [
+      :errand(:hand_over(:ann, 100)),
+      :errand(:hand_over(:bo, 100)),
+      :action(:count_untagged(1, found)),
+    ],
+    (way + undo + way).map(action => Step.action(action)),
+  )
 }
