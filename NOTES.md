@@ -26,7 +26,7 @@ SPEC.md is a brief, so these were decided here. Each is for the owner to confirm
    else is credited for it.
 2. My advance is deducted exactly once: when my sack is first counted or written off.
 3. An untagged sack is given to a shop automatically only when a single missing sack from that load
-   could be it.
+   could be it, and stays there only while no other sack on that load is missing.
 4. I'm never advanced more than I declared, and in the end I'm paid just what was counted.
 5. A settlement or an invoice never changes. A correction appears in a later one.
 6. A sack of mine that was collected and not counted is on every closing's list, until it's counted
@@ -47,6 +47,8 @@ SPEC.md is a brief, so these were decided here. Each is for the owner to confirm
 - A sack whose tag any count has named, even a void one, isn't given an untagged count automatically.
 - If a sack was given an untagged count automatically, and its tag is then read on the same load, the
   tagged count takes its place. An operator's assignment is never displaced.
+- An automatic match stays if another count is then held on its load, or its sack's tag is read on
+  another load. That new count is held, so an operator sees it.
 - A count that was displaced or released is only matched again by an operator.
 - Voiding a count doesn't by itself assign another, since a recount may be on its way.
 - Taking a count back from a sack doesn't restore its advance. Its next count is then paid in full.

@@ -50,6 +50,8 @@ Once it's listening, this follows one sack, whose tag is torn off on the way:
 - **Settlements.** A shop is paid its new advances and its counted deposits, less the advances on
   sacks that were counted or written off. If that's negative, it's carried to the next closing.
 - **Corrections.** Releasing or voiding a count reverses its credit and its bills in the next closing.
+  Its sack is then missing again, so an untagged count that was assigned automatically on that
+  sack's load is reversed too, and held until the load is narrowed down again.
 
 ## Routes
 Send a bearer token. Money is in euro cents. A list is `{"items": […], "next": "…"}`, and takes
@@ -116,9 +118,9 @@ saves what it's given.
    sack has had a count or been written off, and it's never outstanding while the sack is counted or
    written off.
 3. An untagged count is only matched automatically to the last missing sack on its own load, when no
-   other count there is held and that sack's tag has never been read. A tagged one is only matched
-   automatically to the sack on its load that has its tag. The database takes the server's word that
-   a match was an operator's.
+   other count there is held and that sack's tag has never been read. No sack on that load becomes
+   missing while the match stands. A tagged count is only matched automatically to the sack on its
+   load that has its tag. The database takes the server's word that a match was an operator's.
 4. An advance is no more than was declared. Each shop with an entry or a debt gets a settlement of
    just its own entries and its own debt, and is paid or carries the balance.
 5. Nothing is added to a past closing, and none of its settlements, invoices or list is edited or

@@ -1,4 +1,5 @@
 // Matches counts to sacks in the database, as matching.stet decides, and moves the money.
+import sql { Row }
 import server/db { Tx }
 import server/row
 import ./access { Books }
@@ -66,16 +67,28 @@ pub fn credit(edit tx: Tx, books: Books, count_id: Int, sack_id: Int, reason: Re
   ledger.post(edit tx, books, sack_id, :counted(cents), count_id)
 }
 
-// Leaves a count with no sack. If it had one, its credit and its producers' bills are reversed.
+// Leaves a count with no sack. If it had one, that sack is missing again, and could be an untagged
+// count that elimination gave to another. So that's held until the load is narrowed down afresh.
 pub fn set_aside(edit tx: Tx, books: Books, count_id: Int, reason: Reason) {
   require reason.status != :matched
 
-  if tx.one<Int>("select id from {books.sacks()} where count_id = {count_id}") is some(sack_id) {
-    ledger.post(edit tx, books, sack_id, :released, count_id)
-  }
+  load_id = unmatch(edit tx, books, count_id, reason)?.load_id else return
+  guesses = tx.all<Int>("""
+    select id from {books.counts()} where load_id = {load_id} and reason = 'only_missing_sack'
+    """)
+  for guess_id in guesses { _ = unmatch(edit tx, books, guess_id, :untagged) }
+}
+
+data FormerSack is Row { id: Int, load_id: Int? }
+
+// If the count had a sack, this reverses its credit and its producers' bills, and returns the sack.
+fn unmatch(edit tx: Tx, books: Books, count_id: Int, reason: Reason) -> FormerSack? {
+  former = tx.one<FormerSack>("select * from {books.sacks()} where count_id = {count_id}")
+  if former is some(sack) { ledger.post(edit tx, books, sack.id, :released, count_id) }
 
   tx.must_change("""
     update {books.counts()} set sack_id = null, status = {reason.status}, reason = {reason}
     where id = {count_id}
     """)
+  former
 }
