@@ -1,5 +1,8 @@
 import keys
-import server/scenarios { anonymous }
+import tasks
+import server/db
+import server/scenarios { Call, Reply, anonymous, wait }
+import server/test_db
 import ./access { Role }
 import ./harness { add_party, admin, with_server }
 
@@ -23,6 +26,40 @@ test "only operators hand out tokens, and a replaced or revoked one stops workin
     expect ann.client.get("/accounts").status() == 401
     expect admin().delete("/accounts/{olga.id}/token").status() == 204
     expect olga.client.get("/accounts").status() == 401
+  })
+}
+
+// Holds up writes as a closing does, so that both requests are signed in before the first is saved.
+fn overlap(first: Call, second: Call) -> (Reply, Reply) {
+  (_, early, late) = tasks.all(
+    () => {
+      with db.Pool = db.new_pool(), db.Db = test_db.of_scene() {
+        db.transaction_no_retry(tx => {
+          _ = tx.execute_and_count(db.unchecked("select 1 from books, account for update"))
+          wait(900ms)
+        })
+      }
+    },
+    () => {
+      wait(300ms)
+      first.send()
+    },
+    () => {
+      wait(600ms)
+      second.send()
+    },
+  )
+  (early, late)
+}
+
+test "an operator who renews her own token as it's revoked is left with none" {
+  with_server(() => {
+    olga = add_party("olga", :operator)
+    path = "/accounts/{olga.id}/token"
+    (revoked, renewed) =
+      overlap(admin().new_request("DELETE", path, ""), olga.client.new_request("POST", path, ""))
+    expect test_db.rows("select id from account where token_hash is not null").is_empty()
+    expect (revoked.status(), renewed.status()) == (204, 401)
   })
 }
 
