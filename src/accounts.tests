@@ -63,6 +63,37 @@ test "an operator who renews her own token as it's revoked is left with none" {
   })
 }
 
+// Who may send each write, and its body. Ann and the center are accounts 2 and 5.
+fn sample_write(route: Str) -> (Role, Text) {
+  match route {
+    "POST /accounts" => (:operator, `{"name":"spare","role":"operator"}`)
+    "POST /container-types" => (:operator, `{"name":"crate","deposit_cents":150}`)
+    "POST /counts/:id/assignment" => (:operator, `{"sack_id":1}`)
+    "POST /sacks" => (:shop, `{"tag":"NEW","contents":[{"container_type_id":1,"quantity":1}]}`)
+    "POST /loads" => (:driver, `{"center_id":5}`)
+    "POST /loads/:id/pickups" => (:driver, `{"shop_id":2,"tag":"A-1"}`)
+    "POST /loads/:id/counts" => (:center, `{"reference":"r1","tag":null,"lines":[]}`)
+    else => (:operator, "")
+  }
+}
+
+test "every write is refused if its token is revoked or replaced while it waits" {
+  ending = each("DELETE", "POST")
+  harness.with_network(_ => {
+    writes = scenarios.served_routes().filter(((method, _)) => method != "GET")
+    expect not writes.is_empty()
+    for (method, pattern) in writes {
+      (role, body) = sample_write("{method} {pattern}")
+      leaver = add_party("leaver", role)
+      (_, reply) = overlap(
+        admin().new_request(ending, "/accounts/{leaver.id}/token", ""),
+        leaver.client.new_request(method, pattern.replace(":id", "2"), body),
+      )
+      expect (method, pattern, reply.status()) == (method, pattern, 401)
+    }
+  })
+}
+
 test "each role sees the accounts that it has to name" {
   with_server(() => {
     parties = Role.all.map(role => add_party(role.name, role))
