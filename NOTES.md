@@ -32,6 +32,7 @@ SPEC.md is a brief, so these were decided here. Each is for the owner to confirm
 6. A sack of mine that was collected and not counted is on every closing's list, until it's counted
    or written off.
 7. No other shop or producer sees my sacks or my money.
+8. Once my token has been revoked or replaced, nothing more is saved with it.
 
 ## Other rules
 - A tag is 1 to 40 capital letters, digits or hyphens. It's used once, unless its sack is withdrawn.

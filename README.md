@@ -143,6 +143,7 @@ database writes that it has to refuse (most are in src/database.tests), and ones
   - another shop or producer can't read that a shop has any sacks
 
   It doesn't compare timing, and NOTES.md says what ids and tags give away.
+- Rule 8. src/accounts.tests ends a token while each write route waits with it.
 - Races, retries and crashes. test/full_load.py takes the largest load through two copies of the
   built program.
 

@@ -22,64 +22,71 @@ pub Role is Json
 pub Role is Row
 
 // The first migration adds this account, which is an operator.
-const admin_id: Str = "1"
+const admin_id = 1
 
 data TokenOwner is Row { id: Int, role: Role }
 
+// Who signed in, and by which token. The admin's has no hash.
+pub type Bearer { account_id: Int, token_hash: [u8; 32]? }
+
 // The admin's token is a setting. Every other is stored, as its hash.
-pub fn sign_in(request: http.SignInRequest, admin_token: keys.Key) -> auth.SignIn<Text> {
+pub fn sign_in(request: http.SignInRequest, admin_token: keys.Key) -> auth.SignIn<Bearer> {
   proof = auth.verify_key("ADMIN_TOKEN", request.bearer(), admin_token) catch e {
     return auth.key_unavailable(e)
   }
 
   if proof is not none {
-    return auth.by_proof_lookup(proof, _ => :found(copy admin_id, Int(Role.operator)))
+    admin = Bearer { account_id: admin_id, token_hash: none }
+    return auth.by_proof_lookup_with_id(proof, _ => :found(admin, Int(Role.operator)), account_of)
   }
 
-  auth.by_hash(request.bearer(), hash => {
+  auth.by_hash_with_id(request.bearer(), hash => {
     owner = Accounts.whole().find_by_token<TokenOwner>("token_hash", hash) else return :unknown
-    :found("{owner.id}", Int(owner.role))
-  })
+    :found(Bearer { account_id: owner.id, token_hash: hash }, Int(owner.role))
+  }, account_of)
 }
 
-pub type Operator = Staff<Text>
+// Idempotency keys go by this, so they outlast a token.
+fn account_of(bearer: Bearer) -> Text { "{bearer.account_id}" }
+
+pub type Operator = Staff<Bearer>
 
 // Anyone who is signed in. The functions below decide from the role which rows they see.
-pub check User { pub readonly id: Int, pub readonly role: Role }
+pub check User { pub readonly id: Int, pub readonly role: Role, token_hash: [u8; 32]? }
 
-pub User is verbs.Caller<Text> {
+pub User is verbs.Caller<Bearer> {
   checks = []
-  fn admit(take by: SignedIn<Text>, _given: (), edit _tx: NoDatabase) -> User { user_of(by) }
+  fn admit(take by: SignedIn<Bearer>, _given: (), edit _tx: NoDatabase) -> User { user_of(by) }
 }
 
 pub check Shop { pub readonly user: User }
 
-pub Shop is verbs.Caller<Text> {
+pub Shop is verbs.Caller<Bearer> {
   checks = ["shop"]
-  fn admit(take by: SignedIn<Text>, _given: (), edit _tx: NoDatabase) -> Shop {
+  fn admit(take by: SignedIn<Bearer>, _given: (), edit _tx: NoDatabase) -> Shop {
     Shop { user: user_in_role(by, :shop) }
   }
 }
 
 pub check Driver { pub readonly user: User }
 
-pub Driver is verbs.Caller<Text> {
+pub Driver is verbs.Caller<Bearer> {
   checks = ["driver"]
-  fn admit(take by: SignedIn<Text>, _given: (), edit _tx: NoDatabase) -> Driver {
+  fn admit(take by: SignedIn<Bearer>, _given: (), edit _tx: NoDatabase) -> Driver {
     Driver { user: user_in_role(by, :driver) }
   }
 }
 
 pub check Center { pub readonly user: User }
 
-pub Center is verbs.Caller<Text> {
+pub Center is verbs.Caller<Bearer> {
   checks = ["center"]
-  fn admit(take by: SignedIn<Text>, _given: (), edit _tx: NoDatabase) -> Center {
+  fn admit(take by: SignedIn<Bearer>, _given: (), edit _tx: NoDatabase) -> Center {
     Center { user: user_in_role(by, :center) }
   }
 }
 
-fn user_in_role(caller: SignedIn<Text>, role: Role) -> User {
+fn user_in_role(caller: SignedIn<Bearer>, role: Role) -> User {
   user = user_of(caller)
   if user.role != role { fail error.forbidden() }
   user
@@ -87,9 +94,8 @@ fn user_in_role(caller: SignedIn<Text>, role: Role) -> User {
 
 pub fn as_user(operator: Operator) -> User { user_of(http.caller_of_staff(operator)) }
 
-fn user_of(caller: SignedIn<Text>) -> User {
-  id = caller.id.to_int() else panic("sign_in returns an account's id")
-  User { id, role: Role.all[caller.role] }
+fn user_of(caller: SignedIn<Bearer>) -> User {
+  User { id: caller.id.account_id, role: Role.all[caller.role], token_hash: caller.id.token_hash }
 }
 
 // ## The books
@@ -97,14 +103,22 @@ fn user_of(caller: SignedIn<Text>) -> User {
 type BooksRow {}
 BooksRow is tables.Shared { name = "books" }
 
-// Shows that this transaction has locked the books. It's the only way to write sacks, loads, counts
-// and money, so those writes take turns, and each falls wholly before or after a closing. Its
+// Shows that this transaction has locked the books. It's the only way to write any table, so writes
+// take turns, and each falls wholly before or after a closing or a token's revocation. Its
 // methods reach everyone's rows, so first find the caller's row by a `seen_by` function.
 pub check Books { pub readonly next_closing_id: Int }
 
-// Call this before reading anything that a write depends on.
-pub fn lock_books(edit tx: Tx) -> Books {
+// Call this before reading anything that a write depends on. It fails with 401 if the user's token
+// has ended since they signed in.
+pub fn lock_books(edit tx: Tx, user: User) -> Books {
   next = tx.one<Int>("select next_closing_id from {BooksRow.rows()} where id = 1 for update")
+
+  // This needs a statement of its own, to see what was committed while it waited for the lock.
+  if user.token_hash is some(hash) {
+    owner = tx.one<Int>("select id from {Accounts.rows()} where token_hash = {hash}")
+    if owner != user.id { fail error.new(401, code: "token_revoked") }
+  }
+
   Books { next_closing_id: row.required(next) }
 }
 
@@ -129,7 +143,7 @@ pub Accounts is row_ids.Table {
   fn column() -> row_ids.Column { Accounts.whole().ids_in("id") }
 }
 
-pub fn all_accounts(_: Operator) -> sql.Writable<Accounts, sql.Everyone> { Accounts.rows() }
+pub fn Books.accounts(self, _: Operator) -> sql.Writable<Accounts, sql.Everyone> { Accounts.rows() }
 
 // Drivers have to name shops and centers, and centers have to name producers.
 pub fn accounts_seen_by(user: User) -> sql.Rows<Accounts> {
@@ -158,7 +172,10 @@ pub ContainerTypes is row_ids.Table {
 
 pub fn container_types() -> sql.Rows<ContainerType> { ContainerTypes.readable() }
 
-pub fn container_types_to_change(operator: Operator) -> sql.Writable<ContainerTypes, sql.Everyone> {
+pub fn Books.container_types(
+  self,
+  operator: Operator,
+) -> sql.Writable<ContainerTypes, sql.Everyone> {
   ContainerTypes.whole().for_staff(operator)
 }
 

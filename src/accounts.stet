@@ -8,9 +8,9 @@ import server/owned { Wanted }
 import server/row
 import server/row_ids { Id }
 import server/verbs { Verbs }
-import ./access { Accounts, Operator, Role, User }
+import ./access { Accounts, Bearer, Operator, Role, User }
 
-pub fn add_routes(edit router: http.Router<Text>) {
+pub fn add_routes(edit router: http.Router<Bearer>) {
   router.change("POST /accounts", add_account)
   router.read("GET /accounts", list_accounts)
 
@@ -25,8 +25,9 @@ data NewAccount is Json { name: Name, role: Role }
 data Account is Json, Row { id: Id<Accounts>, name: Text, role: Role }
 
 fn add_account(operator: Operator, edit tx: Tx, new: NewAccount) -> Created<Account> {
+  books = access.lock_books(edit tx, access.as_user(operator))
   Created(row.required(tx.execute_one<Account>("""
-    insert into {access.all_accounts(operator)} (name, role) values ({new.name}, {new.role})
+    insert into {books.accounts(operator)} (name, role) values ({new.name}, {new.role})
     returning *
     """)))
 }
@@ -41,15 +42,15 @@ fn list_accounts(user: User, filter: Filter, paging: Wanted<100>) -> Page<Accoun
 
 // The account's last token stops working.
 fn replace_token(operator: Operator, edit tx: Tx, id: Int) -> http.Response {
+  books = access.lock_books(edit tx, access.as_user(operator))
   token = auth.new_token()
-  tx.must_change(
-    "update {access.all_accounts(operator)} set token_hash = {token.hash} where id = {id}"
-  )
+  tx.must_change("update {books.accounts(operator)} set token_hash = {token.hash} where id = {id}")
   http.json_with_token(201, "token", token)
 }
 
 fn revoke_token(operator: Operator, edit tx: Tx, id: Int) {
-  tx.must_change("update {access.all_accounts(operator)} set token_hash = null where id = {id}")
+  books = access.lock_books(edit tx, access.as_user(operator))
+  tx.must_change("update {books.accounts(operator)} set token_hash = null where id = {id}")
 }
 
 // Returns whether each id is that of an account in this role, which the user may see.

@@ -7,11 +7,11 @@ import server/http { Created }
 import server/owned { Wanted }
 import server/row
 import server/verbs { Verbs }
-import ./access { Books, Operator, UncountedSack, User }
+import ./access { Bearer, Books, Operator, UncountedSack, User }
 import ./invoices
 import ./settlement { Outcome, Totals }
 
-pub fn add_routes(edit router: http.Router<Text>) {
+pub fn add_routes(edit router: http.Router<Bearer>) {
   router.with(http.Options { time_limit: 5m }, group => group.change("POST /closings", close))
   router.read("GET /closings", list_closings)
   router.query("GET /closings/:id/uncounted-sacks", list_uncounted_sacks)
@@ -28,8 +28,8 @@ data Closing is Json, Row {
   held_counts: Int,
 }
 
-fn close(_: Operator, edit tx: Tx) -> Created<Closing> {
-  books = access.lock_books(edit tx)
+fn close(operator: Operator, edit tx: Tx) -> Created<Closing> {
+  books = access.lock_books(edit tx, access.as_user(operator))
   id = books.next_closing_id
   settlements = settle_shops(edit tx, books)
   billed_cents = invoices.bill_producers(edit tx, books)

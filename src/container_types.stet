@@ -6,11 +6,11 @@ import server/db { Page, Tx }
 import server/http { Created }
 import server/owned { Wanted }
 import server/verbs { Verbs }
-import ./access { ContainerType, Operator, User }
+import ./access { Bearer, ContainerType, Operator, User }
 import ./accounts { Name }
 import ./deposit { Deposit, Priced, Quantity, SackCents }
 
-pub fn add_routes(edit router: http.Router<Text>) {
+pub fn add_routes(edit router: http.Router<Bearer>) {
   router.change("POST /container-types", add_type)
   router.read("GET /container-types", list_types)
 }
@@ -18,8 +18,9 @@ pub fn add_routes(edit router: http.Router<Text>) {
 data NewType is Json { name: Name, deposit_cents: Deposit }
 
 fn add_type(operator: Operator, edit tx: Tx, new: NewType) -> Created<ContainerType> {
+  books = access.lock_books(edit tx, access.as_user(operator))
   added = tx.execute_one<ContainerType>("""
-    insert into {access.container_types_to_change(operator)} (name, deposit_cents)
+    insert into {books.container_types(operator)} (name, deposit_cents)
     values ({new.name}, {new.deposit_cents})
     on conflict (name) do nothing returning *
     """)

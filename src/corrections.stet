@@ -6,13 +6,13 @@ import server/http
 import server/owned { Wanted }
 import server/row
 import server/verbs { Verbs }
-import ./access { Operator }
+import ./access { Bearer, Operator }
 import ./counts { Count }
 import ./ledger
 import ./reconcile
 import ./sacks { Sack }
 
-pub fn add_routes(edit router: http.Router<Text>) {
+pub fn add_routes(edit router: http.Router<Bearer>) {
   router.query("GET /counts/:id/candidates", list_candidates)
   router.change("POST /counts/:id/assignment", assign)
   router.change("DELETE /counts/:id/assignment", release)
@@ -31,8 +31,8 @@ fn list_candidates(operator: Operator, edit tx: Tx, id: Int, paging: Wanted<100>
 data Assignment is Json { sack_id: Int }
 
 // The sack may be from another load, or from none, since drivers make mistakes too.
-fn assign(_: Operator, edit tx: Tx, id: Int, to: Assignment) -> Count {
-  books = access.lock_books(edit tx)
+fn assign(operator: Operator, edit tx: Tx, id: Int, to: Assignment) -> Count {
+  books = access.lock_books(edit tx, access.as_user(operator))
   count = error.found(tx.find<Count>(books.counts(), id))
   if count.status != :held {
     fail error.conflict("That count isn't held.", code: "not_held")
@@ -52,8 +52,8 @@ fn assign(_: Operator, edit tx: Tx, id: Int, to: Assignment) -> Count {
 }
 
 // Takes a count back from the wrong sack. It's then held until an operator assigns it.
-fn release(_: Operator, edit tx: Tx, id: Int) -> Count {
-  books = access.lock_books(edit tx)
+fn release(operator: Operator, edit tx: Tx, id: Int) -> Count {
+  books = access.lock_books(edit tx, access.as_user(operator))
   count = error.found(tx.find<Count>(books.counts(), id))
   if count.status != :matched {
     fail error.conflict("That count isn't matched.", code: "not_matched")
@@ -65,15 +65,15 @@ fn release(_: Operator, edit tx: Tx, id: Int) -> Count {
 
 // Cancels a count that's wrong, or a duplicate. This doesn't narrow the load down, because a
 // recount may be on its way, and that could be the missing sack too.
-fn void(_: Operator, edit tx: Tx, id: Int) -> Count {
-  books = access.lock_books(edit tx)
+fn void(operator: Operator, edit tx: Tx, id: Int) -> Count {
+  books = access.lock_books(edit tx, access.as_user(operator))
   reconcile.set_aside(edit tx, books, id, :voided)
   row.required(tx.find<Count>(books.counts(), id))
 }
 
 // Gives up on a missing sack, which deducts its advance. It's still credited if it turns up.
-fn write_off(_: Operator, edit tx: Tx, id: Int) -> Sack {
-  books = access.lock_books(edit tx)
+fn write_off(operator: Operator, edit tx: Tx, id: Int) -> Sack {
+  books = access.lock_books(edit tx, access.as_user(operator))
   sack = error.found(tx.find<Sack>(books.sacks(), id))
   match sack.status {
     :declared => fail error.conflict("That sack hasn't been collected.", code: "not_collected")

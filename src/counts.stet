@@ -9,7 +9,7 @@ import server/owned { Wanted }
 import server/row
 import server/row_ids { Id }
 import server/verbs { Verbs }
-import ./access { Center, Counts, User }
+import ./access { Bearer, Center, Counts, User }
 import ./accounts
 import ./container_types { Item, Valuation }
 import ./deposit { Quantity, SackCents }
@@ -18,7 +18,7 @@ import ./matching { Reason, Status }
 import ./reconcile
 import ./sacks { Tag }
 
-pub fn add_routes(edit router: http.Router<Text>) {
+pub fn add_routes(edit router: http.Router<Bearer>) {
   router.change("POST /loads/:id/counts", report)
   router.read("GET /counts", list_counts)
   router.query("GET /counts/:id", show_count)
@@ -54,7 +54,7 @@ fn report(center: Center, edit tx: Tx, id: Int, new: Report) -> Created<Count> {
   tag = error.check_field("tag", new.tag, "is needed, and is null if the sack had none")
   value = value_of_lines(edit tx, center, new.lines)
 
-  books = access.lock_books(edit tx)
+  books = access.lock_books(edit tx, center.user)
   load = error.found(tx.find<Load>(access.loads_seen_by(center.user), id))
   if load.delivered_at is none {
     fail error.conflict("This load hasn't been delivered.", code: "load_not_delivered")

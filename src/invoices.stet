@@ -8,9 +8,9 @@ import server/http
 import server/owned { Wanted }
 import server/row
 import server/verbs { Verbs }
-import ./access { Books, User }
+import ./access { Bearer, Books, User }
 
-pub fn add_routes(edit router: http.Router<Text>) {
+pub fn add_routes(edit router: http.Router<Bearer>) {
   router.read("GET /invoices", list_invoices)
   router.query("GET /invoices/:id", show_invoice)
 }

@@ -6,10 +6,10 @@ import server/http
 import server/owned { Wanted }
 import server/row
 import server/verbs { Verbs }
-import ./access { Books, User }
+import ./access { Bearer, Books, User }
 import ./standing { Event, Kind, Standing }
 
-pub fn add_routes(edit router: http.Router<Text>) { router.read("GET /entries", list_entries) }
+pub fn add_routes(edit router: http.Router<Bearer>) { router.read("GET /entries", list_entries) }
 
 data SackMoney is Row { id: Int, shop_id: Int, count_id: Int?, standing: Standing }
 

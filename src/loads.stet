@@ -8,13 +8,13 @@ import server/owned { Wanted }
 import server/row
 import server/row_ids { Id }
 import server/verbs { Verbs }
-import ./access { Books, Driver, Loads, Sacks, User }
+import ./access { Bearer, Books, Driver, Loads, Sacks, User }
 import ./accounts
 import ./advance { PastSack }
 import ./ledger
 import ./sacks { Sack, Tag }
 
-pub fn add_routes(edit router: http.Router<Text>) {
+pub fn add_routes(edit router: http.Router<Bearer>) {
   router.change("POST /loads", open_load)
   router.change("POST /loads/:id/pickups", record_pickup)
   router.change("POST /loads/:id/delivery", deliver)
@@ -42,7 +42,7 @@ fn open_load(driver: Driver, edit tx: Tx, new: NewLoad) -> Created<Load> {
     fail error.bad_request("There's no such counting center.", code: "unknown_center")
   }
 
-  books = access.lock_books(edit tx)
+  books = access.lock_books(edit tx, driver.user)
   Created(row.required(tx.execute_one<Load>("""
     insert into {books.loads()} (driver_id, center_id) values ({driver.user.id}, {new.center_id})
     returning *
@@ -56,7 +56,7 @@ data NewPickup is Json { shop_id: Int, tag: Tag }
 data Pickup is Json, Row { id: Id<Sacks>, tag: Text, shop_id: Int, collected_at: Moment? }
 
 fn record_pickup(driver: Driver, edit tx: Tx, id: Int, new: NewPickup) -> Created<Pickup> {
-  books = access.lock_books(edit tx)
+  books = access.lock_books(edit tx, driver.user)
   load = error.found(tx.find<Load>(access.loads_seen_by(driver.user), id))
   if load.delivered_at is not none {
     fail error.conflict("This load has been delivered.", code: "load_delivered")
@@ -87,7 +87,7 @@ fn history_of(edit tx: Tx, books: Books, shop_id: Int) -> List<PastSack> {
 // The driver or the center says that the load has arrived, which fixes its list of sacks. Both may,
 // so saying it again changes nothing.
 fn deliver(user: User, edit tx: Tx, id: Int) -> Load {
-  books = access.lock_books(edit tx)
+  books = access.lock_books(edit tx, user)
   load = error.found(tx.find<Load>(access.loads_seen_by(user), id))
   if load.delivered_at is not none { return load }
   row.required(

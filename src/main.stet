@@ -8,7 +8,7 @@ import system
 import server/config
 import server/db { Db }
 import server/http
-import ./access { Role }
+import ./access { Bearer, Role }
 import ./accounts
 import ./advance
 import ./closings
@@ -28,7 +28,11 @@ import ./sacks
 // A write locks the books before it reads them, or it could act on a row that has since changed.
 // `Books` is the only other way to these tables. This names each handler that locks, and not
 // `db.change`, since that may run a handler again.
-claim before access.lock_books(_) inside sacks.declare,
+claim before access.lock_books(_, _) inside accounts.add_account,
+    accounts.replace_token,
+    accounts.revoke_token,
+    container_types.add_type,
+    sacks.declare,
     sacks.withdraw,
     loads.open_load,
     loads.record_pickup,
@@ -72,7 +76,7 @@ claim before ledger.post(_, _, _, event, _) inside db.change {
   }
 }
 
-fn add_routes(edit router: http.Router<Text>) {
+fn add_routes(edit router: http.Router<Bearer>) {
   accounts.add_routes(edit router)
   container_types.add_routes(edit router)
   sacks.add_routes(edit router)

@@ -8,12 +8,12 @@ import server/owned { Wanted }
 import server/row
 import server/row_ids { Id }
 import server/verbs { Verbs }
-import ./access { Sacks, Shop, User }
+import ./access { Bearer, Sacks, Shop, User }
 import ./container_types { Item }
 import ./deposit { SackCents }
 import ./standing { AdvanceStatus }
 
-pub fn add_routes(edit router: http.Router<Text>) {
+pub fn add_routes(edit router: http.Router<Bearer>) {
   router.change("POST /sacks", declare)
   router.change("DELETE /sacks/:id", withdraw)
   router.read("GET /sacks", list_sacks)
@@ -69,7 +69,7 @@ fn declare(shop: Shop, edit tx: Tx, new: Declaration) -> Created<Sack> {
   )
   declared_cents = container_types.price(edit tx, new.contents).cents
 
-  books = access.lock_books(edit tx)
+  books = access.lock_books(edit tx, shop.user)
   waiting = row.required(
     tx.one<Int>(
       "select count(*) from {books.sacks()} where shop_id = {shop.user.id} and status = 'declared'"
@@ -90,7 +90,7 @@ fn declare(shop: Shop, edit tx: Tx, new: Declaration) -> Created<Sack> {
 // A shop corrects a declaration by withdrawing it, which frees its tag. An operator can too, as
 // when a shop has mistyped its tag as another's.
 fn withdraw(user: User, edit tx: Tx, id: Int) {
-  books = access.lock_books(edit tx)
+  books = access.lock_books(edit tx, user)
   sack = error.found(tx.find<Sack>(access.sacks_seen_by(user), id))
 
   // A sack may have entries without a pickup, if an operator once assigned it a count.
