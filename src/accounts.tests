@@ -29,6 +29,15 @@ test "only operators hand out tokens, and a replaced or revoked one stops workin
   })
 }
 
+test "the admin's token is a setting, so revoking or replacing it is refused" {
+  with_server(() => {
+    olga = add_party("olga", :operator).client
+    for reply in [olga.delete("/accounts/1/token"), olga.post("/accounts/1/token", "")] {
+      expect reply.status() == 409 and reply.text_at("code") == "token_is_a_setting"
+    }
+  })
+}
+
 // Holds up writes as a closing does, so that both requests are signed in before the first is saved.
 fn overlap(first: Call, second: Call) -> (Reply, Reply) {
   (_, early, late) = tasks.all(
