@@ -38,6 +38,17 @@ test "the admin's token is a setting, so revoking or replacing it is refused" {
   })
 }
 
+test "any account's token stops working just if its revocation or replacement succeeds" {
+  ending = each("DELETE", "POST")
+  with_server(() => {
+    for party in Role.all.map(role => add_party(role.name, role))
+        + [harness.Party { id: 1, client: admin() }] {
+      has_ended = admin().call(ending, "/accounts/{party.id}/token", "").status() is 201 | 204
+      expect party.client.get("/accounts").status() == if has_ended { 401 } else { 200 }
+    }
+  })
+}
+
 // Holds up writes as a closing does, so that both requests are signed in before the first is saved.
 fn overlap(first: Call, second: Call) -> (Reply, Reply) {
   (_, early, late) = tasks.all(
