@@ -61,7 +61,7 @@ repeated with the same `Idempotency-Key` header is done once, apart from issuing
 | Route | Who | Body or filters |
 |-|-|-|
 | `POST /accounts` | operator | `name`, `role`: shop, driver, center, producer or operator |
-| `POST`, `DELETE /accounts/:id/token` | operator | Issues a token in place of the last, or revokes it |
+| `POST`, `DELETE /accounts/:id/token` | operator | Issues a token in place of the last, or revokes it. The admin's is only changed by setting `ADMIN_TOKEN` |
 | `GET /accounts` | anyone | `?role`. Drivers also see shops and centers, and centers see producers |
 | `POST /container-types` | operator | `name`, `deposit_cents` |
 | `GET /container-types` | anyone | |

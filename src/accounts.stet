@@ -1,4 +1,5 @@
 // Each shop, driver, counting center and producer is one account, which an operator adds.
+import error
 import json { Json }
 import sql { Row }
 import server/auth
@@ -42,6 +43,7 @@ fn list_accounts(user: User, filter: Filter, paging: Wanted<100>) -> Page<Accoun
 
 // The account's last token stops working.
 fn replace_token(operator: Operator, edit tx: Tx, id: Int) -> http.Response {
+  check_token_is_stored(id)
   books = access.lock_books(edit tx, access.as_user(operator))
   token = auth.new_token()
   tx.must_change("update {books.accounts(operator)} set token_hash = {token.hash} where id = {id}")
@@ -49,8 +51,15 @@ fn replace_token(operator: Operator, edit tx: Tx, id: Int) -> http.Response {
 }
 
 fn revoke_token(operator: Operator, edit tx: Tx, id: Int) {
+  check_token_is_stored(id)
   books = access.lock_books(edit tx, access.as_user(operator))
   tx.must_change("update {books.accounts(operator)} set token_hash = null where id = {id}")
+}
+
+fn check_token_is_stored(id: Int) {
+  if id == access.admin_id {
+    fail error.conflict("To end the admin's token, change ADMIN_TOKEN.", code: "token_is_a_setting")
+  }
 }
 
 // Returns whether each id is that of an account in this role, which the user may see.

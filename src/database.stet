@@ -533,5 +533,15 @@ pub Migrations is db.Schema {
         end
         """,
     ),
+
+    // The admin's token is a setting, and no route could revoke a second one.
+    db.step("clear_admins_stored_token", "update account set token_hash = null where id = 1"),
+    db.step(
+      "add_admin_has_no_stored_token",
+      """
+        alter table account add constraint admin_has_no_stored_token
+          check (id <> 1 or token_hash is null) not valid
+        """,
+    ),
   ]
 }
