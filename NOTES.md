@@ -13,6 +13,8 @@ SPEC.md is a brief, so these were decided here. Each is for the owner to confirm
 4. **What is past accuracy?** README.md gives the formula. Its numbers (the last 10 sacks, and at
    most 50% until 3 are counted) aren't from the spec. Nothing caps a shop's total of
    outstanding advances, so one with a good record is advanced in full on a sudden large declaration.
+   Three accurate sacks of one can each earn the whole 2,500 euros on a sack of 10,000, and neither
+   a write-off nor a debt lowers the next advance. A cap on a shop's total would limit that loss.
 5. **Who pays for a count that belongs to no known sack?** Nobody, until it's matched. Billing its
    producers first would bill containers that no shop is credited for.
 6. **May a party tell how busy the network is?** Ids are numbered across the network, so the gaps
@@ -20,6 +22,18 @@ SPEC.md is a brief, so these were decided here. Each is for the owner to confirm
    tag is used once across it, so a shop that declares one learns whether it's taken, and a driver
    learns whether a shop has declared a tag. None of that shows any contents or money, so rule 7 is
    taken to allow it.
+7. **When is an automatic match undone?** When its sack's tag is read on that load, or another sack
+   there loses its count, even for a recount. It stays if a further count is held on that load, or
+   the tag is read on another load, since an operator then has a held count to look at. Undoing it
+   then too would pay the wrong shop less often, and the right one later.
+8. **Should a written-off sack be listed again when its count is taken back?** It isn't. So one that's
+   written off and given a wrong count before its first closing, and loses that count afterward, is
+   never on any list. The alternative is to list it once more.
+9. **Can a driver's mistake be undone?** A pickup, a delivery and a load's center are final. An
+   operator can still assign the count from whichever load it turns up on, but until then the sack
+   is missing from the wrong one. Undoing a pickup would need a way to take its advance back.
+10. **Should a party's requests be limited?** They aren't, since an operator admits each party and
+    can revoke it. A faulty client can add loads or held counts without end.
 
 ## Rules that must always hold
 1. Every container that I'm credited for is billed to one producer, at the same deposit, and nobody
@@ -48,8 +62,6 @@ SPEC.md is a brief, so these were decided here. Each is for the owner to confirm
 - A sack whose tag any count has named, even a void one, isn't given an untagged count automatically.
 - If a sack was given an untagged count automatically, and its tag is then read on the same load, the
   tagged count takes its place. An operator's assignment is never displaced.
-- An automatic match stays if another count is then held on its load, or its sack's tag is read on
-  another load. That new count is held, so an operator sees it.
 - A count that was displaced or released is only matched again by an operator.
 - Voiding a count doesn't by itself assign another, since a recount may be on its way.
 - Taking a count back from a sack doesn't restore its advance. Its next count is then paid in full.
