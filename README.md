@@ -95,7 +95,7 @@ The numbers are those of the rules in NOTES.md.
   declared.
 - In any possible order of pickup, counts, releases and write-offs, a sack has at most one advance. That's
   deducted in full, once, when the sack is first counted or written off. Its credits less its
-  reversals are its current count.
+  reversals are its current count. That the order is possible is checked on every call.
 - Of the sacks and held counts found for a load, an untagged count is assigned just when it's the
   only held count, one sack is missing, and that sack's tag has never been read. It goes to that sack.
 - A tagged count is only matched automatically to a sack with that tag.
@@ -106,9 +106,10 @@ The numbers are those of the rules in NOTES.md.
 - The functions that save an automatic match and an advance are given what was just decided above.
   The only other caller of the first is the operator's route for assigning a count.
 - A write that locks the books hasn't read a sack, a load, a count or any money before it does.
+  That claim names today's handlers, so a new one has to be added to it.
 
-The proofs stop at the SQL. They don't say that a query finds the right rows, or that a statement
-saves what it's given.
+The proofs stop at the SQL. They don't say that a query finds the right rows, that a handler passes
+those to the function that decides, or that a statement saves what it's given.
 
 **Checked by the database at each commit,** whoever writes (src/database.stet):
 1. A count has at most one sack, which is credited just what the count's lines are worth. For each
