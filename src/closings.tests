@@ -64,6 +64,50 @@ test "a collected sack is on each closing's list until it's counted or written o
   })
 }
 
+// Runs a closing, and returns its list, as in "A-1 written off, A-2".
+fn next_list() -> Text {
+  closing = close_books()
+  page = admin().get("/closings/{closing.int_at("id")}/uncounted-sacks")
+  expect closing.int_at("uncounted_sacks") == page.int_at("items.size")
+  items = List.filled_by(page.int_at("items.size"), i => {
+    mark = if page.json_at("items.{i}.is_written_off") == "true" { " written off" } else { "" }
+    "{page.text_at("items.{i}.tag")}{mark}"
+  })
+
+  items.join(", ")
+}
+
+test "a written-off sack that had a count at its first closing is listed once it loses that" {
+  with_network(net => {
+    load = net.haul([(net.ann, "A-1", 100)])
+    _ = admin().post("/sacks/1/write-off", "")
+    expect net.count(load, "r1", none, 80) == "only_missing_sack"
+    expect next_list() == ""
+    expect net.ann.settlement(1) == [1250, 2000, 1250, 0, 2000, 0]
+
+    _ = admin().delete("/counts/1/assignment")
+    expect next_list() == "A-1 written off"
+    expect net.ann.settlement(2) == [0, -2000, 0, 0, 0, 2000]
+    expect next_list() == ""
+    expect uncounted_tags(admin(), 1) == ""
+  })
+}
+
+test "a written-off sack is listed again when it loses a count, unless it has another by then" {
+  with_network(net => {
+    load = net.haul([(net.ann, "A-1", 100)])
+    _ = admin().post("/sacks/1/write-off", "")
+    expect [next_list(), next_list()] == ["A-1 written off", ""]
+
+    _ = (net.count(load, "r1", "A-1", 80), admin().post("/counts/1/void", ""))
+    expect net.count(load, "r2", "A-1", 90) == "tag"
+    expect next_list() == ""
+
+    _ = admin().post("/counts/2/void", "")
+    expect [next_list(), next_list()] == ["A-1 written off", ""]
+  })
+}
+
 test "closings that race each other and a count pay everything once" {
   with_network(net => {
     load = net.haul([(net.ann, "A-1", 100)])
