@@ -543,5 +543,26 @@ pub Migrations is db.Schema {
           check (id <> 1 or token_hash is null) not valid
         """,
     ),
+
+    // A written-off sack is listed in the period of its write-off, and in any in which it had a
+    // count, unless it still has one.
+    db_rules.on_insert(
+      "closing_lists_each_lost_sack",
+      "closing",
+      """
+        not exists (
+          select 1 from (
+            select id as sack_id, written_off_in is not null as is_written_off from sack
+            where status in ('collected', 'written_off') and coalesce(written_off_in, new.id) = new.id
+            union
+            select sack_id, true from entry
+            where closing_id = new.id and kind = 'reversal'
+              and (select sack.status from sack where sack.id = entry.sack_id) = 'written_off'
+            union all
+            select sack_id, is_written_off from uncounted_sack where closing_id = new.id) item
+          group by item.sack_id, item.is_written_off having count(*) <> 2)
+        """,
+    ),
+    db_rules.drop("closing_lists_each_missing_sack"),
   ]
 }

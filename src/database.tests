@@ -374,19 +374,51 @@ test "a closing gives each shop its own entries and its own debt" {
 
 test "a closing lists just the sacks that are missing or were written off since the last" {
   before_third_closing(() => {
-    wrong: List<Sql> = [
-      "(3, true)",
-      "(4, false)",
-      "(3, false), (4, false)",
-      "(3, true), (4, true)",
-      "(3, true), (5, false)",
-      "(3, true), (4, false), (2, false)",
+    wrong: List<(Sql, Int)> = [
+      ("(3, true)", 1),
+      ("(4, false)", 1),
+      ("(3, false), (4, false)", 2),
+      ("(3, true), (4, true)", 2),
+      ("(3, true), (5, false)", 2),
+      ("(3, true), (4, false), (2, false)", 3),
     ]
-    for uncounted in wrong {
-      expect Draft { uncounted }.refusal().contains("closing_lists_each_missing_sack")
+    for (uncounted, size) in wrong {
+      expect Draft { uncounted, totals: "2950, 2950, 450, {size}, 0" }.refusal()
+        .contains("closing_lists_each_lost_sack")
     }
 
     expect Draft { totals: "2950, 2950, 450, 1, 0" }.refusal().contains("closing_totals_its_list")
+  })
+}
+
+test "a closing lists a sack that was written off before the last just if it has lost a count since" {
+  with_network(net => {
+    load = net.haul([(net.ann, "A-1", 100), (net.ann, "A-2", 100), (net.ann, "A-3", 100)])
+    for id in 1..=3 { _ = admin().post("/sacks/{id}/write-off", "") }
+
+    // Sack 1 loses its count, sack 2 is counted again, and sack 3 never has one. The counts are
+    // worth nothing, so no money shows it.
+    _ = (net.center.report(load, "r1", "A-1", []), net.center.report(load, "r2", "A-2", []))
+    _ = (close_books(), admin().post("/counts/1/void", ""), admin().post("/counts/2/void", ""))
+    _ = net.center.report(load, "r3", "A-2", [])
+
+    lists: List<List<Int>> = [[], [1, 2], [1, 3], [1]]
+    for listed in lists {
+      refusal = refusal_of_all([
+        "insert into settlement values (2, {net.ann.id}, 0, 0, 0, 0, 0, 0)",
+        "insert into uncounted_sack select 2, id, true from sack where id = any({listed})",
+        """
+          insert into closing (id, credited_cents, billed_cents, payout_cents, uncounted_sacks)
+          values (2, 0, 0, 0, {listed.size})
+          """,
+        "update books set next_closing_id = 3",
+      ])
+      expect if listed == [1] {
+        refusal == ""
+      } else {
+        refusal.contains("closing_lists_each_lost_sack")
+      }
+    }
   })
 }
 

@@ -49,7 +49,8 @@ data ModelSack {
   is_deducted: Bool = false,
   was_credited: Bool = false,
   is_withdrawn: Bool = false,
-  written_off_in: Int? = none,  // the closing that follows its write-off
+  is_written_off: Bool = false,
+  was_listed_as_lost: Bool = false,  // by a closing since it last had a count
 }
 
 // A producer, a container type and a quantity.
@@ -183,6 +184,7 @@ fn Model.give(edit self, count: Int, sack: Int, is_guess: Bool = false) {
   @counts[count].sack = sack
   @counts[count].is_guess = is_guess
   @sacks[sack].was_credited = true
+  @sacks[sack].was_listed_as_lost = false
   @sacks[sack].is_deducted = @sacks[sack].load is not none
 }
 
@@ -285,7 +287,7 @@ fn Model.act(edit self, net: Network, action: Action) {
       expect (admin().post("/sacks/{sack + 1}/write-off", "").status() == 200) == is_allowed
       if is_allowed {
         @sacks[sack].is_deducted = true
-        @sacks[sack].written_off_in = @sacks[sack].written_off_in else @next_closing
+        @sacks[sack].is_written_off = true
       }
     }
     :close => @close(net)
@@ -390,12 +392,13 @@ fn Model.check_invoices(edit self, net: Network) {
   }
 }
 
+// Each missing sack is listed, unless it has been listed as written off since it last had a count.
 fn Model.check_uncounted_sacks(edit self) {
   var expected = List<Text>()
-  for i, sack in @sacks {
-    is_given_up = sack.written_off_in is some(closing) and closing < @next_closing
-    if @is_missing(i) and not is_given_up {
-      expected.push("{i + 1} {sack.written_off_in is not none}")
+  for i in 0..@sacks.size {
+    if @is_missing(i) and not @sacks[i].was_listed_as_lost {
+      expected.push("{i + 1} {@sacks[i].is_written_off}")
+      @sacks[i].was_listed_as_lost = @sacks[i].is_written_off
     }
   }
 
@@ -511,5 +514,40 @@ test "the server agrees with a plain model when a load is narrowed down and then
       :action(:count_untagged(1, found)),
     ],
     (way + undo + way).map(action => Step.action(action)),
+  )
+}
+
+test "the server agrees with a plain model as written-off sacks gain and lose counts" (
+  periods: [[Action; 3]; 10],
+) {
+  set_time_limit(5m)
+  opening: List<Step> = [
+    :errand(:hand_over(:ann, 100)),
+    :errand(:hand_over(:bo, 100)),
+    :action(:write_off(0)),
+    :action(:write_off(1)),
+  ]
+  actions = periods.flat_map(period => period[..] + [Action.close])
+  play(opening, actions.map(action => Step.action(action)))
+}
+
+test "the server agrees with a plain model however a written-off sack loses its count" {
+  found = Found { cola_cans: 99, cola_bottles: none, beer_cans: none, beer_bottles: none }
+
+  // Bo's sack is counted by its tag, which leaves the untagged count to Ann's. She loses it when
+  // either count is taken back, and when her tag is read and that count is taken back too.
+  counts: List<Action> = [:count_untagged(1, found), :count_tagged(0, found)]
+  losses: List<List<Action>> = [
+    [:release(1)],
+    [:void(1)],
+    [:release(0)],
+    [:void(0)],
+    [:count_tagged(1, found), :void(0)],
+  ]
+  loss = losses[each(0..losses.size)]
+  (close, maybe_close) = ([Action.close], List.filled(each(0, 1), Action.close))
+  play(
+    [:errand(:hand_over(:ann, 100)), :errand(:hand_over(:bo, 100)), :action(:write_off(1))],
+    (maybe_close + counts + close + loss + close).map(action => Step.action(action)),
   )
 }
