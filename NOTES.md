@@ -26,9 +26,6 @@ SPEC.md is a brief, so these were decided here. Each is for the owner to confirm
    there loses its count, even for a recount. It stays if a further count is held on that load, or
    the tag is read on another load, since an operator then has a held count to look at. Undoing it
    then too would pay the wrong shop less often, and the right one later.
-8. **Should a written-off sack be listed again when its count is taken back?** It isn't. So one that's
-   written off and given a wrong count before its first closing, and loses that count afterward, is
-   never on any list. The alternative is to list it once more.
 9. **Can a driver's mistake be undone?** A pickup, a delivery and a load's center are final. An
    operator can still assign the count from whichever load it turns up on, but until then the sack
    is missing from the wrong one. Undoing a pickup would need a way to take its advance back.
@@ -43,8 +40,8 @@ SPEC.md is a brief, so these were decided here. Each is for the owner to confirm
    could be it, and stays there only while no other sack on that load is missing.
 4. I'm never advanced more than I declared, and in the end I'm paid just what was counted.
 5. A settlement or an invoice never changes. A correction appears in a later one.
-6. A sack of mine that was collected and not counted is on every closing's list, until it's counted
-   or written off.
+6. Whenever my collected sack has no count at a closing, that closing lists it, unless it's written
+   off and has been listed as such since it last had a count.
 7. No other shop or producer sees my sacks or my money.
 8. Once my token has been revoked or replaced, nothing more is saved with it.
 
@@ -65,9 +62,9 @@ SPEC.md is a brief, so these were decided here. Each is for the owner to confirm
 - A count that was displaced or released is only matched again by an operator.
 - Voiding a count doesn't by itself assign another, since a recount may be on its way.
 - Taking a count back from a sack doesn't restore its advance. Its next count is then paid in full.
-- A written-off sack is on the next closing's list, marked so, unless it has a count by then. It's on
-  no later one, even if that count is taken back. It's still credited if it turns up.
-- Any other collected sack is listed again once its count is taken back.
+- A written-off sack with no count is listed, marked so, by the first closing after its write-off, and
+  by the first after each time that it loses a count. Other closings leave it out, and none looks for
+  a sack that an older build's closing missed. It's still credited if it turns up.
 - An invoice with a negative total is a credit note. Invoices have no VAT or handling fees.
 - A shop with no entries and no debt gets no settlement, and a producer with nothing to bill no invoice.
 - Drivers and centers never see what a shop declared or was advanced.

@@ -127,7 +127,7 @@ those to the function that decides, or that a statement saves what it's given.
 5. Nothing is added to a past closing, and none of its settlements, invoices or list is edited or
    removed. Nor is a count's line or an entry, and a deposit never changes.
 6. A closing lists just the collected sacks that have no count, apart from those that were written
-   off before the last closing.
+   off before the last closing and have had no count reversed since.
 
 The rules on closings and matches don't recheck what was saved before their migration. Tests send the
 database writes that it has to refuse (most are in src/database.tests), and ones that it has to accept.

@@ -75,8 +75,8 @@ fn settle_shops(edit tx: Tx, books: Books) -> List<NewSettlement> {
   settlements
 }
 
-// Returns how many there are. A written-off sack is listed a last time, by the closing that
-// follows.
+// Returns how many there are. A written-off sack is only listed if it was written off or lost a
+// count in this period. However it loses one, that leaves a reversal.
 fn record_uncounted_sacks(edit tx: Tx, books: Books) -> Int {
   closing_id = books.next_closing_id
   tx.execute_and_count("""
@@ -84,6 +84,10 @@ fn record_uncounted_sacks(edit tx: Tx, books: Books) -> Int {
     select {closing_id}, sack.id, sack.status = 'written_off' from {books.sacks()}
     where sack.status = 'collected'
       or (sack.status = 'written_off' and sack.written_off_in = {closing_id})
+    union
+    select {closing_id}, entry.sack_id, true from {books.entries()}
+    where entry.closing_id = {closing_id} and entry.kind = 'reversal'
+      and (select sack.status from {books.sacks()} where sack.id = entry.sack_id) = 'written_off'
     """)
 }
 
