@@ -5,7 +5,7 @@ drivers record pickups, and counting centers report each sack's contents by prod
 advances money to the shops and matches counts to sacks. Each closing yields shop settlements,
 producer invoices, and a list of the sacks that were collected but never counted.
 
-NOTES.md has the open questions, and the rules that must always hold.
+NOTES.md has the rules that must always hold, and the others that a user would notice.
 
 ## Running it
 It needs Postgres 14 or later. This starts it on a development database:
