@@ -63,6 +63,8 @@ repeated with the same `Idempotency-Key` header is done once, apart from issuing
 | `POST /accounts` | operator | `name`, `role`: shop, driver, center, producer or operator |
 | `POST`, `DELETE /accounts/:id/token` | operator | Issues a token in place of the last, or revokes it. The admin's is only changed by setting `ADMIN_TOKEN` |
 | `GET /accounts` | anyone | `?role`. Drivers also see shops and centers, and centers see producers |
+| `GET /accounts/:id/advance-limit` | shop, operator | Answers `shop_id`, `limit_cents` and `outstanding_cents` |
+| `POST /accounts/:id/advance-limit` | operator | `limit_cents`, from 0 to 100,000,000. It answers as the `GET` does |
 | `POST /container-types` | operator | `name`, `deposit_cents` |
 | `GET /container-types` | anyone | |
 | `POST /sacks` | shop | `tag`, `contents`: [`container_type_id`, `quantity`] |

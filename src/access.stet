@@ -12,6 +12,7 @@ import server/row
 import server/row_ids { Id }
 import server/tables
 import server/verbs { NoDatabase }
+import ./advance { AdvanceLimit }
 import ./deposit { Deposit }
 
 // ## Callers
@@ -281,6 +282,27 @@ pub fn Books.entries(self) -> sql.Writable<Entries, sql.Everyone> { Entries.rows
 
 pub fn entries_seen_by(user: User) -> sql.Rows<Entries> {
   Entries.rows().read_only().where(match user.role {
+    :operator => "true"
+    :shop => "shop_id = {user.id}"
+    :driver | :center | :producer => fail error.forbidden()
+  })
+}
+
+// ## Advance limits
+
+fn all_advance_limits() -> sql.Rows<AdvanceLimit> {
+  """
+    select id as shop_id, advance_limit_cents as limit_cents,
+      (select coalesce(sum(sack.advance_cents), 0)::bigint from {Sacks.rows()}
+        where sack.shop_id = account.id and sack.advance_status = 'outstanding') as outstanding_cents
+    from {Accounts.rows()} where role = 'shop'
+    """
+}
+
+pub fn Books.advance_limits(self) -> sql.Rows<AdvanceLimit> { all_advance_limits() }
+
+pub fn advance_limits_seen_by(user: User) -> sql.Rows<AdvanceLimit> {
+  all_advance_limits().where(match user.role {
     :operator => "true"
     :shop => "shop_id = {user.id}"
     :driver | :center | :producer => fail error.forbidden()

@@ -38,6 +38,8 @@ fn set_up_customer(name: Str) -> Customer {
   _ = net.count(load, "{name} 3", "STRAY", 70)
   _ = net.haul([(shop, tags[3], 100), (branch, tags[4], 100)])
 
+  _ = (harness.set_limit(shop, 90_000), shop.limit())
+
   // One sack waits in the shop, one is on a load that's still open, and one will be withdrawn.
   _ = (shop.declare(tags[5], 10), shop.declare(tags[6], 10))
   unwanted = shop.declare(tags[7], 10).int_at("id")
@@ -65,6 +67,7 @@ fn set_up_customer(name: Str) -> Customer {
     staff_only: [
       "/accounts/:id/token",
       "POST /accounts",
+      "POST /accounts/:id/advance-limit",
       "POST /container-types",
       "/closings",
       "/counts/:id/assignment",

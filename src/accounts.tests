@@ -87,6 +87,7 @@ test "an operator who renews her own token as it's revoked is left with none" {
 fn sample_write(route: Str) -> (Role, Text) {
   match route {
     "POST /accounts" => (:operator, `{"name":"spare","role":"operator"}`)
+    "POST /accounts/:id/advance-limit" => (:operator, `{"limit_cents":0}`)
     "POST /container-types" => (:operator, `{"name":"crate","deposit_cents":150}`)
     "POST /counts/:id/assignment" => (:operator, `{"sack_id":1}`)
     "POST /sacks" => (:shop, `{"tag":"NEW","contents":[{"container_type_id":1,"quantity":1}]}`)

@@ -1,4 +1,5 @@
 // How much a shop is paid for a sack before it's counted.
+import json { Json }
 import sql { Row }
 import ./deposit { SackCents }
 
@@ -7,6 +8,12 @@ pub const history_size = 10
 
 // With fewer counted sacks than this, it's advanced half at most.
 const sacks_to_be_trusted = 3
+
+pub type Limit = Int where 0 <= it <= 100_000_000
+pub type Total = Int where it >= 0
+
+// The total of a shop's advances that haven't been deducted may be above a limit that was lowered.
+pub data AdvanceLimit is Json, Row { shop_id: Int, limit_cents: Limit, outstanding_cents: Total }
 
 pub data PastSack is Row { declared_cents: SackCents, counted_cents: SackCents }
 

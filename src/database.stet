@@ -564,5 +564,21 @@ pub Migrations is db.Schema {
         """,
     ),
     db_rules.drop("closing_lists_each_missing_sack"),
+
+    // Only a shop's limit is ever used.
+    db.step(
+      "add_advance_limit",
+      """
+        alter table account add advance_limit_cents bigint not null default 100000
+          check (advance_limit_cents between 0 and 100000000)
+        """,
+    ),
+    db.step(
+      "index_outstanding_advances",
+      """
+        create index concurrently if not exists outstanding_by_shop on sack (shop_id)
+          where advance_status = 'outstanding'
+        """,
+    ),
   ]
 }

@@ -152,3 +152,14 @@ pub fn assign_count(count_id: Int, sack_id: Int) -> Reply {
 }
 
 pub fn close_books() -> Reply { admin().post("/closings", "") }
+
+pub fn set_limit(shop: Party, cents: Int) -> Reply {
+  admin()
+    .post("/accounts/{shop.id}/advance-limit", json.object().put("limit_cents", cents).finish())
+}
+
+// Returns the shop's advance limit and its outstanding total, as it reads them.
+pub fn Party.limit(self) -> (Int, Int) {
+  reply = @client.get("/accounts/{@id}/advance-limit")
+  (reply.int_at("limit_cents"), reply.int_at("outstanding_cents"))
+}

@@ -11,6 +11,7 @@ import server/http
 import ./access { Bearer, Role }
 import ./accounts
 import ./advance
+import ./advance_limits
 import ./closings
 import ./container_types
 import ./corrections
@@ -31,6 +32,7 @@ import ./sacks
 claim before access.lock_books(_, _) inside accounts.add_account,
     accounts.replace_token,
     accounts.revoke_token,
+    advance_limits.change_limit,
     container_types.add_type,
     sacks.declare,
     sacks.withdraw,
@@ -47,6 +49,7 @@ claim before access.lock_books(_, _) inside accounts.add_account,
     or access.loads_seen_by called
     or access.counts_seen_by called
     or access.entries_seen_by called
+    or access.advance_limits_seen_by called
     or access.settlements_seen_by called
     or access.invoices_seen_by called
     or access.all_closings called
@@ -78,6 +81,7 @@ claim before ledger.post(_, _, _, event, _) inside db.change {
 
 fn add_routes(edit router: http.Router<Bearer>) {
   accounts.add_routes(edit router)
+  advance_limits.add_routes(edit router)
   container_types.add_routes(edit router)
   sacks.add_routes(edit router)
   loads.add_routes(edit router)
