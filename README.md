@@ -43,7 +43,8 @@ Once it's listening, this follows one sack, whose tag is torn off on the way:
 - **Advances.** A pickup earns a share of the sack's declared deposit, rounded down. The share is
   how much of the declared value was confirmed in the shop's last 10 counted sacks, where no sack
   confirms more than was declared for it. It's half for a new shop, and at most half until 3 sacks
-  are counted.
+  are counted. The advance is then cut to the room that's left under the shop's limit on outstanding
+  advances, which is 1,000 euros until an operator sets another.
 - **Matching.** A count goes to the sack on its load that has its tag. An untagged count is assigned
   as soon as its load is down to one missing sack and that one unmatched count. Any other is `held`
   for an operator, and its `reason` says why.

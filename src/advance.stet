@@ -50,3 +50,16 @@ pub fn advance_for(declared: SackCents, history: [PastSack]) -> SackCents {
   earned = declared * history.sum(sack => sack.confirmed_cents()) / declared_before
   if history.size < sacks_to_be_trusted { min(earned, declared / 2) } else { earned }
 }
+
+// Returns as much of an advance as the shop's limit has room for.
+pub fn within_limit(wanted: SackCents, shop: AdvanceLimit) -> SackCents {
+  // It never takes the shop's total past its limit, or adds to one that's already past it.
+  claim shop.outstanding_cents + result <= max(shop.limit_cents, shop.outstanding_cents)
+
+  // The shop gets no more than it would without a limit, and only gets less if it's left no room.
+  claim result <= wanted
+  claim result == wanted or shop.outstanding_cents + result >= shop.limit_cents
+
+  room = max(shop.limit_cents - shop.outstanding_cents, 0)
+  min(wanted, room)
+}

@@ -26,3 +26,11 @@ test "the largest sacks don't overflow" {
   most: (SackCents, SackCents) = (100_000_000, 100_000_000)
   expect after(List.filled(10, most), 100_000_000) == 100_000_000
 }
+
+test "an advance is cut to the room that's left, down to nothing" {
+  advances = [0, 1750, 1751, 2999, 3000, 3001, Int.max_value()].map(outstanding_cents => {
+    within_limit(1250, AdvanceLimit { shop_id: 2, limit_cents: 3000, outstanding_cents })
+  })
+
+  expect advances == [1250, 1250, 1249, 1, 0, 0, 0]
+}

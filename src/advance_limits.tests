@@ -1,6 +1,7 @@
 import keys
+import tasks
 import server/scenarios
-import ./harness { admin, close_books, set_limit, with_network }
+import ./harness { Network, Party, add_party, admin, close_books, set_limit, with_network }
 
 with scenarios, Keys, keys.KeyChecks = harness.secrets()
 
@@ -68,5 +69,102 @@ test "an advance is outstanding until it's deducted, paid or not, and a debt nev
 
     _ = net.count(load, "r1", "A-2", 40)
     expect net.ann.limit() == (100_000, 0)
+  })
+}
+
+// ## Pickups
+
+// Returns what each of the shop's sacks was advanced, in the order they were declared.
+fn Party.advances(self) -> List<Int> {
+  page = @client.get("/sacks?limit=100")
+  List.filled_by(page.int_at("items.size"), i => page.int_at("items.{i}.advance_cents"))
+}
+
+// Hauls some of Ann's sacks, which are tagged NAME-0 and so on. Returns the load's id.
+fn Network.haul_many(self, name: Str, sacks: Int, cans: Int) -> Int {
+  tags = List.filled_by(sacks, i => "{name}-{i}")
+  @haul(tags.map(tag => (@ann, tag[..], cans)))
+}
+
+test "three accurate cans earn a shop no more than its limit, even after write-offs" {
+  with_network(net => {
+    load = net.haul_many("SMALL", 3, 1)
+    for i in 0..3 { _ = net.count(load, "r{i}", "SMALL-{i}", 1) }
+    expect close_books().int_at("payout_cents") == 75
+
+    _ = net.haul_many("LARGE", 20, 10_000)
+    expect net.ann.advances()[3..] == [100_000] + List.filled(19, 0)
+    expect close_books().int_at("payout_cents") == 100_000
+
+    for id in 4..24 {
+      expect admin().post("/sacks/{id}/write-off", "").status() == 200
+    }
+
+    _ = (net.haul_many("MORE", 40, 10_000), close_books())
+    expect net.ann.advances()[23..] == [100_000] + List.filled(39, 0)
+    expect net.ann.settlement(3) == [100_000, 0, 100_000, 0, 0, 0]
+  })
+}
+
+test "a count makes room for the next pickup, and the shop is still paid what was counted" {
+  with_network(net => {
+    _ = set_limit(net.ann, 3000)
+    first = net.haul_many("A", 3, 100)
+    expect net.ann.advances() == [1250, 1250, 500]
+
+    _ = net.count(first, "r0", "A-0", 100)
+    expect net.ann.limit() == (3000, 1750)
+    second = net.haul([(net.ann, "B", 200)])
+    expect net.ann.advances() == [1250, 1250, 500, 1250]
+
+    for i in 1..3 { _ = net.count(first, "r{i}", "A-{i}", 100) }
+    _ = net.count(second, "r3", "B", 200)
+    expect close_books().int_at("payout_cents") == 12_500
+    expect net.ann.limit() == (3000, 0)
+  })
+}
+
+test "a lowered limit cuts no advance, and a released count restores none" {
+  with_network(net => {
+    load = net.haul([(net.ann, "A-1", 400)])
+    expect set_limit(net.ann, 1000).body
+      == `{"shop_id":2,"limit_cents":1000,"outstanding_cents":5000}`
+    _ = net.haul([(net.ann, "A-2", 100)])
+
+    _ = (net.count(load, "r1", "A-1", 400), admin().delete("/counts/1/assignment"))
+    expect net.ann.limit() == (1000, 0)
+    _ = net.haul([(net.ann, "A-3", 100)])
+    expect net.ann.advances() == [5000, 0, 1000]
+  })
+}
+
+test "ten drivers who collect from a shop at once share its room" {
+  set_time_limit(2m)
+  with_network(net => {
+    _ = set_limit(net.ann, 3000)
+    drivers = List.filled_by(10, i => add_party("driver {i}", :driver))
+    trips = drivers.map(driver => Network { ..net, driver }.open_load())
+    for i in 0..10 { _ = net.ann.declare("A-{i}", 100) }
+
+    simulate(only: [], () => {
+      statuses = tasks.map_index(10, i => drivers[i].pick_up(trips[i], net.ann, "A-{i}").status())
+      expect statuses == List.filled(10, 201)
+    })
+
+    expect net.ann.advances().sorted() == List.filled(7, 0) + [500, 1250, 1250]
+  })
+}
+
+test "a pickup that races a lower limit falls wholly before or after it" {
+  with_network(net => {
+    (load, _) = (net.open_load(), net.ann.declare("A-1", 100))
+    var outstanding = -1
+    simulate(only: [], () => {
+      (_, lowered) =
+        tasks.all(() => net.driver.pick_up(load, net.ann, "A-1"), () => set_limit(net.ann, 300))
+      outstanding = lowered.int_at("outstanding_cents")
+    })
+
+    expect (outstanding, net.ann.advances()) is (1250, [1250]) | (0, [300])
   })
 }

@@ -1,18 +1,9 @@
 import keys
 import tasks
 import server/scenarios
-import ./harness { Party, admin, close_books, refusal_of, with_network }
+import ./harness { admin, close_books, refusal_of, with_network }
 
 with scenarios, Keys, keys.KeyChecks = harness.secrets()
-
-// Returns what was advanced, credited, deducted, owed before, paid and owed after.
-fn Party.settlement(self, closing_id: Int) -> List<Int> {
-  page = @client.get("/settlements?closing_id={closing_id}")
-  if page.int_at("items.size") == 0 { return [] }
-  ["advanced", "credited", "deducted", "debt_before", "payout", "debt_after"].map(
-    name => page.int_at("items.0.{name}_cents")
-  )
-}
 
 test "one closing pays the advance, and the next pays the rest" {
   with_network(net => {

@@ -153,6 +153,15 @@ pub fn assign_count(count_id: Int, sack_id: Int) -> Reply {
 
 pub fn close_books() -> Reply { admin().post("/closings", "") }
 
+// Returns what was advanced, credited, deducted, owed before, paid and owed after.
+pub fn Party.settlement(self, closing_id: Int) -> List<Int> {
+  page = @client.get("/settlements?closing_id={closing_id}")
+  if page.int_at("items.size") == 0 { return [] }
+  ["advanced", "credited", "deducted", "debt_before", "payout", "debt_after"].map(
+    name => page.int_at("items.0.{name}_cents")
+  )
+}
+
 pub fn set_limit(shop: Party, cents: Int) -> Reply {
   admin()
     .post("/accounts/{shop.id}/advance-limit", json.object().put("limit_cents", cents).finish())

@@ -11,6 +11,7 @@ import server/verbs { Verbs }
 import ./access { Bearer, Books, Driver, Loads, Sacks, User }
 import ./accounts
 import ./advance { PastSack }
+import ./advance_limits
 import ./ledger
 import ./sacks { Sack, Tag }
 
@@ -70,7 +71,8 @@ fn record_pickup(driver: Driver, edit tx: Tx, id: Int, new: NewPickup) -> Create
   ) else fail error.conflict("That shop hasn't declared that tag.", code: "not_declared")
   if sack.status != :declared { fail sacks.already_collected() }
 
-  cents = advance.advance_for(sack.declared_cents, history_of(edit tx, books, sack.shop_id))
+  wanted = advance.advance_for(sack.declared_cents, history_of(edit tx, books, sack.shop_id))
+  cents = advance.within_limit(wanted, advance_limits.of_shop(edit tx, books, sack.shop_id))
   ledger.post(edit tx, books, sack.id.value, :collected(cents))
   Created(row.required(tx.execute_one<Pickup>("""
     update {books.sacks()} set load_id = {id}, collected_at = now() where id = {sack.id} returning *

@@ -72,10 +72,16 @@ claim before reconcile.credit(_, _, count_id, sack_id, reason) inside db.change 
   }
 }
 
-// An advance is the one that `advance_for` has just worked out.
+// An advance is the one that `advance_for` has just worked out, cut to the limit that was just
+// read.
 claim before ledger.post(_, _, _, event, _) inside db.change {
   if event is :collected(cents) {
-    last advance.advance_for(_, _) returned advanced and advanced == cents
+    last advance.advance_for(_, _) returned earned
+      and last advance_limits.of_shop(_, _, _) returned found
+      and last advance.within_limit(wanted, limit) returned advanced
+      and wanted == earned
+      and limit == found
+      and advanced == cents
   }
 }
 

@@ -14,6 +14,7 @@ SACKS = 1000
 PRODUCERS = 100
 TYPES = 10
 DEPOSIT = 10_000
+LIMIT = 100_000_000
 OPENER = urllib.request.build_opener(urllib.request.ProxyHandler({}))
 
 
@@ -90,7 +91,12 @@ def run():
     for_each(range(SACKS), declare)
     assert declare(SACKS, 409)["code"] == "too_many_sacks"
     load = call(driver, "POST", "/loads", {"center_id": center_id})["id"]
+
+    # Two of these sacks fill the highest limit, so the pickups race for its room.
+    limit = f"/accounts/{shop_id}/advance-limit"
+    call(ADMIN, "POST", limit, {"limit_cents": LIMIT}, 200)
     for_each(range(SACKS), pick_up)
+    assert call(shop, "GET", limit)["outstanding_cents"] == LIMIT
     declare(SACKS)
     assert pick_up(SACKS, 409)["code"] == "load_full"
     call(center, "POST", f"/loads/{load}/delivery", status=200)
@@ -114,7 +120,7 @@ def run():
     counted = (10_000 + (SACKS - 1) * 9_000) * DEPOSIT
     settlements = all_items(shop, "/settlements")
     assert sum(each["payout_cents"] for each in settlements) == counted
-    assert sum(each["deducted_cents"] for each in settlements) == SACKS * 5_000 * DEPOSIT
+    assert sum(each["deducted_cents"] for each in settlements) == LIMIT
     assert sum(each["total_cents"] for each in all_items(ADMIN, "/invoices")) == counted
 
 
