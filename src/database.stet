@@ -580,5 +580,18 @@ pub Migrations is db.Schema {
           where advance_status = 'outstanding'
         """,
     ),
+
+    // This isn't an `always`, since a total may stay above a limit that was lowered.
+    db_rules.on_insert(
+      "advance_fits_shops_limit",
+      "entry",
+      """
+        case when new.kind <> 'advance' or new.cents = 0 then true else
+          (select sum(sack.advance_cents) from sack
+            where sack.shop_id = new.shop_id and sack.advance_status = 'outstanding')
+          <= (select account.advance_limit_cents from account where account.id = new.shop_id)
+        end
+        """,
+    ),
   ]
 }

@@ -261,6 +261,29 @@ test "a sack has an advance just if it was picked up, and no entries of another 
   })
 }
 
+test "an advance doesn't take its shop's total past its limit" {
+  // Ann's limit, her second sack's advance, and whether that fits beside her first one's 1250.
+  (limit, cents, fits) =
+    each((2000, 750, true), (2000, 751, false), (1000, 0, true), (1000, 1, false))
+  with_network(net => {
+    load = net.haul([(net.ann, "A-1", 100), (net.ann, "COUNTED", 100), (net.bo, "B-1", 100)])
+    _ = (net.count(load, "r1", "COUNTED", 100), net.ann.declare("A-2", 100))
+    _ = harness.set_limit(net.ann, limit)
+    refusal = refusal_of_all([
+      """
+        update sack set load_id = {load}, collected_at = now(), advance_status = 'outstanding',
+          advance_cents = {cents}
+        where id = 4
+        """,
+      """
+        insert into entry (closing_id, shop_id, sack_id, kind, cents)
+        values (1, {net.ann.id}, 4, 'advance', {cents})
+        """,
+    ])
+    expect if fits { refusal == "" } else { refusal.contains("advance_fits_shops_limit") }
+  })
+}
+
 // ## A new closing
 
 // Runs a scene just before closing 3. Ann and Bo are accounts 2 and 3, and Cola and Beer are 6

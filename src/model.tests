@@ -28,14 +28,16 @@ type Action =
   | close
 
 type Shop = ann | bo
+type LowLimit = Int where 0 <= it <= 8_000
 
-// What shops and drivers do. A sack is declared as a number of cans.
+// What happens before a sack reaches its center. A sack is declared as a number of cans.
 type Errand =
   | declare(Shop, Few)
   | withdraw(SackAge)
   | pick_up(SackAge)
   | hand_over(Shop, Few)  // It's declared and picked up.
   | deliver
+  | set_limit(Shop, LowLimit)
 
 type Step = action(Action) | errand(Errand)
 
@@ -82,6 +84,7 @@ data Model {
   last_load: Int = 0,
   is_last_load_open: Bool = false,
   next_closing: Int = 1,
+  limits: Map<Shop, Int> = Map(),  // those that an operator has set
 
   // As of the last closing: each shop's account, and each producer's containers of each type.
   accounts: Map<Int, Account> = Map(),
@@ -135,6 +138,12 @@ fn Model.advance_on(self, sack: ModelSack) -> Int {
   if past.size < 3 { min(share, sack.declared / 2) } else { share }
 }
 
+fn Model.limit_of(self, shop: Shop) -> Int { @limits.get(shop) else 100_000 }
+
+fn Model.outstanding(self, shop: Shop) -> Int {
+  @sacks.filter(sack => sack.shop == shop and not sack.is_deducted).sum(sack => sack.advance)
+}
+
 fn Model.open_load(edit self, net: Network) {
   if not @is_last_load_open { @last_load = net.open_load() }
   @is_last_load_open = true
@@ -154,7 +163,8 @@ fn Model.pick_up(edit self, net: Network, at: Int) {
   status = net.driver.pick_up(@last_load, sack.shop.party(net), sack.tag).status()
   expect status == if @is_in_shop(at) { 201 } else { 409 }
   if @is_in_shop(at) {
-    @sacks[at].advance = @advance_on(sack)
+    room = @limit_of(sack.shop) - @outstanding(sack.shop)
+    @sacks[at].advance = max(min(@advance_on(sack), room), 0)
     @sacks[at].load = @last_load
   }
 }
@@ -175,6 +185,10 @@ fn Model.run_errand(edit self, net: Network, errand: Errand) {
       @pick_up(net, @sack_at(0))
     }
     :deliver => @deliver(net)
+    :set_limit(shop, cents) => {
+      expect harness.set_limit(shop.party(net), cents).status() == 200
+      @limits[shop] = cents
+    }
   }
 }
 
@@ -408,7 +422,7 @@ fn Model.check_uncounted_sacks(edit self) {
 
 // ## Tests
 
-fn Model.check_sacks(self) {
+fn Model.check_sacks(self, net: Network) {
   var expected = List<Text>()
   for i, sack in @sacks {
     count_id = @count_of(i).map(at => "{at + 1}") else "null"
@@ -416,6 +430,9 @@ fn Model.check_sacks(self) {
   }
 
   expect rows_of(admin().get("/sacks?limit=100"), ["id", "count_id", "advance_cents"]) == expected
+  for shop in Shop.all {
+    expect shop.party(net).limit() == (@limit_of(shop), @outstanding(shop))
+  }
 }
 
 // The opening is only compared at its end, to save time.
@@ -428,7 +445,7 @@ fn play(opening: [Step], steps: [Step]) {
         :errand(errand) => model.run_errand(net, errand)
       }
 
-      if i + 1 >= opening.size { model.check_sacks() }
+      if i + 1 >= opening.size { model.check_sacks(net) }
     }
 
     model.close(net)
@@ -475,6 +492,18 @@ test "the server agrees with a plain model as sacks come and go" (
 ) {
   set_time_limit(5m)
   play(past_sacks(record.sacks), steps)
+}
+
+test "the server agrees with a plain model when a shop keeps reaching its limit" (
+  limit: LowLimit,
+  rounds: [(Few, Step, Action); 12],
+) {
+  set_time_limit(5m)
+  steps = rounds.flat_map(((cans, step, action)) => {
+    [Step.errand(:hand_over(:ann, cans)), step, Step.action(action)]
+  })
+
+  play([:errand(:set_limit(:ann, limit))], steps)
 }
 
 test "the server agrees with a plain model when a count leaves a shop's record" {

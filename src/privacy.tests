@@ -55,6 +55,22 @@ test "no other party can tell what a shop declared or was advanced" {
   })
 }
 
+test "no other party can tell what a shop's limit is, or that it has no room" {
+  set_time_limit(5m)
+  two_worlds.run(with_server, worlds => {
+    net = add_network()
+    outsiders = [net.bo, net.driver, net.center, net.cola]
+    _ = worlds.secretly_either(
+      owner: net.ann.client,
+      outsiders: clients(outsiders),
+      () => harness.set_limit(net.ann, 0),
+      () => harness.set_limit(net.ann, 5_000),
+    )
+    _ = (net.haul([(net.ann, "A-1", 100), (net.bo, "B-1", 100)]), close_books())
+    try_to_withdraw(1, outsiders)
+  })
+}
+
 test "another shop, another producer and a driver can't tell what was counted in a sack" {
   set_time_limit(5m)
   two_worlds.run(with_server, worlds => {
