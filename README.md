@@ -94,8 +94,10 @@ The numbers are those of the rules in NOTES.md.
 
 **Proved,** of the functions that decide:
 - A sack is worth each line's quantity times its deposit.
-- An advance follows the formula above for the history that was found, and is never more than was
-  declared.
+- Before the limit, an advance follows the formula above for the history that was found, and is never
+  more than was declared.
+- For the limit and the outstanding total that were found, an advance is then the lesser of that and
+  the room that's left, and never below 0.
 - In any possible order of pickup, counts, releases and write-offs, a sack has at most one advance. That's
   deducted in full, once, when the sack is first counted or written off. Its credits less its
   reversals are its current count. That the order is possible is checked on every call.
@@ -107,8 +109,9 @@ The numbers are those of the rules in NOTES.md.
 
 **Proved,** of every route (src/main.stet and src/reconcile.stet):
 - The functions that save an automatic match and an advance are given what was just decided above.
+  For an advance, that's the formula's answer, cut to the limit that was last read.
   The only other caller of the first is the operator's route for assigning a count.
-- A write that locks the books hasn't read a sack, a load, a count or any money before it does.
+- A write that locks the books hasn't read a sack, a load, a count, a limit or any money before it does.
   That claim names today's handlers, so a new one has to be added to it.
 
 The proofs stop at the SQL. They don't say that a query finds the right rows, that a handler passes
@@ -132,24 +135,28 @@ those to the function that decides, or that a statement saves what it's given.
 6. A closing lists just the collected sacks that have no count, apart from those that were written
    off before the last closing and have had no count reversed since.
 
-The rules on closings and matches don't recheck what was saved before their migration. Tests send the
-database writes that it has to refuse (most are in src/database.tests), and ones that it has to accept.
+For rule 9, it refuses an advance of more than 0 that leaves its shop's outstanding total above its limit.
+
+The rules on closings, matches and limits don't recheck what was saved before their migration. Tests
+send the database writes that it has to refuse (most are in src/database.tests), and ones that it has
+to accept.
 
 **Only tested:**
-- Which past sacks an advance is based on, that a match which leaves no doubt is made, and that a
-  reply shows what's stored. src/model.tests compares the server with a plain model, on generated
-  declarations, withdrawals, pickups, counts, corrections and closings.
+- Which past sacks an advance is based on, that a pickup finds all of its shop's room, that a match
+  which leaves no doubt is made, and that a reply shows what's stored. src/model.tests compares the
+  server with a plain model, on generated declarations, withdrawals, limits, pickups, counts,
+  corrections and closings.
 - Rule 7. src/access.tests tries the routes as the wrong party, by generated requests, or by plain
   ones for `POST /sacks` and a shop's attempt at a pickup. src/privacy.tests checks that:
-  - no other party can tell what a shop declared or was advanced
+  - no other party can tell what a shop declared or was advanced, or what its limit is
   - a driver, another shop or another producer can't tell what was counted in a sack
   - a producer can't tell which shop its containers came from
   - another shop or producer can't read that a shop has any sacks
 
   It doesn't compare timing, and NOTES.md says what ids and tags give away.
 - Rule 8. src/accounts.tests ends a token while each write route waits with it.
-- Races, retries and crashes. test/full_load.py takes the largest load through two copies of the
-  built program.
+- Races, retries and crashes, including ten drivers who collect from one shop at once.
+  test/full_load.py takes the largest load through two copies of the built program.
 
 Writes take turns on one lock, so they wait while a closing runs. On four cores, a closing of 20,000
 shops and 100,000 counts takes about 3 seconds. slow/large_closing.py measures that.
