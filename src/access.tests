@@ -28,6 +28,9 @@ fn set_up_customer(name: Str) -> Customer {
   net = Network { ann: shop, bo: branch, driver, center, cola: producer, beer: producer }
   tags = List.filled_by(8, n => "{name.upper_ascii()}-{n}")
 
+  // The shop's first three sacks fill this limit.
+  _ = (harness.set_limit(shop, 3_000), shop.limit())
+
   // The test repeats the release and the write-off, so both have to work when this is done.
   load = net.haul([(shop, tags[0], 100), (shop, tags[1], 100), (shop, tags[2], 100)])
   _ = net.count(load, "{name} 1", tags[0], 90)
@@ -37,8 +40,6 @@ fn set_up_customer(name: Str) -> Customer {
   _ = (assign_count(untagged, sack), admin().post("/sacks/{sack + 1}/write-off", ""))
   _ = net.count(load, "{name} 3", "STRAY", 70)
   _ = net.haul([(shop, tags[3], 100), (branch, tags[4], 100)])
-
-  _ = (harness.set_limit(shop, 90_000), shop.limit())
 
   // One sack waits in the shop, one is on a load that's still open, and one will be withdrawn.
   _ = (shop.declare(tags[5], 10), shop.declare(tags[6], 10))
