@@ -4,8 +4,12 @@
 1. Every container that I'm credited for is billed to one producer, at the same deposit, and nobody
    else is credited for it.
 2. My advance is deducted exactly once: when my sack is first counted or written off.
-3. An untagged sack is given to a shop automatically only when a single missing sack from that load
-   could be it, and stays there only while no other sack on that load is missing.
+3. An untagged count goes to my sack automatically only when a single missing sack from that load
+   could be it:
+   - As the last missing sack, mine keeps it only while no other sack on that load is missing.
+   - By its contents, it goes there only on a finished load, when mine is the single missing sack
+     there that it fits, and no other held count there fits mine. It stays only while it fits no
+     missing sack on that load.
 4. I'm never advanced more than I declared. A limit can delay my money, but in the end I'm paid just
    what was counted.
 5. A settlement or an invoice never changes. A correction appears in a later one.
@@ -24,6 +28,8 @@ Sacks and loads:
   afterward and an operator assigns the count. A sack with no recorded pickup gets no advance.
 - A pickup, a delivery and a load's center are final. An operator can assign a sack's count from
   whichever load it turns up on, but until then the sack is missing from the one that was recorded.
+- A delivered load is finished when its center or an operator says that all which arrived has been
+  counted. That's final, and a repeat keeps the first time. It still takes counts and corrections.
 
 Advances:
 - An advance is fixed at the pickup, and paid with the next closing's settlement. Money only ever
@@ -45,16 +51,26 @@ Counts:
 - A count may have no lines. Containers that have no producer carry no deposit, and are left out.
 - Nobody is credited or billed for a count until it's matched to a sack.
 - A count whose tag isn't on its load, or has been counted, is held. While it is, no untagged count on
-  that load is assigned automatically.
-- An untagged count could be any sack on its load that has no count, even one that was written off.
-  Declared contents rule nothing out.
-- A sack whose tag any count has named, even a void one, isn't given an untagged count automatically.
-- If a sack was given an untagged count automatically, and its tag is then read on the same load, the
-  tagged count takes its place. An operator's assignment is never displaced.
-- That automatic match is also undone when another sack on its load loses its count, even for a
-  recount. It stays if a further count is held on that load, or the tag is read on another load.
+  that load goes to the last missing sack, or by contents to a sack that this count fits.
 - A count that was displaced or released is only matched again by an operator.
-- Voiding a count doesn't by itself assign another, since a recount may be on its way.
+
+Untagged counts:
+- A sack is missing if it has no count, even if it was written off or its tag has been read.
+- A sack whose tag any count has named, even a void one, isn't given an untagged count automatically.
+- A count fits a sack if, for every container type, the number counted over all producers is within 5
+  of the number declared, or within a tenth of that, rounded down. A type that's left out is 0.
+- On a finished load, all the pairs that rule 3 allows by contents are matched together. The closer fit
+  never breaks a tie. The rule of the last missing sack is then tried on what's left.
+- That rule ignores contents, and is the only one on an unfinished load.
+- Matches are tried at each call to finish a load, and after a count is reported or assigned. Releasing
+  or voiding a count doesn't by itself assign another, since a recount may be on its way.
+- If a sack was given an untagged count automatically, and its tag is then read on the same load, the
+  tagged count takes its place, and the load's other matches stay. An operator's assignment is never
+  displaced.
+- When a sack loses its count, even for a recount, its load's match to the last missing sack is undone,
+  and so is each match by contents there whose count fits it. Those counts are held as `untagged`, and
+  their sacks are then missing, with the same effect.
+- An automatic match stays if a further count is held on its load, or the tag is read on another load.
 
 Write-offs and closings:
 - Writing a sack off deducts its advance, so the shop bears the loss, with no compensation. Nothing is
@@ -62,11 +78,16 @@ Write-offs and closings:
 - A written-off sack with no count is listed, marked so, by the first closing after its write-off, and
   by the first after each time that it loses a count. Other closings leave it out, and none looks for
   a sack that an older build's closing missed. It's still credited if it turns up.
+- A closing's list says whether each sack's load was finished at that closing. On a list from before
+  loads could be finished, none was.
 - An invoice with a negative total is a credit note. Invoices have no VAT or handling fees.
 - A shop with no entries and no debt gets no settlement, and a producer with nothing to bill no invoice.
 
 Access:
-- Drivers and centers never see what a shop declared or was advanced.
+- Drivers and centers never see what a shop declared or was advanced, and only an operator sees whether
+  a count fits a sack. Which counts get matched may hint at a declaration, to the center or another
+  shop on that load, and rule 7 allows that.
+- Finishing a load gets 404 for another center, and 403 for any driver, shop or producer.
 - Only an operator or the shop itself reads its limit. Another shop gets the same 404 as for an unknown
   id, and drivers, centers and producers get 403. Only an operator sets it. An operator gets 404 for
   an id that isn't a shop's. No other reply shows a limit.
