@@ -74,6 +74,7 @@ repeated with the same `Idempotency-Key` header is done once, apart from issuing
 | `POST /loads` | driver | `center_id` |
 | `POST /loads/:id/pickups` | driver | `shop_id`, `tag` |
 | `POST /loads/:id/delivery` | driver, center, operator | Ends the pickups, and allows counts |
+| `POST /loads/:id/finish` | center, operator | Says that all which arrived has been counted, and sets the load's `finished_at` |
 | `GET /loads`, `/loads/:id/pickups` | driver, center, operator | |
 | `POST /loads/:id/counts` | center | `reference`, `tag` (null if torn off), `lines`: [`producer_id`, `container_type_id`, `quantity`] |
 | `GET /counts`, `/counts/:id` | center, shop, operator | `?load_id`, `?sack_id`, `?status`: matched, held or void |

@@ -87,6 +87,17 @@ pub Center is verbs.Caller<Bearer> {
   }
 }
 
+pub check CenterOrOperator { pub readonly user: User }
+
+pub CenterOrOperator is verbs.Caller<Bearer> {
+  checks = ["center or operator"]
+  fn admit(take by: SignedIn<Bearer>, _given: (), edit _tx: NoDatabase) -> CenterOrOperator {
+    user = user_of(by)
+    if user.role is not :center | :operator { fail error.forbidden() }
+    CenterOrOperator { user }
+  }
+}
+
 fn user_in_role(caller: SignedIn<Bearer>, role: Role) -> User {
   user = user_of(caller)
   if user.role != role { fail error.forbidden() }

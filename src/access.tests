@@ -46,6 +46,9 @@ fn set_up_customer(name: Str) -> Customer {
   unwanted = shop.declare(tags[7], 10).int_at("id")
   _ = driver.pick_up(net.open_load(), shop, tags[6])
 
+  // This leaves a load to finish. If the set-up finishes one, the test only tries an open one.
+  _ = net.haul([])
+
   // No money may move after this, or the other customer's closing would settle it.
   closing = close_books().int_at("id")
 
@@ -80,6 +83,7 @@ fn set_up_customer(name: Str) -> Customer {
       (shop.client, "/loads/*"),
       (shop.client, "/invoices/*"),
       (driver.client, "/* except /loads/* /accounts /container-types"),
+      (driver.client, "/loads/:id/finish"),
       (center.client, "/* except /loads/* /counts/* /accounts /container-types"),
       (producer.client, "/* except /invoices/* /accounts /container-types"),
     ],

@@ -56,9 +56,7 @@ fn report(center: Center, edit tx: Tx, id: Int, new: Report) -> Created<Count> {
 
   books = access.lock_books(edit tx, center.user)
   load = error.found(tx.find<Load>(access.loads_seen_by(center.user), id))
-  if load.delivered_at is none {
-    fail error.conflict("This load hasn't been delivered.", code: "load_not_delivered")
-  }
+  if load.delivered_at is none { fail loads.not_delivered() }
 
   // It's added as held, and then matched if it can be.
   count_id = tx.execute_one<Int>("""

@@ -593,5 +593,21 @@ pub Migrations is db.Schema {
         end
         """,
     ),
+
+    // A finished load takes no more pickups, since it has been delivered.
+    db.step(
+      "add_load_finished_at",
+      """
+        alter table load
+          add finished_at timestamptz,
+          add constraint finished_load_is_delivered
+            check (finished_at is null or delivered_at is not null) not valid
+        """,
+    ),
+    db_rules.on_update(
+      "finish_is_final",
+      "load",
+      "old.finished_at is null or new.finished_at = old.finished_at",
+    ),
   ]
 }

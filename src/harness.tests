@@ -97,6 +97,8 @@ pub fn Party.pick_up(self, load: Int, shop: Party, tag: Str) -> Reply {
 
 pub fn Party.deliver(self, load: Int) -> Reply { @client.post("/loads/{load}/delivery", "") }
 
+pub fn Party.finish(self, load: Int) -> Reply { @client.post("/loads/{load}/finish", "") }
+
 // Returns the shop's entries, as in "advance 1250, credit 2400".
 pub fn Party.entries(self) -> Text {
   page = @client.get("/entries")

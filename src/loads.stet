@@ -8,7 +8,7 @@ import server/owned { Wanted }
 import server/row
 import server/row_ids { Id }
 import server/verbs { Verbs }
-import ./access { Bearer, Books, Driver, Loads, Sacks, User }
+import ./access { Bearer, Books, CenterOrOperator, Driver, Loads, Sacks, User }
 import ./accounts
 import ./advance { PastSack }
 import ./advance_limits
@@ -19,6 +19,7 @@ pub fn add_routes(edit router: http.Router<Bearer>) {
   router.change("POST /loads", open_load)
   router.change("POST /loads/:id/pickups", record_pickup)
   router.change("POST /loads/:id/delivery", deliver)
+  router.change("POST /loads/:id/finish", finish)
   router.read("GET /loads", list_loads)
   router.query("GET /loads/:id/pickups", list_pickups)
 }
@@ -31,10 +32,15 @@ pub data Load {
   center_id: Int,
   opened_at: Moment,
   delivered_at: Moment?,
+  finished_at: Moment?,
 }
 
 pub Load is Row
 pub Load is Json { writes_null = true }
+
+pub fn not_delivered() -> error.Error {
+  error.conflict("This load hasn't been delivered.", code: "load_not_delivered")
+}
 
 data NewLoad is Json { center_id: Int }
 
@@ -97,6 +103,16 @@ fn deliver(user: User, edit tx: Tx, id: Int) -> Load {
       "update {books.loads()} set delivered_at = now() where id = {id} returning *"
     )
   )
+}
+
+// Says that everything which arrived has been counted. Saying it again keeps the first time.
+fn finish(caller: CenterOrOperator, edit tx: Tx, id: Int) -> Load {
+  books = access.lock_books(edit tx, caller.user)
+  load = error.found(tx.find<Load>(access.loads_seen_by(caller.user), id))
+  if load.delivered_at is none { fail not_delivered() }
+  row.required(tx.execute_one<Load>("""
+    update {books.loads()} set finished_at = coalesce(finished_at, now()) where id = {id} returning *
+    """))
 }
 
 fn list_loads(user: User, paging: Wanted<100>) -> Page<Load> {

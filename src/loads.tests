@@ -1,7 +1,7 @@
 import keys
 import tasks
 import server/scenarios
-import ./harness { Network, Party, add_party, refusal_of, with_network }
+import ./harness { Network, Party, add_party, admin, refusal_of, with_network }
 
 with scenarios, Keys, keys.KeyChecks = harness.secrets()
 
@@ -48,6 +48,43 @@ test "a sack goes on one load, even if two take it at once" {
     statuses = tasks.map_index(2, i => net.driver.pick_up(trips[i], net.ann, "A-1").status())
     expect statuses.sorted() == [201, 409]
     expect refusal_of("update sack set load_id = 3 - load_id").contains("pickup_is_final")
+  })
+}
+
+test "only its center or an operator finishes a load, once it's delivered" {
+  with_network(net => {
+    (delivered, open) = (net.haul([(net.ann, "A-1", 100)]), net.open_load())
+    for other in [net.driver, add_party("dora", :driver), net.ann, net.cola] {
+      expect other.finish(delivered).status() == 403
+    }
+
+    rival = add_party("rival", :center)
+    expect [delivered, open, 9].all(load => rival.finish(load).status() == 404)
+
+    early = net.center.finish(open)
+    expect early.status() == 409 and early.text_at("code") == "load_not_delivered"
+    expect admin().get("/loads").json_at("items.1.finished_at") == "null"
+
+    finished = admin().post("/loads/{delivered}/finish", "")
+    expect finished.status() == 200 and finished.json_at("finished_at") != "null"
+    loads = admin().get("/loads")
+    expect loads.json_at("items.0.finished_at") == "null"
+    expect loads.json_at("items.1") == finished.body
+  })
+}
+
+test "a finished load keeps its first time, and still takes counts and corrections" {
+  with_network(net => {
+    (load, open) = (net.haul([(net.ann, "A-1", 100)]), net.open_load())
+    finished = net.center.finish(load)
+    scenarios.wait(1h)
+    expect finished.status() == 200 and net.center.finish(load).body == finished.body
+    expect net.count(load, "r1", "A-1", 90) == "tag"
+    expect admin().post("/counts/1/void", "").status() == 200
+
+    expect refusal_of("update load set finished_at = null").contains("finish_is_final")
+    expect refusal_of("update load set finished_at = now() where id = {open}")
+      .contains("finished_load_is_delivered")
   })
 }
 

@@ -39,6 +39,7 @@ claim before access.lock_books(_, _) inside accounts.add_account,
     loads.open_load,
     loads.record_pickup,
     loads.deliver,
+    loads.finish,
     counts.report,
     corrections.assign,
     corrections.release,
