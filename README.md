@@ -84,7 +84,7 @@ repeated with the same `Idempotency-Key` header is done once, apart from issuing
 | `POST /sacks/:id/write-off` | operator | Gives up on a missing sack |
 | `GET /entries` | shop, operator | Each advance, credit, deduction and reversal. `?closing_id`, `?shop_id`, `?sack_id` |
 | `POST`, `GET /closings` | operator | |
-| `GET /closings/:id/uncounted-sacks` | shop, operator | |
+| `GET /closings/:id/uncounted-sacks` | shop, operator | Each has `is_written_off` and `is_load_finished`, as they were at that closing |
 | `GET /settlements` | shop, operator | `?closing_id` |
 | `GET /invoices`, `/invoices/:id` | producer, operator | `?closing_id` |
 

@@ -388,13 +388,14 @@ pub data UncountedSack is Json, Row {
   declared_cents: Int,
   advance_cents: Int,
   is_written_off: Bool,
+  is_load_finished: Bool,
 }
 
 // The columns that come from the sack are fixed once it's collected.
 pub fn uncounted_sacks_seen_by(user: User) -> sql.Rows<UncountedSack> {
   """
     select closing_id, sack_id, tag, shop_id, load_id, collected_at, declared_cents, advance_cents,
-      is_written_off
+      is_written_off, is_load_finished
     from {UncountedSacks.rows()} join {sacks_seen_by(user)} on sack.id = uncounted_sack.sack_id
     """
 }

@@ -80,14 +80,19 @@ fn settle_shops(edit tx: Tx, books: Books) -> List<NewSettlement> {
 fn record_uncounted_sacks(edit tx: Tx, books: Books) -> Int {
   closing_id = books.next_closing_id
   tx.execute_and_count("""
-    insert into {books.uncounted_sacks()} (closing_id, sack_id, is_written_off)
-    select {closing_id}, sack.id, sack.status = 'written_off' from {books.sacks()}
-    where sack.status = 'collected'
-      or (sack.status = 'written_off' and sack.written_off_in = {closing_id})
-    union
-    select {closing_id}, entry.sack_id, true from {books.entries()}
-    where entry.closing_id = {closing_id} and entry.kind = 'reversal'
-      and (select sack.status from {books.sacks()} where sack.id = entry.sack_id) = 'written_off'
+    insert into {books.uncounted_sacks()} (closing_id, sack_id, is_written_off, is_load_finished)
+    select {closing_id}, item.sack_id, item.is_written_off,
+      (select load.finished_at is not null from {books.loads()} where load.id = item.load_id)
+    from (
+      select sack.id as sack_id, sack.status = 'written_off' as is_written_off, sack.load_id
+      from {books.sacks()}
+      where sack.status = 'collected'
+        or (sack.status = 'written_off' and sack.written_off_in = {closing_id})
+      union
+      select entry.sack_id, true, (select sack.load_id from {books.sacks()} where sack.id = entry.sack_id)
+      from {books.entries()}
+      where entry.closing_id = {closing_id} and entry.kind = 'reversal'
+        and (select sack.status from {books.sacks()} where sack.id = entry.sack_id) = 'written_off') item
     """)
 }
 

@@ -1,7 +1,11 @@
 import keys
 import tasks
+import server/db { Schema }
 import server/scenarios
-import ./harness { admin, close_books, refusal_of, with_network }
+import server/test_db
+import ./database
+import ./harness { admin, close_books, finished_on_list, refusal_of, with_network }
+import ./main as server
 
 with scenarios, Keys, keys.KeyChecks = harness.secrets()
 
@@ -96,6 +100,49 @@ test "a written-off sack is listed again when it loses a count, unless it has an
 
     _ = admin().post("/counts/2/void", "")
     expect [next_list(), next_list()] == ["A-1 written off", ""]
+  })
+}
+
+test "a list says whether each sack's load was finished at that closing" {
+  with_network(net => {
+    load = net.haul([(net.ann, "A-1", 100), (net.ann, "A-2", 100)])
+    _ = (net.haul([(net.bo, "B-1", 100)]), admin().post("/sacks/2/write-off", ""), close_books())
+    _ = (net.center.finish(load), net.count(load, "r1", "A-2", 90))
+    _ = (admin().post("/counts/1/void", ""), close_books())
+    expect finished_on_list(1) == "1 false, 2 false, 3 false"
+    expect finished_on_list(2) == "1 true, 2 true, 3 false"
+  })
+}
+
+const steps_before_finishing = 69
+
+// Closing 1 listed sack 1, of load 1, before a load could be finished.
+const old_list: Sql = """
+  with
+    shop as (insert into account (name, role) values ('ann', 'shop')),
+    trip as (insert into load (driver_id, center_id, delivered_at) values (1, 1, now())),
+    collected as (
+      insert into sack (tag, shop_id, contents, declared_cents, load_id, collected_at, advance_status)
+      values ('OLD', 2, '[]', 2500, 1, now(), 'outstanding'))
+  insert into entry (closing_id, shop_id, sack_id, kind, cents) values (1, 2, 1, 'advance', 0)
+  """
+
+const old_closing: Sql = """
+  with
+    settled as (insert into settlement values (1, 2, 0, 0, 0, 0, 0, 0)),
+    listed as (insert into uncounted_sack values (1, 1, false)),
+    closed as (
+      insert into closing (id, credited_cents, billed_cents, payout_cents, uncounted_sacks)
+      values (1, 0, 0, 0, 1))
+  update books set next_closing_id = 2
+  """
+
+test "an older load is unfinished until it's finished, and stays so on an older list" {
+  steps = database.Migrations.steps[..steps_before_finishing]
+  test_db.run(server.main, steps, inserts: [old_list, old_closing], () => {
+    expect admin().get("/loads").json_at("items.0.finished_at") == "null"
+    _ = (admin().post("/loads/1/finish", ""), close_books())
+    expect [1, 2].map(id => finished_on_list(id)) == ["1 false", "1 true"]
   })
 }
 

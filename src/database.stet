@@ -609,5 +609,9 @@ pub Migrations is db.Schema {
       "load",
       "old.finished_at is null or new.finished_at = old.finished_at",
     ),
+    db.step(
+      "add_is_load_finished",
+      "alter table uncounted_sack add is_load_finished boolean not null default false",
+    ),
   ]
 }

@@ -155,6 +155,16 @@ pub fn assign_count(count_id: Int, sack_id: Int) -> Reply {
 
 pub fn close_books() -> Reply { admin().post("/closings", "") }
 
+// Returns each listed sack's id and whether its load was finished, as in "1 true, 2 false".
+pub fn finished_on_list(closing_id: Int) -> Text {
+  page = admin().get("/closings/{closing_id}/uncounted-sacks")
+  items = List.filled_by(page.int_at("items.size"), i => {
+    "{page.int_at("items.{i}.sack_id")} {page.json_at("items.{i}.is_load_finished")}"
+  })
+
+  items.join(", ")
+}
+
 // Returns what was advanced, credited, deducted, owed before, paid and owed after.
 pub fn Party.settlement(self, closing_id: Int) -> List<Int> {
   page = @client.get("/settlements?closing_id={closing_id}")
