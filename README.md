@@ -78,7 +78,7 @@ repeated with the same `Idempotency-Key` header is done once, apart from issuing
 | `GET /loads`, `/loads/:id/pickups` | driver, center, operator | |
 | `POST /loads/:id/counts` | center | `reference`, `tag` (null if torn off), `lines`: [`producer_id`, `container_type_id`, `quantity`] |
 | `GET /counts`, `/counts/:id` | center, shop, operator | `?load_id`, `?sack_id`, `?status`: matched, held or void |
-| `GET /counts/:id/candidates` | operator | The sacks that are missing from its load |
+| `GET /counts/:id/candidates` | operator | The sacks that are missing from its load, and whether the count `fits` each |
 | `POST`, `DELETE /counts/:id/assignment` | operator | Assigns a held count to `sack_id`, or releases a matched one |
 | `POST /counts/:id/void` | operator | Cancels a wrong count |
 | `POST /sacks/:id/write-off` | operator | Gives up on a missing sack |

@@ -1,5 +1,6 @@
 // What operators do about the counts and sacks that didn't match by themselves, or matched wrongly.
 import error
+import format
 import json { Json }
 import server/db { Page, Tx }
 import server/http
@@ -7,9 +8,10 @@ import server/owned { Wanted }
 import server/row
 import server/verbs { Verbs }
 import ./access { Bearer, Operator }
+import ./contents
 import ./counts { Count }
 import ./ledger
-import ./reconcile
+import ./reconcile { Tallied }
 import ./sacks { Sack }
 
 pub fn add_routes(edit router: http.Router<Bearer>) {
@@ -20,12 +22,29 @@ pub fn add_routes(edit router: http.Router<Bearer>) {
   router.change("POST /sacks/:id/write-off", write_off)
 }
 
-// Lists the sacks that are missing from a count's load.
-fn list_candidates(operator: Operator, edit tx: Tx, id: Int, paging: Wanted<100>) -> Page<Sack> {
+data Candidate { sack: format.Flat<Sack>, fits: Bool }
+Candidate is Json { writes_null = true }
+
+// Lists the sacks that are missing from a count's load, and whether the count fits each.
+fn list_candidates(
+  operator: Operator,
+  edit tx: Tx,
+  id: Int,
+  paging: Wanted<100>,
+) -> Page<Candidate> {
   user = access.as_user(operator)
   count = error.found(tx.find<Count>(access.counts_seen_by(user), id))
   missing = access.sacks_seen_by(user).where("load_id = {count.load_id} and count_id is null")
-  tx.page<Sack>(missing, "id", paging.page())
+  page = tx.page<Sack>(missing, "id", paging.page())
+
+  tallies = reconcile.tallied(access.counts_seen_by(user), access.count_lines_seen_by(user))
+  counted = contents.of(row.required(tx.find<Tallied>(tallies, id)).items.value)
+  items = page.items.map(sack => {
+    fits = contents.fits(counted, contents.of(sack.contents.value))
+    Candidate { sack: format.Flat(sack), fits }
+  })
+
+  Page { items, next: page.next }
 }
 
 data Assignment is Json { sack_id: Int }

@@ -1,7 +1,7 @@
 import keys
 import tasks
 import server/scenarios
-import ./harness { admin, assign_count, reasons_on, with_network }
+import ./harness { add_party, admin, assign_count, bottle, can, reasons_on, with_network }
 
 with scenarios, Keys, keys.KeyChecks = harness.secrets()
 
@@ -24,6 +24,47 @@ test "an operator assigns one of two untagged sacks, which settles the other" {
     expect assign_count(1, 1).int_at("sack_id") == 1
     expect assign_count(1, 2).text_at("code") == "not_held"
     expect reasons_on(load) == "operator, only_missing_sack, tag"
+  })
+}
+
+test "each candidate says whether the count fits it" {
+  with_network(net => {
+    cy = add_party("cy", :shop)
+    load = net.haul([(net.ann, "A-1", 20), (net.bo, "B-1", 109), (cy, "C-1", 500)])
+    _ = admin().post("/container-types", `{"name":"large bottle","deposit_cents":25}`)
+    (cola, beer, large_bottle) = (net.cola.id, net.beer.id, 3)
+
+    // Each has a count's lines, and the ids of the sacks that it fits.
+    cases: List<(List<(Int, Int, Int)>, List<Int>)> = [
+      ([(cola, can, 15)], [1]),
+      ([(cola, can, 25)], [1]),
+      ([(cola, can, 14)], []),
+      ([(cola, can, 26)], []),
+      ([(cola, can, 99)], [2]),
+      ([(cola, can, 119)], [2]),
+      ([(cola, can, 98)], []),
+      ([(cola, can, 120)], []),
+      ([(cola, can, 300), (beer, can, 200), (beer, bottle, 5)], [3]),
+      ([(cola, can, 300), (beer, can, 200), (beer, bottle, 6)], []),
+      ([(cola, can, 500), (cola, bottle, 3), (beer, bottle, 3)], []),
+      ([(cola, large_bottle, 500)], []),
+      ([], []),
+    ]
+    for i, (lines, fitting) in cases {
+      count = net.center.report(load, "r{i}", none, lines).int_at("id")
+      page = admin().get("/counts/{count}/candidates")
+      for id in 1..=3 {
+        expect page.json_at("items.{id - 1}.fits") == "{fitting.has(id)}"
+      }
+    }
+
+    // The rest of a candidate is the sack, and the list still comes in pages.
+    next = admin().get("/counts/5/candidates?limit=1").text_at("next")
+    expect admin().get("/counts/5/candidates?limit=1&after={next}").json_at("items.0")
+      == admin().get("/sacks/2").body.trim_suffix("}") + `,"fits":true}`
+    for other in [net.center, net.bo] {
+      expect other.client.get("/counts/5/candidates").status() == 403
+    }
   })
 }
 

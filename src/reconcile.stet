@@ -1,8 +1,10 @@
 // Matches counts to sacks in the database, as matching.stet decides, and moves the money.
+import json
 import sql { Row }
 import server/db { Tx }
 import server/row
-import ./access { Books }
+import ./access { Books, CountLines, Counts }
+import ./container_types { Item }
 import ./deposit { SackCents }
 import ./ledger
 import ./matching { Carried, Held, Reason }
@@ -54,6 +56,19 @@ fn sacks_on(edit tx: Tx, books: Books, load_id: Int) -> List<Carried> {
       (select 1 from {books.counts()} where sack_count.tag = sack.tag limit 1) is not null as was_tag_read
     from {books.sacks()} where load_id = {load_id} order by id
     """)
+}
+
+// A count, with how many containers of each type it has over all producers.
+pub data Tallied is Row { id: Int, reason: Reason, sack_id: Int?, items: json.AsText<List<Item>> }
+
+pub fn tallied(counts: sql.Rows<Counts>, lines: sql.Rows<CountLines>) -> sql.Rows<Tallied> {
+  """
+    select id, reason, sack_id,
+      (select coalesce(json_agg(item), '[]') from (
+        select container_type_id, sum(quantity) as quantity from {lines}
+        where count_line.count_id = sack_count.id group by container_type_id) item) as items
+    from {counts}
+    """
 }
 
 // Matches a held count to a sack that has none.
