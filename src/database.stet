@@ -613,5 +613,40 @@ pub Migrations is db.Schema {
       "add_is_load_finished",
       "alter table uncounted_sack add is_load_finished boolean not null default false",
     ),
+
+    // This adds matches by contents. It doesn't look for a second fit, which would compare every
+    // count with every sack again while all writes wait. An older build can't read such a match,
+    // and wouldn't undo it.
+    db_rules.on_update(
+      "match_has_its_evidence",
+      "sack_count",
+      """
+        case when new.status <> 'matched' or new.reason = 'operator' then true else exists (
+          select 1 from sack where sack.id = new.sack_id and sack.load_id = new.load_id
+            and case new.reason
+              when 'tag' then sack.tag = new.tag
+              when 'only_missing_sack' then new.tag is null and old.reason = 'untagged'
+                and not exists (
+                  select 1 from sack other where other.load_id = new.load_id and other.count_id is null)
+                and not exists (
+                  select 1 from sack_count other
+                  where other.tag = sack.tag or (other.load_id = new.load_id and other.status = 'held'))
+              when 'contents' then new.tag is null and old.reason = 'untagged'
+                and (select load.finished_at is not null from load where load.id = new.load_id)
+                and not exists (select 1 from sack_count other where other.tag = sack.tag)
+                and not exists (
+                  select 1 from (
+                    select line.container_type_id, line.quantity as counted, 0 as declared
+                    from count_line line where line.count_id = new.id
+                    union all
+                    select (part ->> 'container_type_id')::bigint, 0, (part ->> 'quantity')::bigint
+                    from jsonb_array_elements(sack.contents) part) item
+                  group by item.container_type_id
+                  having abs(sum(item.counted - item.declared)) > greatest(5, div(sum(item.declared), 10)))
+            end)
+        end
+        """,
+    ).block_rollback(),
+    db_rules.drop("match_leaves_no_doubt"),
   ]
 }

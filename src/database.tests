@@ -123,14 +123,14 @@ test "a sack knows of its count, even one that's worth nothing" {
 // ## Matching
 
 // Returns the statements that match count 1 to Ann's sack 1, which is advanced 1250 cents, and pay
-// her. The count has to be worth 2000.
-fn first_match(reason: Str) -> List<Sql> {
+// her. The count has to be worth `cents`.
+fn first_match(reason: Str, cents: Int = 2000) -> List<Sql> {
   [
     "update sack_count set sack_id = 1, status = 'matched', reason = {reason} where id = 1",
-    "update sack set count_id = 1, counted_cents = 2000, advance_status = 'deducted' where id = 1",
+    "update sack set count_id = 1, counted_cents = {cents}, advance_status = 'deducted' where id = 1",
     """
       insert into entry (closing_id, shop_id, sack_id, count_id, kind, cents)
-      values (1, 2, 1, 1, 'credit', 2000), (1, 2, 1, null, 'deduction', -1250)
+      values (1, 2, 1, 1, 'credit', {cents}), (1, 2, 1, null, 'deduction', -1250)
       """,
   ]
 }
@@ -158,7 +158,7 @@ test "an untagged count isn't assigned automatically while there's a doubt" {
     // That leaves Ann's as the only missing sack.
     if doubt is not :other_sack | :written_off_sack { _ = net.count(load, "r3", "B-1", 80) }
 
-    expect refusal_of_all(first_match("only_missing_sack")).contains("match_leaves_no_doubt")
+    expect refusal_of_all(first_match("only_missing_sack")).contains("match_has_its_evidence")
     expect refusal_of_all(first_match("operator")) == ""
   })
 }
@@ -177,8 +177,51 @@ test "a count is only matched automatically on its own load, and not against its
 
     // The rule mustn't go by the reason alone.
     expect refusal_of("update sack_count set reason = 'untagged'") == ""
-    expect refusal_of_all(first_match(reason)).contains("match_leaves_no_doubt")
+    expect refusal_of_all(first_match(reason)).contains("match_has_its_evidence")
   })
+}
+
+type Flaw = unfinished | other_load | tagged | released | tag_read | too_many | too_few | bottles
+
+// Ann's sack is 100 cans. Tries to match a count to it by contents, and returns why that's refused.
+fn refusal_by_contents(net: harness.Network, cans: Int, flaw: Flaw?) -> Text {
+  own = net.haul([(net.ann, "A-1", 100), (net.bo, "B-1", 1), (net.bo, "B-2", 1)])
+  other = net.haul([])
+  bottles = if flaw == :bottles { 6 } else { 5 }
+  count = net.center.report(
+    if flaw == :other_load { other } else { own },
+    "r1",
+    if flaw == :tagged { "MISREAD" } else { none },
+    [(net.cola.id, can, cans - 1), (net.beer.id, can, 1), (net.beer.id, bottle, bottles)],
+  )
+  if flaw == :tag_read { _ = net.count(other, "r2", "A-1", 1) }
+
+  // The route would make the match itself.
+  reason = if flaw == :released { "released" } else { "untagged" }
+  expect refusal_of("update sack_count set reason = {reason} where id = 1") == ""
+  if flaw != :unfinished {
+    expect refusal_of("update load set finished_at = now()") == ""
+  }
+
+  refusal_of_all(first_match("contents", count.int_at("cents")))
+}
+
+test "a count is only matched by contents on its own finished load, to a sack that it fits" {
+  flaw = each(Flaw.all)
+  cans = match flaw {
+    :too_many => 111
+    :too_few => 89
+    else => 100
+  }
+
+  with_network(net => {
+    expect refusal_by_contents(net, cans, flaw).contains("match_has_its_evidence")
+  })
+}
+
+test "a match by contents is accepted at either end of what fits" {
+  cans = each(90, 110)
+  with_network(net => { expect refusal_by_contents(net, cans, none) == "" })
 }
 
 test "a count can't skip the rule on doubts by being added as matched" {

@@ -121,6 +121,13 @@ pub fn Network.haul(self, sacks: [(Party, Str, Int)]) -> Int {
   load
 }
 
+// The same, for sacks that each come from a new shop. They're tagged S-1, S-2 and so on.
+pub fn Network.haul_from_new_shops(self, cans: [Int]) -> (Int, List<Party>) {
+  shops = List.filled_by(cans.size, i => add_party("shop {i + 1}", :shop))
+  tags = List.filled_by(cans.size, i => "S-{i + 1}")
+  (@haul(List.filled_by(cans.size, i => (copy shops[i], tags[i][..], cans[i]))), shops)
+}
+
 data Line is json.Json { producer_id: Int, container_type_id: Int, quantity: Int }
 data Report { reference: Text, tag: Text?, lines: List<Line> }
 Report is json.Json { writes_null = true }
@@ -147,6 +154,16 @@ pub fn Network.count(self, load: Int, reference: Str, tag: Str?, cans: Int) -> T
 pub fn reasons_on(load: Int) -> Text {
   page = admin().get("/counts?load_id={load}")
   List.filled_by(page.int_at("items.size"), i => page.text_at("items.{i}.reason")).join(", ")
+}
+
+// The same, with each matched count's sack, as in "contents 2, untagged".
+pub fn matches_on(load: Int) -> Text {
+  page = admin().get("/counts?load_id={load}")
+  items = List.filled_by(page.int_at("items.size"), i => {
+    "{page.text_at("items.{i}.reason")} {page.json_at("items.{i}.sack_id")}".replace(" null", "")
+  })
+
+  items.join(", ")
 }
 
 pub fn assign_count(count_id: Int, sack_id: Int) -> Reply {

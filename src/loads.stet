@@ -13,6 +13,7 @@ import ./accounts
 import ./advance { PastSack }
 import ./advance_limits
 import ./ledger
+import ./reconcile
 import ./sacks { Sack, Tag }
 
 pub fn add_routes(edit router: http.Router<Bearer>) {
@@ -105,14 +106,17 @@ fn deliver(user: User, edit tx: Tx, id: Int) -> Load {
   )
 }
 
-// Says that everything which arrived has been counted. Saying it again keeps the first time.
+// Says that everything which arrived has been counted, so that untagged counts can be matched by
+// their contents. Saying it again keeps the first time, and tries the matches again.
 fn finish(caller: CenterOrOperator, edit tx: Tx, id: Int) -> Load {
   books = access.lock_books(edit tx, caller.user)
   load = error.found(tx.find<Load>(access.loads_seen_by(caller.user), id))
   if load.delivered_at is none { fail not_delivered() }
-  row.required(tx.execute_one<Load>("""
+  finished = row.required(tx.execute_one<Load>("""
     update {books.loads()} set finished_at = coalesce(finished_at, now()) where id = {id} returning *
     """))
+  reconcile.narrow_down(edit tx, books, id)
+  finished
 }
 
 fn list_loads(user: User, paging: Wanted<100>) -> Page<Load> {

@@ -57,7 +57,7 @@ claim before access.lock_books(_, _) inside accounts.add_account,
     or access.has_closing called)
 }
 
-// Only a count's tag, elimination or an operator matches it to a sack.
+// Only a count's tag, its contents, elimination or an operator matches it to a sack.
 claim never uses reconcile.credit except [
   reconcile.place_new_count,
   reconcile.narrow_down,

@@ -1,6 +1,7 @@
 // Which sack a count belongs to.
 import json { Json }
 import sql { Row }
+import ./contents { Contents, fits }
 
 // A held count moves no money until it's matched, and a void one never will.
 pub type Status = matched | held | void
@@ -11,6 +12,7 @@ pub Status is Row
 pub table Reason      | status: Status {
   tag                 | :matched
   only_missing_sack   | :matched
+  contents            | :matched
   operator            | :matched
   untagged            | :held
   tag_not_on_load     | :held
@@ -88,4 +90,38 @@ pub fn by_elimination(load: [Carried], held: [Held]) -> Match? {
   [sack] = missing else return none
   if count.reason != :untagged or sack.was_tag_read { return none }
   Match { count_id: count.id, sack_id: sack.id }
+}
+
+// ## Finished loads
+
+// A sack on a load that has no count, and a count there that has no sack.
+pub data MissingSack { id: Int, declared: Contents, was_tag_read: Bool }
+pub data HeldCount { id: Int, reason: Reason, counted: Contents }
+
+// Returns the untagged counts whose contents leave no doubt, each with its sack.
+pub fn by_contents(missing: [MissingSack], held: [HeldCount]) -> List<Match> {
+  var found = List<Match>()
+  for at, count in held {
+    if sole_fit(missing, held, at) is some(sack_at) {
+      found.push(Match { count_id: count.id, sack_id: missing[sack_at].id })
+    }
+  }
+
+  found
+}
+
+// Returns the position of the sack that the count at `at` goes to.
+fn sole_fit(missing: [MissingSack], held: [HeldCount], at: Int) -> Int? {
+  count = held[at]
+  if count.reason != :untagged { return none }
+  sack_at = try missing.find_where(each => fits(count.counted, each.declared))
+  if missing[sack_at + 1..].any(other => fits(count.counted, other.declared)) { return none }
+
+  sack = missing[sack_at]
+  if sack.was_tag_read { return none }
+  for other_at, other in held {
+    if other_at != at and fits(other.counted, sack.declared) { return none }
+  }
+
+  sack_at
 }

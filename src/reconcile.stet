@@ -5,14 +5,15 @@ import server/db { Tx }
 import server/row
 import ./access { Books, CountLines, Counts }
 import ./container_types { Item }
+import ./contents
 import ./deposit { SackCents }
 import ./ledger
-import ./matching { Carried, Held, Reason }
+import ./matching { Carried, Held, HeldCount, MissingSack, Reason }
 
 pub fn place_new_count(edit tx: Tx, books: Books, load_id: Int, count_id: Int, tag: Str?) {
-  // Apart from elimination, it only matches the new count, to the sack that its own tag chose.
+  // Apart from narrowing down, it only matches the new count, to the sack that its own tag chose.
   claim before credit(_, _, credited_id, sack_id, reason) {
-    if reason != :only_missing_sack {
+    if reason is not :only_missing_sack | :contents {
       reason == :tag
         and credited_id == count_id
         and last matching.by_tag(read, _) returned verdict
@@ -36,17 +37,68 @@ pub fn place_new_count(edit tx: Tx, books: Books, load_id: Int, count_id: Int, t
   narrow_down(edit tx, books, load_id)
 }
 
-// Assigns an untagged count, if the load has come down to that and one missing sack.
+// Assigns the untagged counts that a finished load's contents leave no doubt about. Then it assigns
+// one, if the load has come down to that and one missing sack.
 pub fn narrow_down(edit tx: Tx, books: Books, load_id: Int) {
   // It can't pass a guess off as a tag's or an operator's match, which have fewer checks.
-  claim before credit(_, _, _, _, reason) { reason == :only_missing_sack }
+  claim before credit(_, _, _, _, reason) { reason is :only_missing_sack | :contents }
 
-  held =
-    tx.all<Held>("select * from {books.counts()} where load_id = {load_id} and status = 'held'")
+  var held = held_on(edit tx, books, load_id)
+  if held.any(count => count.reason == :untagged) and is_finished(edit tx, books, load_id) {
+    match_by_contents(edit tx, books, load_id)
+    held = held_on(edit tx, books, load_id)
+  }
+
   if held.is_empty() { return }
   if matching.by_elimination(sacks_on(edit tx, books, load_id), held) is some(found) {
     credit(edit tx, books, found.count_id, found.sack_id, :only_missing_sack)
   }
+}
+
+fn match_by_contents(edit tx: Tx, books: Books, load_id: Int) {
+  missing = missing_from(edit tx, books, load_id)
+  if missing.is_empty() { return }
+
+  counts = books.counts().read_only().where("load_id = {load_id} and status = 'held'")
+  held = tx.all<Tallied>(
+    "select * from {tallied(counts, books.count_lines().read_only())} order by id"
+  )
+    .map(count => HeldCount {
+      id: count.id,
+      reason: count.reason,
+      counted: contents.of(count.items.value),
+    })
+
+  for found in matching.by_contents(missing, held) {
+    credit(edit tx, books, found.count_id, found.sack_id, :contents)
+  }
+}
+
+fn is_finished(edit tx: Tx, books: Books, load_id: Int) -> Bool {
+  row.required(
+    tx.one<Bool>("select finished_at is not null from {books.loads()} where id = {load_id}")
+  )
+}
+
+fn held_on(edit tx: Tx, books: Books, load_id: Int) -> List<Held> {
+  tx.all<Held>("select * from {books.counts()} where load_id = {load_id} and status = 'held'")
+}
+
+data Declared is Row { id: Int, contents: json.AsText<List<Item>>, was_tag_read: Bool }
+
+fn missing_from(edit tx: Tx, books: Books, load_id: Int) -> List<MissingSack> {
+  sacks = tx.all<Declared>("""
+    select id, contents,
+      (select 1 from {books.counts()} where sack_count.tag = sack.tag limit 1) is not null as was_tag_read
+    from {books.sacks()} where load_id = {load_id} and count_id is null order by id
+    """)
+  sacks.map(sack => {
+    MissingSack {
+      id: sack.id,
+      declared: contents.of(sack.contents.value),
+      was_tag_read: sack.was_tag_read,
+    }
+  })
 }
 
 fn sacks_on(edit tx: Tx, books: Books, load_id: Int) -> List<Carried> {

@@ -1,7 +1,9 @@
 import keys
 import tasks
 import server/scenarios
-import ./harness { reasons_on, with_network }
+import ./harness {
+  Network, admin, assign_count, close_books, finished_on_list, matches_on, reasons_on, with_network,
+}
 
 with scenarios, Keys, keys.KeyChecks = harness.secrets()
 
@@ -84,5 +86,80 @@ test "a pickup that races the delivery and an untagged count is a candidate, or 
     })
 
     expect outcomes.join(" ") is "201 untagged" | "409 only_missing_sack"
+  })
+}
+
+// ## Matching by contents
+
+// Sacks and counts are numbered from 1, in the order they were made.
+
+fn Network.count_untagged(self, load: Int, counts: [Int]) {
+  for cans in counts { expect @count(load, "{cans} cans", none, cans) == "untagged" }
+}
+
+test "finishing a load matches its untagged counts by their contents" {
+  with_network(net => {
+    (load, shops) = net.haul_from_new_shops([40, 400])
+    net.count_untagged(load, [39, 396])
+    _ = close_books()
+    expect shops.map(shop => shop.settlement(1)[4]) == [500, 5_000]
+    expect finished_on_list(1) == "1 false, 2 false"
+    first_list = admin().get("/closings/1/uncounted-sacks").body
+
+    expect net.center.finish(load).status() == 200
+    expect matches_on(load) == "contents 1, contents 2"
+    expect close_books().int_at("billed_cents") == 10_875
+    expect shops.map(shop => shop.settlement(2)[4]) == [475, 4_900]
+    expect finished_on_list(2) == ""
+    expect admin().get("/closings/1/uncounted-sacks").body == first_list
+  })
+}
+
+test "a count that fits two sacks holds up both, until an operator assigns it" {
+  with_network(net => {
+    (load, _) = net.haul_from_new_shops([100, 115, 300])
+    net.count_untagged(load, [96, 107, 290])
+    _ = net.center.finish(load)
+    expect matches_on(load) == "untagged, untagged, contents 3"
+
+    _ = assign_count(2, 2)
+    expect matches_on(load) == "contents 1, operator 2, contents 3"
+  })
+}
+
+test "any held count that fits is a rival, and a written-off sack is a candidate" {
+  with_network(net => {
+    (load, _) = net.haul_from_new_shops([40, 200, 400])
+    net.count_untagged(load, [39, 198])
+    _ = (net.count(load, "stray", "STRAY", 42), admin().post("/sacks/2/write-off", ""))
+    finished = net.center.finish(load)
+    expect matches_on(load) == "untagged, contents 2, tag_not_on_load"
+    _ = close_books()
+    expect finished_on_list(1) == "1 true, 3 true"
+
+    _ = admin().post("/counts/3/void", "")
+    expect matches_on(load) == "untagged, contents 2, voided"
+    scenarios.wait(1h)
+    expect net.center.finish(load).json_at("finished_at") == finished.json_at("finished_at")
+    expect matches_on(load) == "contents 1, contents 2, voided"
+  })
+}
+
+test "a sack whose tag was read gets no count by contents, but still leaves a doubt" {
+  with_network(net => {
+    (load, _) = net.haul_from_new_shops([100, 115, 300])
+    _ = net.count(net.haul([]), "stray", "S-1", 100)
+    net.count_untagged(load, [each(96, 107), 290])
+    _ = net.center.finish(load)
+    expect matches_on(load) == "untagged, contents 3"
+  })
+}
+
+test "assigning a count from another truck matches by contents on the sack's own load" {
+  with_network(net => {
+    (load, _) = net.haul_from_new_shops([100, 115, 300])
+    net.count_untagged(load, [107])
+    _ = (net.center.finish(load), net.count(net.haul([]), "stray", "S-1", 100), assign_count(2, 1))
+    expect matches_on(load) == "contents 2"
   })
 }
