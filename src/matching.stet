@@ -125,3 +125,34 @@ fn sole_fit(missing: [MissingSack], held: [HeldCount], at: Int) -> Int? {
 
   sack_at
 }
+
+// An untagged count that was matched automatically, and what was declared for its sack.
+pub data Guess { count_id: Int, reason: Reason, counted: Contents, declared: Contents }
+
+// Elimination ignores contents, so its count could be any sack that's missing.
+fn Guess.could_be(self, declared: Contents) -> Bool {
+  @reason != :contents or fits(@counted, declared)
+}
+
+// Returns the positions of the guesses that could be a missing sack, and so have to be undone.
+// Their own sacks are then missing too.
+pub fn in_doubt(missing: [MissingSack], guesses: [Guess]) -> List<Int> {
+  var undone = List<Int>(), standing = List<Int>()
+  for at, guess in guesses {
+    if missing.any(sack => guess.could_be(sack.declared)) {
+      undone.push(at)
+    } else {
+      standing.push(at)
+    }
+  }
+
+  var next = 0
+  while next < undone.size {
+    lost = guesses[undone[next]].declared
+    undone.append(standing.filter(at => guesses[at].could_be(lost)))
+    standing.retain(at => not guesses[at].could_be(lost))
+    next += 1
+  }
+
+  undone
+}

@@ -8,7 +8,7 @@ import ./container_types { Item }
 import ./contents
 import ./deposit { SackCents }
 import ./ledger
-import ./matching { Carried, Held, HeldCount, MissingSack, Reason }
+import ./matching { Carried, Guess, Held, HeldCount, MissingSack, Reason }
 
 pub fn place_new_count(edit tx: Tx, books: Books, load_id: Int, count_id: Int, tag: Str?) {
   // Apart from narrowing down, it only matches the new count, to the sack that its own tag chose.
@@ -135,15 +135,34 @@ pub fn credit(edit tx: Tx, books: Books, count_id: Int, sack_id: Int, reason: Re
 }
 
 // Leaves a count with no sack. If it had one, that sack is missing again, and could be an untagged
-// count that elimination gave to another. So that's held until the load is narrowed down afresh.
+// count that was matched to another. Those are held until the load is narrowed down afresh.
 pub fn set_aside(edit tx: Tx, books: Books, count_id: Int, reason: Reason) {
   require reason.status != :matched
 
   load_id = unmatch(edit tx, books, count_id, reason)?.load_id else return
-  guesses = tx.all<Int>("""
-    select id from {books.counts()} where load_id = {load_id} and reason = 'only_missing_sack'
+  guesses = guesses_on(edit tx, books, load_id)
+  if guesses.is_empty() { return }
+  for at in matching.in_doubt(missing_from(edit tx, books, load_id), guesses) {
+    _ = unmatch(edit tx, books, guesses[at].count_id, :untagged)
+  }
+}
+
+data Guessed is Row { count: Tallied, declared: json.AsText<List<Item>> }
+
+fn guesses_on(edit tx: Tx, books: Books, load_id: Int) -> List<Guess> {
+  counts = books.counts()
+    .read_only()
+    .where("load_id = {load_id} and reason in ('only_missing_sack', 'contents')")
+  rows = tx.all<Guessed>("""
+    select guess.*, (select contents from {books.sacks()} where sack.id = guess.sack_id) as declared
+    from (select * from {tallied(counts, books.count_lines().read_only())}) guess order by id
     """)
-  for guess_id in guesses { _ = unmatch(edit tx, books, guess_id, :untagged) }
+  rows.map(each => Guess {
+    count_id: each.count.id,
+    reason: each.count.reason,
+    counted: contents.of(each.count.items.value),
+    declared: contents.of(each.declared.value),
+  })
 }
 
 data FormerSack is Row { id: Int, load_id: Int? }

@@ -163,3 +163,61 @@ test "assigning a count from another truck matches by contents on the sack's own
     expect matches_on(load) == "contents 2"
   })
 }
+
+// ## Undoing a match by contents
+
+test "the last missing sack is tried after contents, and is undone by any missing sack" {
+  with_network(net => {
+    (load, _) = net.haul_from_new_shops([40, 400])
+    net.count_untagged(load, [39, 300])
+    _ = net.center.finish(load)
+    expect matches_on(load) == "contents 1, only_missing_sack 2"
+
+    _ = admin().delete("/counts/1/assignment")
+    expect matches_on(load) == "released, untagged"
+    _ = net.center.finish(load)
+    expect matches_on(load) == "released, untagged"
+  })
+}
+
+test "a sack that loses its count undoes the matches that fit it, and those that fit their sacks" {
+  with_network(net => {
+    (load, shops) = net.haul_from_new_shops([100, 115, 130])
+    _ = net.count(load, "first", "S-1", 100)
+    net.count_untagged(load, [107])
+    _ = net.center.finish(load)
+    expect matches_on(load) == "tag 1, contents 2"
+    expect net.count(load, "late", none, 120) == "contents"
+    expect matches_on(load) == "tag 1, contents 2, contents 3"
+
+    _ = admin().post("/counts/1/void", "")
+    expect matches_on(load) == "voided, untagged, untagged"
+    _ = net.count(load, "recount", "S-1", 100)
+    expect matches_on(load) == "voided, untagged, untagged, tag 1"
+    expect shops.map(shop => shop.entries()) == [
+      "advance 1250, credit 2500, deduction -1250, reversal -2500, credit 2500",
+      "advance 1437, credit 2675, deduction -1437, reversal -2675",
+      "advance 1625, credit 3000, deduction -1625, reversal -3000",
+    ]
+  })
+}
+
+test "a match by contents outlasts a missing sack that it doesn't fit, and a further count" {
+  with_network(net => {
+    (load, _) = net.haul_from_new_shops([40, 400, 900])
+    net.count_untagged(load, [39, 396])
+    _ = (net.center.finish(load), admin().delete("/counts/1/assignment"))
+    net.count_untagged(load, [400])
+    expect matches_on(load) == "released, contents 2, untagged"
+  })
+}
+
+test "a match by contents is undone on the load of the sack that loses a count from another truck" {
+  with_network(net => {
+    (load, _) = net.haul_from_new_shops([100, 115, 300])
+    _ = (net.count(net.haul([]), "stray", none, 100), assign_count(1, 1), net.center.finish(load))
+    expect net.count(load, "late", none, 107) == "contents"
+    _ = admin().delete("/counts/1/assignment")
+    expect matches_on(load) == "untagged"
+  })
+}
