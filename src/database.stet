@@ -648,5 +648,19 @@ pub Migrations is db.Schema {
         """,
     ).block_rollback(),
     db_rules.drop("match_leaves_no_doubt"),
+
+    // A sack whose count is displaced has another by the commit, so it hasn't gone missing.
+    db_rules.on_update(
+      "missing_sack_ends_elimination",
+      "sack",
+      """
+        case when new.count_id is not null or (old.count_id is null and old.load_id is not null) then true
+          else (select sack.count_id is not null from sack where sack.id = new.id) or not exists (
+            select 1 from sack_count
+            where sack_count.load_id = new.load_id and sack_count.reason = 'only_missing_sack')
+        end
+        """,
+    ),
+    db_rules.drop("missing_sack_reopens_its_load"),
   ]
 }

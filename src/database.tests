@@ -257,7 +257,7 @@ test "no sack goes missing from a load while an untagged count is assigned autom
       "{add} (1, {net.bo.id}, 3, null, 'advance', 0)",
     ]
     for statements in [release, late_pickup] {
-      expect refusal_of_all(statements).contains("missing_sack_reopens_its_load")
+      expect refusal_of_all(statements).contains("missing_sack_ends_elimination")
     }
 
     expect refusal_of("update sack_count set reason = 'operator' where id = 1") == ""

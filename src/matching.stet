@@ -17,7 +17,7 @@ pub table Reason      | status: Status {
   untagged            | :held
   tag_not_on_load     | :held
   tag_already_counted | :held
-  displaced           | :held  // It was the only missing sack, until that sack's tag was read.
+  displaced           | :held  // It was matched automatically, until its sack's tag was read.
   released            | :held  // An operator took it back from a sack.
   voided              | :void
 }
@@ -39,8 +39,8 @@ pub data Held is Row { id: Int, reason: Reason }
 
 pub type Verdict = credit(sack_id: Int) | displace(sack_id: Int, count_id: Int) | hold(Reason)
 
-// Decides what a new count's tag says. A tag is better evidence than elimination, which goes wrong
-// if the truck had a sack that nobody recorded.
+// Decides what a new count's tag says. A tag is better evidence than elimination or contents, which
+// go wrong if the truck had a sack that nobody recorded, or a declaration is wrong.
 pub fn by_tag(tag: Str?, load: [Carried]) -> Verdict {
   claim match result {
     :credit(id) => any sack in load { sack.id == id and tag == sack.tag and sack.count_id is none }
@@ -48,7 +48,7 @@ pub fn by_tag(tag: Str?, load: [Carried]) -> Verdict {
       sack.id == id
         and tag == sack.tag
         and sack.count_id == count_id
-        and sack.matched_by == :only_missing_sack
+        and sack.matched_by is some(:only_missing_sack | :contents)
     }
     :hold(reason) => reason.status == :held and (reason == :untagged) == (tag is none)
   }
@@ -56,14 +56,16 @@ pub fn by_tag(tag: Str?, load: [Carried]) -> Verdict {
   // A count isn't kept from the sack that has its tag, unless that has been counted.
   claim if result is :hold(_) and load.any(sack => tag == sack.tag) {
     any sack in load {
-      tag == sack.tag and sack.count_id is not none and sack.matched_by != :only_missing_sack
+      tag == sack.tag
+        and sack.count_id is not none
+        and sack.matched_by is not some(:only_missing_sack | :contents)
     }
   }
 
   read = tag else return :hold(:untagged)
   sack = load.first_where(each => each.tag == read) else return :hold(:tag_not_on_load)
   count_id = sack.count_id else return :credit(sack.id)
-  if sack.matched_by == :only_missing_sack { return :displace(sack.id, count_id) }
+  if sack.matched_by is some(:only_missing_sack | :contents) { return :displace(sack.id, count_id) }
   :hold(:tag_already_counted)
 }
 

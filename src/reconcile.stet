@@ -28,7 +28,8 @@ pub fn place_new_count(edit tx: Tx, books: Books, load_id: Int, count_id: Int, t
   match matching.by_tag(tag, sacks_on(edit tx, books, load_id)) {
     :credit(sack_id) => credit(edit tx, books, count_id, sack_id, :tag)
     :displace(sack_id, guess_id) => {
-      set_aside(edit tx, books, guess_id, :displaced)
+      // This leaves no sack missing, so the load's other matches stay.
+      _ = unmatch(edit tx, books, guess_id, :displaced)
       credit(edit tx, books, count_id, sack_id, :tag)
     }
     :hold(reason) => set_aside(edit tx, books, count_id, reason)

@@ -221,3 +221,38 @@ test "a match by contents is undone on the load of the sack that loses a count f
     expect matches_on(load) == "untagged"
   })
 }
+
+test "a tag displaces a match by contents, and the load's other matches stay" {
+  with_network(net => {
+    (load, shops) = net.haul_from_new_shops([40, 400, 900])
+    net.count_untagged(load, [39, 396])
+    _ = net.center.finish(load)
+    expect matches_on(load) == "contents 1, contents 2"
+
+    _ = net.count(load, "tagged", "S-1", 41)
+    expect matches_on(load) == "displaced, contents 2, tag 1"
+    _ = admin().post("/counts/3/void", "")
+    expect matches_on(load) == "displaced, contents 2, voided"
+    expect shops[1].entries() == "advance 5000, credit 9900, deduction -5000"
+    expect shops[0].entries()
+      == "advance 500, credit 975, deduction -500, reversal -975, credit 1025, reversal -1025"
+  })
+}
+
+test "displacing either kind of match leaves those that its sack would undo if it went missing" {
+  (tag, expected) = each(
+    ("S-1", "displaced, contents 2, only_missing_sack 3, tag 1"),
+    ("S-3", "contents 1, contents 2, displaced, tag 3"),
+  )
+  with_network(net => {
+    (load, shops) = net.haul_from_new_shops([100, 115, 900])
+    _ = net.center.finish(load)
+
+    // The 107 fits the first sack too, but that has a count by then.
+    _ = [96, 107, 300].map(cans => net.count(load, "{cans} cans", none, cans))
+    expect matches_on(load) == "contents 1, contents 2, only_missing_sack 3"
+    _ = net.count(load, "tagged", tag, 100)
+    expect matches_on(load) == expected
+    expect not shops[1].entries().contains("reversal")
+  })
+}
