@@ -11,6 +11,8 @@ with scenarios, Keys, keys.KeyChecks = harness.secrets()
 type SackAge = Int where 0 <= it <= 4
 type CountAge = Int where 0 <= it <= 3
 type Few = Int where 1 <= it <= 150
+type Miscount = Int where -14 <= it <= 14
+type StrayBottles = Int where 1 <= it <= 6
 type TagRead = right | torn_off | from_other_load | unknown
 
 // What a center finds in a sack. Cola and Beer each sell both kinds of container.
@@ -21,6 +23,8 @@ type Action =
   | count(SackAge, TagRead, Found)
   | count_tagged(SackAge, Found)  // These two are cases of their own to be drawn more often.
   | count_untagged(SackAge, Found)
+  | count_near(SackAge, TagRead, Miscount, StrayBottles?)  // It finds about what was declared.
+  | finish(SackAge)                                        // the load that has this sack
   | assign(CountAge, SackAge)
   | release(CountAge)
   | void(CountAge)
@@ -58,12 +62,14 @@ data ModelSack {
 // A producer, a container type and a quantity.
 type Line = (Int, Int, Int)
 
+type Guess = last_sack | contents
+
 data ModelCount {
   load: Int,
   tag: Text?,
   lines: List<Line>,
   sack: Int? = none,
-  is_guess: Bool = false,
+  guess: Guess? = none,  // why it has its sack, if that was automatic and it has no tag
   was_taken_back: Bool = false,
   is_void: Bool = false,
 }
@@ -75,6 +81,16 @@ fn deposit_of(kind: Int) -> Int {
 fn ModelCount.cents(self) -> Int { @lines.sum(line => line.2 * deposit_of(line.1)) }
 fn ModelCount.is_held(self) -> Bool { @sack is none and not @is_void }
 
+fn ModelCount.is_untagged(self) -> Bool { @is_held() and @tag is none and not @was_taken_back }
+
+// A sack is only declared to have cans.
+fn ModelCount.fits(self, sack: ModelSack) -> Bool {
+  [(can, sack.declared / 25), (bottle, 0)].all(((kind, declared)) => {
+    gap = (@lines.filter(line => line.1 == kind).sum(line => line.2) - declared).abs()
+    gap <= 5 or gap <= declared / 10
+  })
+}
+
 // What a shop has had in all, and what it owes.
 data Account { advanced: Int = 0, credited: Int = 0, deducted: Int = 0, debt: Int = 0 }
 
@@ -83,6 +99,7 @@ data Model {
   counts: List<ModelCount> = [],
   last_load: Int = 0,
   is_last_load_open: Bool = false,
+  finished_loads: Set<Int> = Set(),
   next_closing: Int = 1,
   limits: Map<Shop, Int> = Map(),  // those that an operator has set
 
@@ -194,9 +211,9 @@ fn Model.run_errand(edit self, net: Network, errand: Errand) {
 
 // ## Centers and operators
 
-fn Model.give(edit self, count: Int, sack: Int, is_guess: Bool = false) {
+fn Model.give(edit self, count: Int, sack: Int, guess: Guess? = none) {
   @counts[count].sack = sack
-  @counts[count].is_guess = is_guess
+  @counts[count].guess = guess
   @sacks[sack].was_credited = true
   @sacks[sack].was_listed_as_lost = false
   @sacks[sack].is_deducted = @sacks[sack].load is not none
@@ -205,30 +222,61 @@ fn Model.give(edit self, count: Int, sack: Int, is_guess: Bool = false) {
 fn Model.take_back(edit self, count: Int) {
   @counts[count].sack = none
   @counts[count].was_taken_back = true
+}
 
-  // No shop keeps an untagged count that could be another's sack.
-  for sack in 0..@sacks.size {
-    if not @is_missing(sack) { continue }
-    for edit other in @counts {
-      if other.is_guess and @sacks[sack].load == other.load { other.sack = none }
+fn Model.missing_from(self, load: Int) -> List<Int> {
+  List.filled_by(@sacks.size, i => i).filter(i => @sacks[i].load == load and @count_of(i) is none)
+}
+
+fn Model.held_on(self, load: Int) -> List<Int> {
+  List.filled_by(@counts.size, i => i).filter(i => @counts[i].load == load and @counts[i].is_held())
+}
+
+fn Model.was_tag_read(self, sack: Int) -> Bool {
+  @counts.any(count => count.tag == @sacks[sack].tag)
+}
+
+fn Model.is_in_doubt(self, count: ModelCount) -> Bool {
+  count.sack is not none
+    and count.guess is some(guess)
+    and @missing_from(count.load).any(sack => guess == :last_sack or count.fits(@sacks[sack]))
+}
+
+// No shop keeps an untagged count that could be another's sack.
+fn Model.undo_doubts(edit self) {
+  while @counts.find_where(count => @is_in_doubt(count)) is some(at) { @counts[at].sack = none }
+}
+
+fn Model.match_by_contents(edit self, load: Int) {
+  var fitting = List<(Int, Int)>()
+  for count in @held_on(load) {
+    for sack in @missing_from(load) {
+      if @counts[count].fits(@sacks[sack]) { fitting.push((count, sack)) }
+    }
+  }
+
+  for (count, sack) in fitting {
+    is_alone = fitting.count(pair => pair.0 == count or pair.1 == sack) == 1
+    if is_alone and @counts[count].is_untagged() and not @was_tag_read(sack) {
+      @give(count, sack, :contents)
     }
   }
 }
 
 fn Model.narrow(edit self, load: Int) {
-  var missing = List<Int>(), open = List<Int>()
-  for i, sack in @sacks {
-    if sack.load == load and @count_of(i) is none { missing.push(i) }
-  }
+  if @finished_loads.has(load) { @match_by_contents(load) }
+  [sack] = @missing_from(load) else return
+  [count] = @held_on(load) else return
+  if @counts[count].is_untagged() and not @was_tag_read(sack) { @give(count, sack, :last_sack) }
+}
 
-  for i, count in @counts {
-    if count.load == load and count.is_held() { open.push(i) }
-  }
-
-  if missing.size != 1 or open.size != 1 { return }
-  if @counts[open[0]].tag is not none or @counts[open[0]].was_taken_back { return }
-  if @counts.any(count => count.tag == @sacks[missing[0]].tag) { return }
-  @give(open[0], missing[0], is_guess: true)
+fn Model.finish(edit self, net: Network, age: SackAge) {
+  load = @sacks.get(@sack_at(age))?.load else return
+  is_open = load == @last_load and @is_last_load_open
+  expect net.center.finish(load).status() == if is_open { 409 } else { 200 }
+  if is_open { return }
+  @finished_loads.add(load)
+  @narrow(load)
 }
 
 // A sack that has no pickup turns up on the latest load.
@@ -258,7 +306,7 @@ fn Model.report(edit self, net: Network, age: SackAge, read: TagRead, found: Fou
 
   @counts.push(ModelCount { load, tag, lines })
   if @sacks.find_where(each => each.tag == tag and each.load == load) is some(at) {
-    if @count_of(at) is some(earlier) and @counts[earlier].is_guess { @take_back(earlier) }
+    if @count_of(at) is some(earlier) and @counts[earlier].guess is not none { @take_back(earlier) }
     if @count_of(at) is none { @give(@counts.size - 1, at) }
   }
 
@@ -270,6 +318,17 @@ fn Model.act(edit self, net: Network, action: Action) {
     :count(age, read, found) => @report(net, age, read, found)
     :count_tagged(age, found) => @report(net, age, :right, found)
     :count_untagged(age, found) => @report(net, age, :torn_off, found)
+    :count_near(age, read, miscount, bottles) => {
+      declared = @sacks.get(@sack_at(age))?.declared else return
+      cans = (declared / 25 + miscount).clamp(2, 300)
+      @report(net, age, read, Found {
+        cola_cans: cans / 2,
+        cola_bottles: none,
+        beer_cans: cans - cans / 2,
+        beer_bottles: bottles.map(how_many => Few(how_many)),
+      })
+    }
+    :finish(age) => @finish(net, age)
     :assign(count_age, sack_age) => {
       (count, sack) = (@count_at(count_age), @sack_at(sack_age))
       is_held = @counts.get(count) is some(known) and known.is_held()
@@ -306,6 +365,8 @@ fn Model.act(edit self, net: Network, action: Action) {
     }
     :close => @close(net)
   }
+
+  @undo_doubts()
 }
 
 // ## Closings
@@ -411,13 +472,14 @@ fn Model.check_uncounted_sacks(edit self) {
   var expected = List<Text>()
   for i in 0..@sacks.size {
     if @is_missing(i) and not @sacks[i].was_listed_as_lost {
-      expected.push("{i + 1} {@sacks[i].is_written_off}")
+      is_finished = @sacks[i].load is some(load) and @finished_loads.has(load)
+      expected.push("{i + 1} {@sacks[i].is_written_off} {is_finished}")
       @sacks[i].was_listed_as_lost = @sacks[i].is_written_off
     }
   }
 
   page = @read_paper("/closings/{@next_closing}/uncounted-sacks?limit=100")
-  expect rows_of(page, ["sack_id", "is_written_off"]) == expected
+  expect rows_of(page, ["sack_id", "is_written_off", "is_load_finished"]) == expected
 }
 
 // ## Tests
@@ -435,6 +497,19 @@ fn Model.check_sacks(self, net: Network) {
   }
 }
 
+fn Model.check_guesses(self) {
+  page = admin().get("/counts?limit=100")
+  for i, count in @counts {
+    shown: Guess? = match page.text_at("items.{i}.reason") {
+      "only_missing_sack" => :last_sack
+      "contents" => :contents
+      else => none
+    }
+
+    expect shown == if count.sack is none { none } else { count.guess }
+  }
+}
+
 // The opening is only compared at its end, to save time.
 fn play(opening: [Step], steps: [Step]) {
   with_network(net => {
@@ -445,7 +520,10 @@ fn play(opening: [Step], steps: [Step]) {
         :errand(errand) => model.run_errand(net, errand)
       }
 
-      if i + 1 >= opening.size { model.check_sacks(net) }
+      if i + 1 >= opening.size {
+        model.check_sacks(net)
+        model.check_guesses()
+      }
     }
 
     model.close(net)
@@ -579,4 +657,32 @@ test "the server agrees with a plain model however a written-off sack loses its 
     [:errand(:hand_over(:ann, 100)), :errand(:hand_over(:bo, 100)), :action(:write_off(1))],
     (maybe_close + counts + close + loss + close).map(action => Step.action(action)),
   )
+}
+
+type Gap = Int where 6 <= it <= 16
+type Slip = Int where -6 <= it <= 6
+
+// A count is voided, an untagged one comes in, anything happens, and the load is finished again.
+data Round { voided: CountAge, counted: SackAge, slip: Slip, action: Action }
+
+// Each sack is a little larger than the last, so a count may fit its neighbor too. The counts come
+// in one by one, which lets each be matched once the sack before it has been.
+test "the server agrees with a plain model on a finished load of similar sacks" (
+  sacks: [(Shop, Gap, Slip); 5],
+  rounds: [Round; 6],
+) {
+  set_time_limit(5m)
+  var hauls = List<Step>(), actions: List<Action> = [:finish(0)], cans = 40
+  for i, (shop, gap, slip) in sacks {
+    cans += gap
+    hauls.push(:errand(:hand_over(shop, cans)))
+    actions.push(:count_near(4 - i, if i == 0 { :right } else { :torn_off }, slip, none))
+  }
+
+  for round in rounds {
+    actions.extend([:void(round.voided), :count_near(round.counted, :torn_off, round.slip, none)])
+    actions.extend([round.action, :finish(0)])
+  }
+
+  play(hauls + [Step.errand(:deliver)], actions.map(action => Step.action(action)))
 }
