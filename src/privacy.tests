@@ -55,6 +55,34 @@ test "no other party can tell what a shop declared or was advanced" {
   })
 }
 
+// Which counts are matched may hint at a declaration (NOTES.md), so these fit the same counts.
+test "a match by contents shows no other party what was declared" {
+  set_time_limit(5m)
+  two_worlds.run(with_server, worlds => {
+    net = add_network()
+    outsiders = [net.bo, net.driver, net.center, net.cola]
+    _ = worlds.secretly_either(
+      owner: net.ann.client,
+      outsiders: clients(outsiders),
+      () => net.ann.declare("A-1", 4_000),
+      () => net.ann.declare("A-1", 4_100),
+    )
+    try_to_withdraw(1, outsiders)
+
+    load = net.open_load()
+    _ = (net.bo.declare("B-1", 60), net.bo.declare("B-2", 700))
+    for (shop, tag) in [(net.ann, "A-1"), (net.bo, "B-1"), (net.bo, "B-2")] {
+      _ = net.driver.pick_up(load, shop, tag)
+    }
+
+    _ = (net.driver.deliver(load), net.count(load, "r1", none, 4_050), net.center.finish(load))
+    expect net.center.client.get("/counts/1").text_at("reason") == "contents"
+    expect net.count(load, "r2", none, 61) == "contents"
+    expect net.count(load, "r3", none, 300) == "only_missing_sack"
+    _ = (admin().delete("/counts/1/assignment"), close_books())
+  })
+}
+
 test "no other party can tell what a shop's limit is, or that it has no room" {
   set_time_limit(5m)
   two_worlds.run(with_server, worlds => {

@@ -256,3 +256,65 @@ test "displacing either kind of match leaves those that its sack would undo if i
     expect not shops[1].entries().contains("reversal")
   })
 }
+
+// ## Finishing at the same time as other writes
+
+test "two finishes that race a late count and a closing match each count once" {
+  with_network(net => {
+    (load, shops) = net.haul_from_new_shops([40, 400, 900])
+    net.count_untagged(load, [39, 396])
+    var statuses = List<Int>()
+    simulate(only: [], () => {
+      statuses = tasks.map_index(4, i => match i {
+        0 => net.center.finish(load).status()
+        1 => admin().post("/loads/{load}/finish", "").status()
+        2 => net.center.report(load, "late", none, [(net.cola.id, harness.can, 41)]).status()
+        else => close_books().status()
+      })
+    })
+
+    // The 41 holds up the 39 if it came before both finishes. Otherwise it's the last sack.
+    expect statuses == [200, 200, 201, 201]
+    is_held_up = matches_on(load) == "untagged, contents 2, untagged"
+    expect is_held_up or matches_on(load) == "contents 1, contents 2, only_missing_sack 3"
+    expect shops[0].entries()
+      == if is_held_up { "advance 500" } else { "advance 500, credit 975, deduction -500" }
+    expect shops[1].entries() == "advance 5000, credit 9900, deduction -5000"
+
+    // The closing either listed every sack on an unfinished load, or paid for the second.
+    (paid, listed) = (shops[1].settlement(1)[4], finished_on_list(1))
+    if listed != "1 false, 2 false, 3 false" {
+      expect paid == 9_900
+      expect if is_held_up { listed == "1 true, 3 true" } else { listed is "3 true" | "" }
+    } else {
+      expect paid == 5_000
+    }
+  })
+}
+
+test "a finish that races a void leaves no count with a sack while it fits a missing one" {
+  with_network(net => {
+    (load, shops) = net.haul_from_new_shops([100, 115, 900])
+    _ = (net.count(load, "first", "S-1", 100), net.count(load, "torn", none, 107))
+    simulate(only: [], () => {
+      (finished, voided) =
+        tasks.all(() => net.center.finish(load), () => admin().post("/counts/1/void", ""))
+      expect finished.status() == 200 and voided.status() == 200
+    })
+
+    expect matches_on(load) == "voided, untagged"
+    expect shops[1].entries() is "advance 1437"
+      | "advance 1437, credit 2675, deduction -1437, reversal -2675"
+  })
+}
+
+test "a finish that's retried after any failure credits each sack once" {
+  with_network(net => {
+    (load, shops) = net.haul_from_new_shops([40, 400])
+    net.count_untagged(load, [39, 396])
+    _ = simulate(() => net.center.finish(load))
+    expect net.center.finish(load).status() == 200
+    expect shops.map(shop => shop.entries())
+      == ["advance 500, credit 975, deduction -500", "advance 5000, credit 9900, deduction -5000"]
+  })
+}
