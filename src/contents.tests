@@ -1,6 +1,12 @@
+import ./deposit { Quantity }
+
 // Each pair is a container type and a quantity.
+fn of_pairs(pairs: [(Int, Quantity)]) -> Contents {
+  of(pairs.map(pair => Item { container_type_id: pair.0, quantity: pair.1 }))
+}
+
 fn is_fit(counted: [(Int, Quantity)], declared: [(Int, Quantity)]) -> Bool {
-  fits(Map.of(counted, pair => pair), Map.of(declared, pair => pair))
+  fits(of_pairs(counted), of_pairs(declared))
 }
 
 test "a count may be off by 5, or by a tenth of what was declared" {
@@ -16,4 +22,19 @@ test "each type is judged by itself, and one that's left out is 0" {
   expect not is_fit([(1, 100)], [(1, 100), (2, 6)])
   expect not is_fit([(1, 100), (2, 6)], [(1, 100)])
   expect not is_fit([(1, 994), (2, 26)], [(1, 1_000), (2, 20)])
+}
+
+type TypeId = Int where 1 <= it <= 4
+type Some = Int where 1 <= it <= 12
+
+test "small contents fit just if no type is off by more than 5" (
+  counted: Map<TypeId, Some>,
+  declared: Map<TypeId, Some>,
+) {
+  expected =
+    [1, 2, 3, 4].all(id => ((counted.get(id) else 0) - (declared.get(id) else 0)).abs() <= 5)
+  expect is_fit(
+    counted.map((id, n) => (Int(id), Quantity(n))),
+    declared.map((id, n) => (Int(id), Quantity(n))),
+  ) == expected
 }

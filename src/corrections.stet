@@ -16,9 +16,12 @@ import ./sacks { Sack }
 
 pub fn add_routes(edit router: http.Router<Bearer>) {
   router.query("GET /counts/:id/candidates", list_candidates)
-  router.change("POST /counts/:id/assignment", assign)
-  router.change("DELETE /counts/:id/assignment", release)
-  router.change("POST /counts/:id/void", void)
+  router.with(reconcile.route_options, group => {
+    group.change("POST /counts/:id/assignment", assign)
+    group.change("DELETE /counts/:id/assignment", release)
+    group.change("POST /counts/:id/void", void)
+  })
+
   router.change("POST /sacks/:id/write-off", write_off)
 }
 

@@ -19,7 +19,7 @@ import ./reconcile
 import ./sacks { Tag }
 
 pub fn add_routes(edit router: http.Router<Bearer>) {
-  router.change("POST /loads/:id/counts", report)
+  router.with(reconcile.route_options, group => group.change("POST /loads/:id/counts", report))
   router.read("GET /counts", list_counts)
   router.query("GET /counts/:id", show_count)
 }

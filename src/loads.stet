@@ -20,7 +20,7 @@ pub fn add_routes(edit router: http.Router<Bearer>) {
   router.change("POST /loads", open_load)
   router.change("POST /loads/:id/pickups", record_pickup)
   router.change("POST /loads/:id/delivery", deliver)
-  router.change("POST /loads/:id/finish", finish)
+  router.with(reconcile.route_options, group => group.change("POST /loads/:id/finish", finish))
   router.read("GET /loads", list_loads)
   router.query("GET /loads/:id/pickups", list_pickups)
 }

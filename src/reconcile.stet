@@ -2,6 +2,7 @@
 import json
 import sql { Row }
 import server/db { Tx }
+import server/http
 import server/row
 import ./access { Books, CountLines, Counts }
 import ./container_types { Item }
@@ -9,6 +10,9 @@ import ./contents
 import ./deposit { SackCents }
 import ./ledger
 import ./matching { Carried, Guess, Held, HeldCount, MissingSack, Reason }
+
+// The limits for a route that may compare each of a load's counts with each of its sacks.
+pub const route_options = http.Options { cpu: 30s }
 
 pub fn place_new_count(edit tx: Tx, books: Books, load_id: Int, count_id: Int, tag: Str?) {
   // Apart from narrowing down, it only matches the new count, to the sack that its own tag chose.
