@@ -10,20 +10,54 @@ fn is_in_order(items: [Item]) -> Bool {
 }
 
 // No type may be listed twice.
-pub fn of(items: [Item]) -> Contents { items.sorted_by(item => item.container_type_id) }
+pub fn of(items: [Item]) -> Contents {
+  claim is_permutation(result, items)
+
+  items.sorted_by(item => item.container_type_id)
+}
 
 spec fn quantity_of(items: [Item], type_id: Int) -> Int {
   items.sum(item => if item.container_type_id == type_id { item.quantity } else { 0 })
 }
 
-pub fn fits(counted: Contents, declared: Contents) -> Bool {
-  claim result == every type_id: Int {
-    gap = (quantity_of(counted, type_id) - quantity_of(declared, type_id)).abs()
-    gap <= 5 or 10 * gap <= quantity_of(declared, type_id)
+spec fn agree_on(counted: [Item], declared: [Item], type_id: Int) -> Bool {
+  gap = (quantity_of(counted, type_id) - quantity_of(declared, type_id)).abs()
+  gap <= 5 or 10 * gap <= quantity_of(declared, type_id)
+}
+
+proof fn each_type_is_listed_once(items: [Item]) {
+  require is_in_order(items)
+  claim every j in 0..items.size {
+    every i in 0..j { items[i].container_type_id < items[j].container_type_id }
   }
 
+  claim every type_id: Int {
+    if items.all(item => item.container_type_id != type_id) { quantity_of(items, type_id) == 0 }
+  }
+
+  claim every item in items { quantity_of(items, item.container_type_id) == item.quantity }
+
+  if items.size > 0 { each_type_is_listed_once(items[..items.size - 1]) }
+}
+
+pub fn fits(counted: Contents, declared: Contents) -> Bool {
+  claim result == every type_id: Int { agree_on(counted, declared, type_id) }
+
+  proof each_type_is_listed_once(counted)
+  proof each_type_is_listed_once(declared)
   var c = 0, d = 0
   while c < counted.size and d < declared.size {
+    invariant 0 <= c <= counted.size and 0 <= d <= declared.size
+    invariant every i in 0..c { agree_on(counted, declared, counted[i].container_type_id) }
+    invariant every j in 0..d { agree_on(counted, declared, declared[j].container_type_id) }
+    invariant every i in 0..c {
+      every j in d..declared.size { counted[i].container_type_id < declared[j].container_type_id }
+    }
+
+    invariant every j in 0..d {
+      every i in c..counted.size { declared[j].container_type_id < counted[i].container_type_id }
+    }
+
     (found, expected) = (counted[c], declared[d])
     if found.container_type_id == expected.container_type_id {
       if not is_close(found.quantity, expected.quantity) { return false }

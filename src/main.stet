@@ -73,6 +73,14 @@ claim before reconcile.credit(_, _, count_id, sack_id, reason) inside db.change 
   }
 }
 
+// A match by contents is one of those that `by_contents` has just found.
+claim before reconcile.credit(_, _, count_id, sack_id, reason) inside db.change {
+  if reason == :contents {
+    last matching.by_contents(_, _) returned found
+      and any pair in found { pair.count_id == count_id and pair.sack_id == sack_id }
+  }
+}
+
 // An advance is the one that `advance_for` has just worked out, cut to the limit that was just
 // read.
 claim before ledger.post(_, _, _, event, _) inside db.change {

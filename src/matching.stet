@@ -100,8 +100,43 @@ pub fn by_elimination(load: [Carried], held: [Held]) -> Match? {
 pub data MissingSack { id: Int, declared: Contents, was_tag_read: Bool }
 pub data HeldCount { id: Int, reason: Reason, counted: Contents }
 
+// Whether the count at one position goes to the sack at another.
+spec fn is_sure(missing: [MissingSack], held: [HeldCount], at: Int, sack_at: Int) -> Bool {
+  0 <= at < held.size
+    and 0 <= sack_at < missing.size
+    and held[at].reason == :untagged
+    and not missing[sack_at].was_tag_read
+    and (every i, sack in missing { fits(held[at].counted, sack.declared) == (i == sack_at) })
+    and (every i, count in held { fits(count.counted, missing[sack_at].declared) == (i == at) })
+}
+
 // Returns the untagged counts whose contents leave no doubt, each with its sack.
 pub fn by_contents(missing: [MissingSack], held: [HeldCount]) -> List<Match> {
+  claim every pair in result {
+    any at, count in held {
+      any sack_at, sack in missing {
+        pair.count_id == count.id
+          and pair.sack_id == sack.id
+          and is_sure(missing, held, at, sack_at)
+      }
+    }
+  }
+
+  claim every at, count in held {
+    every sack_at, sack in missing {
+      if is_sure(missing, held, at, sack_at) {
+        any pair in result { pair.count_id == count.id and pair.sack_id == sack.id }
+      }
+    }
+  }
+
+  // No two counts are given to one sack.
+  claim if missing.all_distinct(sack => sack.id) {
+    every a in result {
+      every b in result { a.sack_id != b.sack_id or a.count_id == b.count_id }
+    }
+  }
+
   var found = List<Match>()
   for at, count in held {
     if sole_fit(missing, held, at) is some(sack_at) {
@@ -114,6 +149,12 @@ pub fn by_contents(missing: [MissingSack], held: [HeldCount]) -> List<Match> {
 
 // Returns the position of the sack that the count at `at` goes to.
 fn sole_fit(missing: [MissingSack], held: [HeldCount], at: Int) -> Int? {
+  require 0 <= at < held.size
+  claim if result is some(sack_at) { is_sure(missing, held, at, sack_at) }
+  claim every sack_at in 0..missing.size {
+    if is_sure(missing, held, at, sack_at) { result == sack_at }
+  }
+
   count = held[at]
   if count.reason != :untagged { return none }
   sack_at = try missing.find_where(each => fits(count.counted, each.declared))
@@ -139,8 +180,33 @@ fn Guess.could_be(self, declared: Contents) -> Bool {
 // Returns the positions of the guesses that could be a missing sack, and so have to be undone.
 // Their own sacks are then missing too.
 pub fn in_doubt(missing: [MissingSack], guesses: [Guess]) -> List<Int> {
+  claim every at in result { 0 <= at < guesses.size }
+
+  // A guess that stays couldn't be any sack that's then missing.
+  claim every at, guess in guesses {
+    result.has(at)
+      or ((every sack in missing {
+        guess.reason == :contents and not fits(guess.counted, sack.declared)
+      })
+        and (every lost in result {
+          guess.reason == :contents and not fits(guess.counted, guesses[lost].declared)
+        }))
+  }
+
+  // A shop only loses a match by contents if its count fits a sack that was missing before that.
+  claim every i, at in result {
+    (guesses[at].reason != :contents and not missing.is_empty())
+      or (any sack in missing { fits(guesses[at].counted, sack.declared) })
+      or any earlier in 0..i { fits(guesses[at].counted, guesses[result[earlier]].declared) }
+  }
+
   var undone = List<Int>(), standing = List<Int>()
   for at, guess in guesses {
+    invariant every i in 0..at { undone.has(i) or standing.has(i) }
+    invariant every i in standing {
+      0 <= i < at and missing.all(sack => not guesses[i].could_be(sack.declared))
+    }
+
     if missing.any(sack => guess.could_be(sack.declared)) {
       undone.push(at)
     } else {
@@ -150,6 +216,13 @@ pub fn in_doubt(missing: [MissingSack], guesses: [Guess]) -> List<Int> {
 
   var next = 0
   while next < undone.size {
+    invariant every at in 0..guesses.size { undone.has(at) or standing.has(at) }
+    invariant every at in standing {
+      0 <= at < guesses.size
+        and missing.all(sack => not guesses[at].could_be(sack.declared))
+        and (every i in 0..next { not guesses[at].could_be(guesses[undone[i]].declared) })
+    }
+
     lost = guesses[undone[next]].declared
     undone.append(standing.filter(at => guesses[at].could_be(lost)))
     standing.retain(at => not guesses[at].could_be(lost))
