@@ -47,7 +47,6 @@ pub fn fits(counted: Contents, declared: Contents) -> Bool {
   proof each_type_is_listed_once(declared)
   var c = 0, d = 0
   while c < counted.size and d < declared.size {
-    invariant 0 <= c <= counted.size and 0 <= d <= declared.size
     invariant every i in 0..c { agree_on(counted, declared, counted[i].container_type_id) }
     invariant every j in 0..d { agree_on(counted, declared, declared[j].container_type_id) }
     invariant every i in 0..c {
