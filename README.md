@@ -16,7 +16,8 @@ It needs Postgres 14 or later. This starts it on a development database:
 
 Elsewhere, set `DATABASE_URL` and `ADMIN_TOKEN` (16 bytes or more), and run the program itself. It
 listens on `HOST` and `PORT` (127.0.0.1:8080), and `HOSTS` lists the names that it answers to.
-Several copies can share a database.
+Several copies can share a database. Stop any that are older than finished loads before you finish
+one, since they can't read or undo a match by contents. They won't start again once this has run.
 
 Once it's listening, this follows one sack, whose tag is torn off on the way:
 
@@ -48,11 +49,17 @@ Once it's listening, this follows one sack, whose tag is torn off on the way:
 - **Matching.** A count goes to the sack on its load that has its tag. An untagged count is assigned
   as soon as its load is down to one missing sack and that one unmatched count. Any other is `held`
   for an operator, and its `reason` says why.
+- **Finished loads.** Once a load is finished, an untagged count also goes to the one missing sack
+  whose declaration it fits, unless another held count fits that sack too. Its reason is `contents`.
+  A count fits if each container type is within 5 of the number declared, or within a tenth of it.
+  We accept two risks. A wrong declaration can cause a wrong match, which an operator releases. And
+  which counts get matched can hint at a declaration, to the center or another shop on that load.
 - **Settlements.** A shop is paid its new advances and its counted deposits, less the advances on
   sacks that were counted or written off. If that's negative, it's carried to the next closing.
 - **Corrections.** Releasing or voiding a count reverses its credit and its bills in the next closing.
   Its sack is then missing again, so an untagged count that was assigned automatically on that
-  sack's load is reversed too, and held until the load is narrowed down again.
+  sack's load is reversed too, and held until the load is narrowed down again. A match by contents
+  is only reversed if its count fits that sack, or one that such a reversal leaves missing.
 
 ## Routes
 Send a bearer token. Money is in euro cents. A list is `{"items": […], "next": "…"}`, and takes
@@ -74,7 +81,7 @@ repeated with the same `Idempotency-Key` header is done once, apart from issuing
 | `POST /loads` | driver | `center_id` |
 | `POST /loads/:id/pickups` | driver | `shop_id`, `tag` |
 | `POST /loads/:id/delivery` | driver, center, operator | Ends the pickups, and allows counts |
-| `POST /loads/:id/finish` | center, operator | Says that all which arrived has been counted, and sets the load's `finished_at` |
+| `POST /loads/:id/finish` | center, operator | Says that all which arrived has been counted, sets the load's `finished_at`, and matches by contents |
 | `GET /loads`, `/loads/:id/pickups` | driver, center, operator | |
 | `POST /loads/:id/counts` | center | `reference`, `tag` (null if torn off), `lines`: [`producer_id`, `container_type_id`, `quantity`] |
 | `GET /counts`, `/counts/:id` | center, shop, operator | `?load_id`, `?sack_id`, `?status`: matched, held or void |
@@ -102,8 +109,13 @@ The numbers are those of the rules in NOTES.md.
 - In any possible order of pickup, counts, releases and write-offs, a sack has at most one advance. That's
   deducted in full, once, when the sack is first counted or written off. Its credits less its
   reversals are its current count. That the order is possible is checked on every call.
-- Of the sacks and held counts found for a load, an untagged count is assigned just when it's the
-  only held count, one sack is missing, and that sack's tag has never been read. It goes to that sack.
+- Of the sacks and held counts found for a load, an untagged count goes to the last missing sack just
+  when it's the only held count, one sack is missing, and that sack's tag has never been read.
+- A count fits a sack just as described above, for the totals by type that were found.
+- Of the missing sacks and held counts found, an untagged count goes to a sack by contents just when
+  that's the only one it fits, no other of those counts fits it, and its tag has never been read.
+- Of the automatic matches found when a sack loses its count, one only stays if it's by contents and
+  fits no sack that's then missing. One by contents is only chosen for undoing if it fits such a sack.
 - A tagged count is only matched automatically to a sack with that tag.
 - A settlement's payout less its new debt is what the shop earned less its old debt. Neither is
   negative, and a shop that's left in debt isn't paid.
@@ -125,10 +137,12 @@ those to the function that decides, or that a statement saves what it's given.
 2. A sack has an advance just if it was picked up. That's deducted once and in full, not before the
    sack has had a count or been written off, and it's never outstanding while the sack is counted or
    written off.
-3. An untagged count is only matched automatically to the last missing sack on its own load, when no
-   other count there is held and that sack's tag has never been read. No sack on that load becomes
-   missing while the match stands. A tagged count is only matched automatically to the sack on its
-   load that has its tag. The database takes the server's word that a match was an operator's.
+3. An untagged count is only matched automatically to a sack on its own load whose tag has never been
+   read. If that's as the last missing sack, no other sack there is missing, no other count there is
+   held, and no sack there becomes missing while the match stands. If it's by contents, the load is
+   finished and the count fits the sack. The database doesn't look for a second fit, then or later.
+   A tagged count is only matched automatically to the sack on its load that has its tag. The
+   database takes the server's word that a match was an operator's.
 4. An advance is no more than was declared. Each shop with an entry or a debt gets a settlement of
    just its own entries and its own debt, and is paid or carries the balance.
 5. Nothing is added to a past closing, and none of its settlements, invoices or list is edited or
@@ -144,12 +158,14 @@ to accept.
 
 **Only tested:**
 - Which past sacks an advance is based on, that a pickup finds all of its shop's room, that a match
-  which leaves no doubt is made, and that a reply shows what's stored. src/model.tests compares the
-  server with a plain model, on generated declarations, withdrawals, limits, pickups, counts,
-  corrections and closings.
+  which leaves no doubt is made, and that a reply shows what's stored. For a match by contents, so are
+  finding all of a load's missing sacks and held counts, and undoing it in the database.
+  src/model.tests compares the server with a plain model, on generated declarations, withdrawals,
+  limits, pickups, counts, finished loads, corrections and closings.
 - Rule 7. src/access.tests tries the routes as the wrong party, by generated requests, or by plain
   ones for `POST /sacks` and a shop's attempt at a pickup. src/privacy.tests checks that:
-  - no other party can tell what a shop declared or was advanced, or what its limit is
+  - no other party can tell what a shop declared or was advanced, or what its limit is, as long
+    as the same counts fit its sacks on a finished load
   - a driver, another shop or another producer can't tell what was counted in a sack
   - a producer can't tell which shop its containers came from
   - another shop or producer can't read that a shop has any sacks
@@ -161,3 +177,8 @@ to accept.
 
 Writes take turns on one lock, so they wait while a closing runs. On four cores, a closing of 20,000
 shops and 100,000 counts takes about 3 seconds. slow/large_closing.py measures that.
+
+Finishing a load of 1,000 untagged sacks takes 1 to 2 seconds, and a later count on it about a tenth
+of a second. A count or a correction that makes or undoes nearly all of those matches takes as long
+as the finish. With 1,000 container types in every sack, a finish takes about 5 seconds and a later
+count 1.5. test/finished_load.py measures these.
