@@ -3,7 +3,8 @@
 ## Rules that must always hold
 1. Every container that I'm credited for is billed to one producer, at the same deposit, and nobody
    else is credited for it.
-2. My advance is deducted exactly once: when my sack is first counted or written off.
+2. My advance is deducted exactly once: when my sack is first counted or written off. However often
+   my sack is moved, it has that one advance.
 3. An untagged count goes to my sack automatically only when a single missing sack from that load
    could be it:
    - As the last missing sack, mine keeps it only while no other sack on that load is missing.
@@ -19,6 +20,7 @@
 8. Once my token has been revoked or replaced, nothing more is saved with it.
 9. No pickup raises my outstanding advances above my limit, even when several drivers collect from me
    at once.
+10. A past closing's list still shows the load that my sack was on at that closing.
 
 ## Other rules
 Sacks and loads:
@@ -26,10 +28,22 @@ Sacks and loads:
 - A container type's deposit never changes. A new deposit is a new type.
 - A sack has to be declared before its pickup. If a center finds one that wasn't, the shop declares it
   afterward and an operator assigns the count. A sack with no recorded pickup gets no advance.
-- A pickup, a delivery and a load's center are final. An operator can assign a sack's count from
-  whichever load it turns up on, but until then the sack is missing from the one that was recorded.
+- A delivery, a load's center and a sack's time of pickup are final. An operator can assign a sack's
+  count from whichever load it turns up on. Until then, or a move, it's missing from the recorded one.
 - A delivered load is finished when its center or an operator says that all which arrived has been
   counted. That's final, and a repeat keeps the first time. It still takes counts and corrections.
+
+Moves:
+- An operator can move any collected sack that has no count, even a written-off one, between any two
+  loads, and more than once. It keeps its shop, its time of pickup, its advance and any write-off.
+- From then on it's a sack of the new load, for pickups, counts, candidates and later closings. A count
+  that's already held with its tag stays held, with the same reason, for an operator to assign.
+- The sack is missing from the new load, so by rule 3 it undoes the matches there that it would if it
+  had lost a count. Untagged counts are then tried on both loads, including those just undone.
+- Moving a sack to the load that it's on changes nothing, and tries no matches.
+- The first refusal that applies is given: 403 for any other role, 404 for an unknown sack, 400
+  `unknown_load`, 409 `already_counted`, 409 `not_collected`, and 409 `load_full` for another load that
+  has 1,000 sacks, counted or not.
 
 Advances:
 - An advance is fixed at the pickup, and paid with the next closing's settlement. Money only ever
@@ -62,8 +76,8 @@ Untagged counts:
 - On a finished load, all the pairs that rule 3 allows by contents are matched together. The closer fit
   never breaks a tie. The rule of the last missing sack is then tried on what's left.
 - That rule ignores contents, and is the only one on an unfinished load.
-- Matches are tried at each call to finish a load, and after a count is reported or assigned. Releasing
-  or voiding a count doesn't by itself assign another, since a recount may be on its way.
+- Matches are tried at each call to finish a load, after a count is reported or assigned, and after a
+  move. Releasing or voiding a count doesn't by itself assign another, since a recount may be on its way.
 - If a sack was given an untagged count automatically, and its tag is then read on the same load, the
   tagged count takes its place, and the load's other matches stay. An operator's assignment is never
   displaced.
@@ -77,7 +91,8 @@ Write-offs and closings:
   written off automatically.
 - A written-off sack with no count is listed, marked so, by the first closing after its write-off, and
   by the first after each time that it loses a count. Other closings leave it out, and none looks for
-  a sack that an older build's closing missed. It's still credited if it turns up.
+  a sack that an older build's closing missed. A move doesn't put it back on the list. It's still
+  credited if it turns up.
 - A closing's list says whether each sack's load was finished at that closing. On a list from before
   loads could be finished, none was.
 - An invoice with a negative total is a credit note. Invoices have no VAT or handling fees.
