@@ -394,8 +394,8 @@ pub data UncountedSack is Json, Row {
 // The columns that come from the sack are fixed once it's collected.
 pub fn uncounted_sacks_seen_by(user: User) -> sql.Rows<UncountedSack> {
   """
-    select closing_id, sack_id, tag, shop_id, load_id, collected_at, declared_cents, advance_cents,
-      is_written_off, is_load_finished
+    select closing_id, sack_id, tag, shop_id, uncounted_sack.load_id, collected_at, declared_cents,
+      advance_cents, is_written_off, is_load_finished
     from {UncountedSacks.rows()} join {sacks_seen_by(user)} on sack.id = uncounted_sack.sack_id
     """
 }

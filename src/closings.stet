@@ -80,8 +80,8 @@ fn settle_shops(edit tx: Tx, books: Books) -> List<NewSettlement> {
 fn record_uncounted_sacks(edit tx: Tx, books: Books) -> Int {
   closing_id = books.next_closing_id
   tx.execute_and_count("""
-    insert into {books.uncounted_sacks()} (closing_id, sack_id, is_written_off, is_load_finished)
-    select {closing_id}, item.sack_id, item.is_written_off,
+    insert into {books.uncounted_sacks()} (closing_id, sack_id, is_written_off, load_id, is_load_finished)
+    select {closing_id}, item.sack_id, item.is_written_off, item.load_id,
       (select load.finished_at is not null from {books.loads()} where load.id = item.load_id)
     from (
       select sack.id as sack_id, sack.status = 'written_off' as is_written_off, sack.load_id

@@ -4,7 +4,7 @@ import server/db { Schema }
 import server/scenarios
 import server/test_db
 import ./database
-import ./harness { admin, close_books, finished_on_list, refusal_of, with_network }
+import ./harness { admin, close_books, finished_on_list, loads_on_list, refusal_of, with_network }
 import ./main as server
 
 with scenarios, Keys, keys.KeyChecks = harness.secrets()
@@ -143,6 +143,37 @@ test "an older load is unfinished until it's finished, and stays so on an older 
     expect admin().get("/loads").json_at("items.0.finished_at") == "null"
     _ = (admin().post("/loads/1/finish", ""), close_books())
     expect [1, 2].map(id => finished_on_list(id)) == ["1 false", "1 true"]
+  })
+}
+
+const steps_before_moving = 76
+
+// With this, closing 1 listed sack 1 of load 2 and sack 2 of load 1.
+const two_old_loads: Sql = """
+  with
+    shop as (insert into account (name, role) values ('ann', 'shop')),
+    trips as (insert into load (driver_id, center_id) values (1, 1), (1, 1)),
+    collected as (
+      insert into sack (tag, shop_id, contents, declared_cents, load_id, collected_at, advance_status)
+      values ('OLD-1', 2, '[]', 2500, 2, now(), 'outstanding'), ('OLD-2', 2, '[]', 2500, 1, now(), 'outstanding'))
+  insert into entry (closing_id, shop_id, sack_id, kind, cents)
+  values (1, 2, 1, 'advance', 0), (1, 2, 2, 'advance', 0)
+  """
+
+const closing_of_two: Sql = """
+  with
+    settled as (insert into settlement values (1, 2, 0, 0, 0, 0, 0, 0)),
+    listed as (insert into uncounted_sack values (1, 1, false), (1, 2, false)),
+    closed as (
+      insert into closing (id, credited_cents, billed_cents, payout_cents, uncounted_sacks)
+      values (1, 0, 0, 0, 2))
+  update books set next_closing_id = 2
+  """
+
+test "a list from before sacks could be moved keeps each sack's load" {
+  steps = database.Migrations.steps[..steps_before_moving]
+  test_db.run(server.main, steps, inserts: [two_old_loads, closing_of_two], () => {
+    expect loads_on_list(1) == "1 on 2, 2 on 1"
   })
 }
 

@@ -662,5 +662,23 @@ pub Migrations is db.Schema {
         """,
     ),
     db_rules.drop("missing_sack_reopens_its_load"),
+
+    // A list keeps each sack's load, so that the sack can be moved. None has been yet, so past
+    // lists take the load that it's on now. An older build can neither write nor read such a list.
+    db_rules.drop("uncounted_sack_is_final"),
+    db.step(
+      "add_uncounted_sack_load",
+      """
+        alter table uncounted_sack add load_id bigint;
+        update uncounted_sack set load_id = sack.load_id from sack where sack.id = uncounted_sack.sack_id;
+        alter table uncounted_sack alter load_id set not null, add foreign key (load_id) references load
+        """,
+    ).block_rollback(),
+    db_rules.on_update("listed_sack_is_final", "uncounted_sack", "false"),
+    db_rules.on_insert(
+      "sack_is_listed_with_its_load",
+      "uncounted_sack",
+      "new.load_id = (select sack.load_id from sack where sack.id = new.sack_id)",
+    ),
   ]
 }

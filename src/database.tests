@@ -21,7 +21,7 @@ test "nothing is added to a past closing, even the latest" {
         .contains("invoice_is_in_new_closing")
       expect refusal_of("insert into invoice_line values (1, {net.cola.id}, 2, 5, 8)")
         .contains("invoice_line_is_in_new_closing")
-      expect refusal_of("insert into uncounted_sack values (1, 1, false)")
+      expect refusal_of("insert into uncounted_sack values (1, 1, false, false, {load})")
         .contains("uncounted_sack_is_in_new_closing")
       expect close_books().status() == 201
     }
@@ -34,7 +34,8 @@ test "nothing of a past closing is edited or removed" {
     _ = (net.count(load, "r1", "A-1", 80), close_books())
     refusals: List<(Sql, Text)> = [
       ("update closing set payout_cents = 0", "closing_is_final"),
-      ("update uncounted_sack set is_written_off = true", "uncounted_sack_is_final"),
+      ("update uncounted_sack set is_written_off = true", "listed_sack_is_final"),
+      ("update uncounted_sack set load_id = {net.open_load()}", "listed_sack_is_final"),
       ("delete from uncounted_sack", "uncounted_sack_is_kept"),
       ("delete from settlement", "settlement_is_kept"),
       ("delete from invoice", "invoice_line_closing_id_producer_id_fkey"),
@@ -356,6 +357,8 @@ data Draft {
   invoices: Sql = "(6, 2000), (7, 950)",
   // sack, whether it's written off
   uncounted: Sql = "(3, true), (4, false)",
+  // a listed sack's load, given its id
+  load: Sql = "case id when 4 then 2 else 1 end",
   // credited, billed, payout, uncounted sacks, held counts
   totals: Sql = "2950, 2950, 450, 2, 0",
 }
@@ -365,7 +368,7 @@ fn Draft.refusal(self) -> Text {
     "insert into settlement select 3, * from (values {@settlements}) item",
     "insert into invoice_line select 3, * from (values {@lines}) item",
     "insert into invoice (closing_id, producer_id, total_cents) select 3, * from (values {@invoices}) item",
-    "insert into uncounted_sack select 3, * from (values {@uncounted}) item",
+    "insert into uncounted_sack select 3, *, false, {@load} from (values {@uncounted}) item (id)",
     """
       insert into closing (id, credited_cents, billed_cents, payout_cents, uncounted_sacks, held_counts)
       values (3, {@totals})
@@ -457,6 +460,12 @@ test "a closing lists just the sacks that are missing or were written off since 
   })
 }
 
+test "a closing lists each sack with the load that it's on" {
+  before_third_closing(() => {
+    expect Draft { load: "1" }.refusal().contains("sack_is_listed_with_its_load")
+  })
+}
+
 test "a closing lists a sack that was written off before the last just if it has lost a count since" {
   with_network(net => {
     load = net.haul([(net.ann, "A-1", 100), (net.ann, "A-2", 100), (net.ann, "A-3", 100)])
@@ -472,7 +481,7 @@ test "a closing lists a sack that was written off before the last just if it has
     for listed in lists {
       refusal = refusal_of_all([
         "insert into settlement values (2, {net.ann.id}, 0, 0, 0, 0, 0, 0)",
-        "insert into uncounted_sack select 2, id, true from sack where id = any({listed})",
+        "insert into uncounted_sack select 2, id, true, false, load_id from sack where id = any({listed})",
         """
           insert into closing (id, credited_cents, billed_cents, payout_cents, uncounted_sacks)
           values (2, 0, 0, 0, {listed.size})

@@ -182,6 +182,16 @@ pub fn finished_on_list(closing_id: Int) -> Text {
   items.join(", ")
 }
 
+// Returns each listed sack's id and its load, as in "1 on 1, 2 on 3".
+pub fn loads_on_list(closing_id: Int) -> Text {
+  page = admin().get("/closings/{closing_id}/uncounted-sacks")
+  items = List.filled_by(page.int_at("items.size"), i => {
+    "{page.int_at("items.{i}.sack_id")} on {page.int_at("items.{i}.load_id")}"
+  })
+
+  items.join(", ")
+}
+
 // Returns what was advanced, credited, deducted, owed before, paid and owed after.
 pub fn Party.settlement(self, closing_id: Int) -> List<Int> {
   page = @client.get("/settlements?closing_id={closing_id}")
