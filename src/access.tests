@@ -40,6 +40,7 @@ fn set_up_customer(name: Str) -> Customer {
   _ = (assign_count(untagged, sack), admin().post("/sacks/{sack + 1}/write-off", ""))
   _ = net.count(load, "{name} 3", "STRAY", 70)
   _ = net.haul([(shop, tags[3], 100), (branch, tags[4], 100)])
+  _ = harness.move_sack(sack + 2, load)
 
   // One sack waits in the shop, one is on a load that's still open, and one will be withdrawn.
   _ = (shop.declare(tags[5], 10), shop.declare(tags[6], 10))
@@ -77,6 +78,7 @@ fn set_up_customer(name: Str) -> Customer {
       "/counts/:id/assignment",
       "/counts/:id/candidates",
       "/counts/:id/void",
+      "/sacks/:id/move",
       "/sacks/:id/write-off",
     ],
     refused: [

@@ -91,6 +91,7 @@ fn sample_write(route: Str) -> (Role, Text) {
     "POST /container-types" => (:operator, `{"name":"crate","deposit_cents":150}`)
     "POST /counts/:id/assignment" => (:operator, `{"sack_id":1}`)
     "POST /sacks" => (:shop, `{"tag":"NEW","contents":[{"container_type_id":1,"quantity":1}]}`)
+    "POST /sacks/:id/move" => (:operator, `{"load_id":1}`)
     "POST /loads" => (:driver, `{"center_id":5}`)
     "POST /loads/:id/pickups" => (:driver, `{"shop_id":2,"tag":"A-1"}`)
     "POST /loads/:id/counts" => (:center, `{"reference":"r1","tag":null,"lines":[]}`)

@@ -173,7 +173,8 @@ const closing_of_two: Sql = """
 test "a list from before sacks could be moved keeps each sack's load" {
   steps = database.Migrations.steps[..steps_before_moving]
   test_db.run(server.main, steps, inserts: [two_old_loads, closing_of_two], () => {
-    expect loads_on_list(1) == "1 on 2, 2 on 1"
+    _ = (harness.move_sack(1, 1), close_books())
+    expect [1, 2].map(id => loads_on_list(id)) == ["1 on 2, 2 on 1", "1 on 1, 2 on 1"]
   })
 }
 

@@ -11,6 +11,7 @@ import ./access { Bearer, Operator }
 import ./contents
 import ./counts { Count }
 import ./ledger
+import ./loads { Load }
 import ./reconcile { Tallied }
 import ./sacks { Sack }
 
@@ -20,6 +21,7 @@ pub fn add_routes(edit router: http.Router<Bearer>) {
     group.change("POST /counts/:id/assignment", assign)
     group.change("DELETE /counts/:id/assignment", release)
     group.change("POST /counts/:id/void", void)
+    group.change("POST /sacks/:id/move", move)
   })
 
   router.change("POST /sacks/:id/write-off", write_off)
@@ -98,7 +100,7 @@ fn write_off(operator: Operator, edit tx: Tx, id: Int) -> Sack {
   books = access.lock_books(edit tx, access.as_user(operator))
   sack = error.found(tx.find<Sack>(books.sacks(), id))
   match sack.status {
-    :declared => fail error.conflict("That sack hasn't been collected.", code: "not_collected")
+    :declared => fail not_collected()
     :counted => fail already_counted()
     :written_off => sack
     :collected => {
@@ -110,6 +112,30 @@ fn write_off(operator: Operator, edit tx: Tx, id: Int) -> Sack {
       )
     }
   }
+}
+
+data Move is Json { load_id: Int }
+
+// Puts a missing sack on the load that it was really on.
+fn move(operator: Operator, edit tx: Tx, id: Int, to: Move) -> Sack {
+  books = access.lock_books(edit tx, access.as_user(operator))
+  sack = error.found(tx.find<Sack>(books.sacks(), id))
+  if tx.find<Load>(books.loads(), to.load_id) is none {
+    fail error.bad_request("There's no such load.", code: "unknown_load")
+  }
+
+  if sack.count_id is not none { fail already_counted() }
+  old_load_id = sack.load_id else fail not_collected()
+  if old_load_id == to.load_id { return sack }
+  loads.check_room(edit tx, books, to.load_id)
+
+  tx.must_change("update {books.sacks()} set load_id = {to.load_id} where id = {id}")
+  reconcile.undo_doubts(edit tx, books, to.load_id)
+  row.required(tx.find<Sack>(books.sacks(), id))
+}
+
+fn not_collected() -> error.Error {
+  error.conflict("That sack hasn't been collected.", code: "not_collected")
 }
 
 fn already_counted() -> error.Error {

@@ -680,5 +680,29 @@ pub Migrations is db.Schema {
       "uncounted_sack",
       "new.load_id = (select sack.load_id from sack where sack.id = new.sack_id)",
     ),
+
+    // A sack that has a count stays on its load, which its match may rest on.
+    db_rules.on_update(
+      "only_missing_sack_is_moved",
+      "sack",
+      """
+        old.load_id is null or new.load_id = old.load_id
+          or (new.load_id is not null and old.count_id is null and new.count_id is null)
+        """,
+    ),
+
+    // A moved sack is missing from its new load, unless it has a count by the commit.
+    db_rules.on_update(
+      "moved_sack_ends_elimination",
+      "sack",
+      """
+        case when old.load_id is null or new.load_id = old.load_id then true
+          else (select sack.count_id is not null from sack where sack.id = new.id) or not exists (
+            select 1 from sack_count
+            where sack_count.load_id = new.load_id and sack_count.reason = 'only_missing_sack')
+        end
+        """,
+    ),
+    db_rules.drop("pickup_is_final"),
   ]
 }

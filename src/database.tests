@@ -266,6 +266,29 @@ test "no sack goes missing from a load while an untagged count is assigned autom
   })
 }
 
+// ## Moves
+
+test "a sack is only moved while it has no count" {
+  with_network(net => {
+    (load, other) = (net.haul([(net.ann, "A-1", 100), (net.bo, "B-1", 100)]), net.haul([]))
+    _ = net.count(load, "r1", "A-1", 80)
+    expect refusal_of("update sack set load_id = {other} where id = 1")
+      .contains("only_missing_sack_is_moved")
+    expect refusal_of("update sack set load_id = {other} where id = 2") == ""
+  })
+}
+
+test "no sack is moved to a load while a count is with its last missing sack" {
+  with_network(net => {
+    (load, _) = (net.haul([(net.ann, "A-1", 100)]), net.haul([(net.bo, "B-1", 100)]))
+    _ = net.count(load, "r1", none, 80)
+    move: Sql = "update sack set load_id = {load} where id = 2"
+    expect refusal_of(move).contains("moved_sack_ends_elimination")
+    expect refusal_of("update sack_count set reason = 'operator'") == ""
+    expect refusal_of(move) == ""
+  })
+}
+
 // ## Advances
 
 test "an advance is deducted when its sack is counted or written off, and not before" {

@@ -170,6 +170,10 @@ pub fn assign_count(count_id: Int, sack_id: Int) -> Reply {
   admin().post("/counts/{count_id}/assignment", json.object().put("sack_id", sack_id).finish())
 }
 
+pub fn move_sack(sack_id: Int, load: Int) -> Reply {
+  admin().post("/sacks/{sack_id}/move", json.object().put("load_id", load).finish())
+}
+
 pub fn close_books() -> Reply { admin().post("/closings", "") }
 
 // Returns each listed sack's id and whether its load was finished, as in "1 true, 2 false".

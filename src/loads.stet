@@ -43,6 +43,12 @@ pub fn not_delivered() -> error.Error {
   error.conflict("This load hasn't been delivered.", code: "load_not_delivered")
 }
 
+// Fails if the load can't take another sack.
+pub fn check_room(edit tx: Tx, books: Books, id: Int) {
+  on_board = row.required(tx.one<Int>("select count(*) from {books.sacks()} where load_id = {id}"))
+  if on_board >= max_sacks_per_load { fail error.conflict("This load is full.", code: "load_full") }
+}
+
 data NewLoad is Json { center_id: Int }
 
 fn open_load(driver: Driver, edit tx: Tx, new: NewLoad) -> Created<Load> {
@@ -70,8 +76,7 @@ fn record_pickup(driver: Driver, edit tx: Tx, id: Int, new: NewPickup) -> Create
     fail error.conflict("This load has been delivered.", code: "load_delivered")
   }
 
-  on_board = row.required(tx.one<Int>("select count(*) from {books.sacks()} where load_id = {id}"))
-  if on_board >= max_sacks_per_load { fail error.conflict("This load is full.", code: "load_full") }
+  check_room(edit tx, books, id)
 
   sack = tx.one<Sack>(
     "select * from {books.sacks()} where tag = {new.tag} and shop_id = {new.shop_id}"
@@ -93,7 +98,7 @@ fn history_of(edit tx: Tx, books: Books, shop_id: Int) -> List<PastSack> {
     """)
 }
 
-// The driver or the center says that the load has arrived, which fixes its list of sacks. Both may,
+// The driver or the center says that the load has arrived, which ends its pickups. Both may,
 // so saying it again changes nothing.
 fn deliver(user: User, edit tx: Tx, id: Int) -> Load {
   books = access.lock_books(edit tx, user)

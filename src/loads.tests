@@ -47,7 +47,8 @@ test "a sack goes on one load, even if two take it at once" {
     trips = [net.open_load(), net.open_load()]
     statuses = tasks.map_index(2, i => net.driver.pick_up(trips[i], net.ann, "A-1").status())
     expect statuses.sorted() == [201, 409]
-    expect refusal_of("update sack set load_id = 3 - load_id").contains("pickup_is_final")
+    expect refusal_of("update sack set load_id = null, collected_at = null")
+      .contains("collected_sack_is_final")
   })
 }
 

@@ -45,6 +45,7 @@ claim before access.lock_books(_, _) inside accounts.add_account,
     corrections.release,
     corrections.void,
     corrections.write_off,
+    corrections.move,
     closings.close {
   not (access.sacks_seen_by called
     or access.loads_seen_by called

@@ -139,12 +139,17 @@ pub fn credit(edit tx: Tx, books: Books, count_id: Int, sack_id: Int, reason: Re
   ledger.post(edit tx, books, sack_id, :counted(cents), count_id)
 }
 
-// Leaves a count with no sack. If it had one, that sack is missing again, and could be an untagged
-// count that was matched to another. Those are held until the load is narrowed down afresh.
+// Leaves a count with no sack. If it had one, that sack is missing again.
 pub fn set_aside(edit tx: Tx, books: Books, count_id: Int, reason: Reason) {
   require reason.status != :matched
 
   load_id = unmatch(edit tx, books, count_id, reason)?.load_id else return
+  undo_doubts(edit tx, books, load_id)
+}
+
+// Call this when a load has a newly missing sack, which could be an untagged count that was matched
+// to another. Those counts are held until the load is narrowed down afresh.
+pub fn undo_doubts(edit tx: Tx, books: Books, load_id: Int) {
   guesses = guesses_on(edit tx, books, load_id)
   if guesses.is_empty() { return }
   for at in matching.in_doubt(missing_from(edit tx, books, load_id), guesses) {
