@@ -131,6 +131,8 @@ fn move(operator: Operator, edit tx: Tx, id: Int, to: Move) -> Sack {
 
   tx.must_change("update {books.sacks()} set load_id = {to.load_id} where id = {id}")
   reconcile.undo_doubts(edit tx, books, to.load_id)
+  reconcile.narrow_down(edit tx, books, to.load_id)
+  reconcile.narrow_down(edit tx, books, old_load_id)
   row.required(tx.find<Sack>(books.sacks(), id))
 }
 

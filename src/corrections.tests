@@ -369,3 +369,120 @@ test "a moved sack undoes the matches by contents that fit it, and those that fi
     expect shops.map(shop => shop.entries().contains("reversal")) == [true, true, false]
   })
 }
+
+test "moving a sack off a load leaves its untagged count to the last missing sack" {
+  with_network(net => {
+    (load, _) = net.haul_from_new_shops([40, 400])
+    expect net.count(load, "r1", none, 39) == "untagged"
+    _ = move_sack(2, net.open_load())
+    expect matches_on(load) == "only_missing_sack 1"
+  })
+}
+
+test "a sack that's moved to a finished load gets the untagged count that fits it" {
+  with_network(net => {
+    (load, _) = net.haul_from_new_shops([40, 900])
+    _ = (net.center.finish(load), net.haul([(net.ann, "A-1", 200)]))
+    expect net.count(load, "r1", none, 198) == "untagged"
+    moved = move_sack(3, load)
+    expect matches_on(load) == "contents 3"
+    expect moved.text_at("status") == "counted" and moved.body == admin().get("/sacks/3").body
+    expect net.ann.entries() == "advance 2500, credit 4950, deduction -2500"
+  })
+}
+
+test "a count that a move takes back is tried again, and may go to the moved sack" {
+  // The moved sack's cans, and the load's matches afterward.
+  (cans, expected) =
+    each((300, "contents 2, only_missing_sack 1"), (200, "only_missing_sack 1, contents 2"))
+  with_network(net => {
+    (load, _) = (net.haul([(net.ann, "A-1", 900)]), net.haul([(net.bo, "B-1", cans)]))
+    _ = (
+      net.center.finish(load),
+      net.count(load, "r1", none, 300),
+      net.count(load, "r2", none, 198),
+    )
+    expect matches_on(load) == "only_missing_sack 1, untagged"
+    expect move_sack(2, load).status() == 200
+    expect matches_on(load) == expected
+  })
+}
+
+test "moving a sack to the load that it's on tries no matches" {
+  with_network(net => {
+    load = net.haul([(net.ann, "A-1", 100)])
+    _ = (net.count(load, "r1", "STRAY", 96), net.count(load, "r2", none, 96))
+    _ = admin().post("/counts/1/void", "")
+    before = admin().get("/sacks/1").body
+    expect move_sack(1, load).body == before
+    expect matches_on(load) == "voided, untagged"
+  })
+}
+
+test "a move that races a count and a closing leaves no guess beside the moved sack" {
+  with_network(net => {
+    (load, _) = (net.haul([(net.ann, "A-1", 100)]), net.haul([(net.bo, "B-1", 100)]))
+    simulate(only: [], () => {
+      expect tasks.map_index(3, i => match i {
+        0 => move_sack(2, load).status()
+        1 => net.center.report(load, "r1", none, [(net.cola.id, can, 96)]).status()
+        else => close_books().status()
+      }) == [200, 201, 201]
+    })
+
+    // Ann only has the count at a closing that comes after it, and before the move.
+    expect (loads_on_list(1), net.ann.payout(1)) is ("1 on 1, 2 on 1", 1250)
+      | ("1 on 1, 2 on 1", 0)
+      | ("1 on 1, 2 on 2", 1250)
+      | ("2 on 2", 2400)
+    expect matches_on(load) == "untagged"
+    expect net.bo.entries() == "advance 1250"
+  })
+}
+
+test "a sack that's moved as its tag is read is counted on one load, and deducted once" {
+  with_network(net => {
+    (first, second) = (net.haul([(net.ann, "A-1", 100)]), net.haul([]))
+    var outcomes = List<Text>()
+    simulate(only: [], () => {
+      outcomes = tasks.map_index(2, i => {
+        if i == 0 { "{move_sack(1, second).status()}" } else { net.count(first, "r1", "A-1", 96) }
+      })
+    })
+
+    expect (outcomes.join(" "), net.count(second, "r2", "A-1", 96)) is (
+      "200 tag_not_on_load",
+      "tag",
+    ) | ("409 tag", "tag_not_on_load")
+    expect net.ann.entries() == "advance 1250, credit 2400, deduction -1250"
+  })
+}
+
+test "of two moves and a pickup that race for a load's last place, one gets it" {
+  with_network(net => {
+    _ = (net.haul([(net.ann, "A-1", 100), (net.ann, "A-2", 100)]), net.ann.declare("A-3", 100))
+    load = net.open_load()
+    net.fill(load, 999)
+    statuses = tasks.map_index(3, i => {
+      if i < 2 {
+        move_sack(i + 1, load).status()
+      } else {
+        net.driver.pick_up(load, net.ann, "A-3").status()
+      }
+    })
+
+    expect statuses.sorted() is [200 | 201, 409, 409]
+  })
+}
+
+test "a move that's retried after any failure is done once" {
+  with_network(net => {
+    (first, second) = (net.haul([(net.ann, "A-1", 100), (net.bo, "B-1", 40)]), net.haul([]))
+    _ = (net.count(first, "r1", none, 40), net.count(second, "r2", none, 96))
+    operator = admin().with_header("idempotency-key", "breakdown")
+    _ = simulate(() => operator.post("/sacks/1/move", `{"load_id":2}`))
+    expect operator.post("/sacks/1/move", `{"load_id":2}`).int_at("count_id") == 2
+    expect net.ann.entries() == "advance 1250, credit 2400, deduction -1250"
+    expect net.bo.entries() == "advance 500, credit 1000, deduction -500"
+  })
+}
