@@ -7,13 +7,14 @@ import ./harness { Network, Party, admin, assign_count, bottle, can, close_books
 
 with scenarios, Keys, keys.KeyChecks = harness.secrets()
 
-// An action names a sack or a count by how many newer ones there are. There may be no such one.
+// An action names a sack, a count or a load by how many newer ones there are. It may not exist.
 type SackAge = Int where 0 <= it <= 4
 type CountAge = Int where 0 <= it <= 3
+type LoadAge = Int where 0 <= it <= 2
 type Few = Int where 1 <= it <= 150
 type Miscount = Int where -14 <= it <= 14
 type StrayBottles = Int where 1 <= it <= 6
-type TagRead = right | torn_off | from_other_load | unknown
+type TagRead = right | torn_off | from_other_load | torn_off_on_other_load | unknown
 
 // What a center finds in a sack. Cola and Beer each sell both kinds of container.
 data Found { cola_cans: Few, cola_bottles: Few?, beer_cans: Few?, beer_bottles: Few? }
@@ -29,6 +30,7 @@ type Action =
   | release(CountAge)
   | void(CountAge)
   | write_off(SackAge)
+  | move(SackAge, LoadAge)
   | close
 
 type Shop = ann | bo
@@ -279,11 +281,30 @@ fn Model.finish(edit self, net: Network, age: SackAge) {
   @narrow(load)
 }
 
+// No load here is ever full.
+fn Model.move(edit self, sack: Int, load: Int) {
+  status = harness.move_sack(sack + 1, load).status()
+  if @sacks.get(sack)?.is_withdrawn else true {
+    expect status == 404
+  } else if load < 1 {
+    expect status == 400
+  } else {
+    expect status == if @is_missing(sack) { 200 } else { 409 }
+  }
+
+  if status == 200 and @sacks[sack].load is some(old_load) and old_load != load {
+    @sacks[sack].load = load
+    @undo_doubts()
+    @narrow(old_load)
+    @narrow(load)
+  }
+}
+
 // A sack that has no pickup turns up on the latest load.
 fn Model.report(edit self, net: Network, age: SackAge, read: TagRead, found: Found) {
   sack = copy @sacks.get(@sack_at(age)) else return
   var load = sack.load else max(@last_load, 1)
-  if read == :from_other_load {
+  if read is :from_other_load | :torn_off_on_other_load {
     load = if load > 1 { load - 1 } else { 2 }
   }
 
@@ -291,7 +312,7 @@ fn Model.report(edit self, net: Network, age: SackAge, read: TagRead, found: Fou
 
   tag: Text? = match read {
     :right | :from_other_load => sack.tag
-    :torn_off => none
+    :torn_off | :torn_off_on_other_load => none
     :unknown => "X"
   }
 
@@ -363,6 +384,7 @@ fn Model.act(edit self, net: Network, action: Action) {
         @sacks[sack].is_written_off = true
       }
     }
+    :move(sack_age, load_age) => @move(@sack_at(sack_age), @last_load - load_age)
     :close => @close(net)
   }
 
@@ -472,14 +494,14 @@ fn Model.check_uncounted_sacks(edit self) {
   var expected = List<Text>()
   for i in 0..@sacks.size {
     if @is_missing(i) and not @sacks[i].was_listed_as_lost {
-      is_finished = @sacks[i].load is some(load) and @finished_loads.has(load)
-      expected.push("{i + 1} {@sacks[i].is_written_off} {is_finished}")
+      load = @sacks[i].load else panic("a missing sack has a load")
+      expected.push("{i + 1} {@sacks[i].is_written_off} {load} {@finished_loads.has(load)}")
       @sacks[i].was_listed_as_lost = @sacks[i].is_written_off
     }
   }
 
   page = @read_paper("/closings/{@next_closing}/uncounted-sacks?limit=100")
-  expect rows_of(page, ["sack_id", "is_written_off", "is_load_finished"]) == expected
+  expect rows_of(page, ["sack_id", "is_written_off", "load_id", "is_load_finished"]) == expected
 }
 
 // ## Tests
@@ -488,10 +510,12 @@ fn Model.check_sacks(self, net: Network) {
   var expected = List<Text>()
   for i, sack in @sacks {
     count_id = @count_of(i).map(at => "{at + 1}") else "null"
-    if not sack.is_withdrawn { expected.push("{i + 1} {count_id} {sack.advance}") }
+    load_id = sack.load.map(load => "{load}") else "null"
+    if not sack.is_withdrawn { expected.push("{i + 1} {load_id} {count_id} {sack.advance}") }
   }
 
-  expect rows_of(admin().get("/sacks?limit=100"), ["id", "count_id", "advance_cents"]) == expected
+  expect rows_of(admin().get("/sacks?limit=100"), ["id", "load_id", "count_id", "advance_cents"])
+    == expected
   for shop in Shop.all {
     expect shop.party(net).limit() == (@limit_of(shop), @outstanding(shop))
   }
@@ -685,4 +709,41 @@ test "the server agrees with a plain model on a finished load of similar sacks" 
   }
 
   play(hauls + [Step.errand(:deliver)], actions.map(action => Step.action(action)))
+}
+
+// A sack is counted on either load with no tag, one is moved to either load, and anything happens.
+data Swap {
+  counted: SackAge,
+  is_on_own_load: Bool,
+  slip: Slip,
+  moved: SackAge,
+  is_to_newest: Bool,
+  action: Action,
+}
+
+// The loads take turns to get the sacks, so one that's moved may fit a count of its neighbor's.
+test "the server agrees with a plain model as similar sacks are moved between two loads" (
+  gaps: [Gap; 5],
+  finished: [Bool; 2],
+  swaps: [Swap; 6],
+) {
+  set_time_limit(5m)
+  var hauls = List<Step>(), actions = List<Action>()
+  for first in [1, 0] {
+    for i in first..5 by 2 {
+      shop: Shop = if first == 0 { :ann } else { :bo }
+      hauls.push(:errand(:hand_over(shop, 40 + gaps[..=i].sum())))
+    }
+
+    hauls.push(:errand(:deliver))
+    if finished[first] { hauls.push(:action(:finish(0))) }
+  }
+
+  for swap in swaps {
+    read: TagRead = if swap.is_on_own_load { :torn_off } else { :torn_off_on_other_load }
+    actions.push(:count_near(swap.counted, read, swap.slip, none))
+    actions.extend([:move(swap.moved, if swap.is_to_newest { 0 } else { 1 }), swap.action])
+  }
+
+  play(hauls, actions.map(action => Step.action(action)))
 }
