@@ -52,6 +52,9 @@ test "no other party can tell what a shop declared or was advanced" {
     expect net.count(load, "r3", "A-1", 100) == "tag_already_counted"
     trade_with_bo(net, "B")
     _ = (close_books(), net.haul([(net.ann, "A-2", 100)]), close_books())
+
+    // Her second sack turns out to have been on Bo's load.
+    expect harness.move_sack(5, 2).text_at("tag") == "A-2"
   })
 }
 

@@ -78,7 +78,8 @@ def run():
     producers = [add_party("producer")[0] for _ in range(PRODUCERS)]
     for n in range(TYPES):
         call(ADMIN, "POST", "/container-types", {"name": f"type {n}", "deposit_cents": DEPOSIT})
-    load = f"/loads/{call(driver, 'POST', '/loads', {'center_id': center_id})['id']}"
+    load_id, spare_id = (call(driver, "POST", "/loads", {"center_id": center_id})["id"] for _ in range(2))
+    load = f"/loads/{load_id}"
 
     def hand_over(n):
         declared = quantities(n, 15 if n else 0)
@@ -113,6 +114,11 @@ def run():
     assert held_and_missing() == (1, 0)
 
     timed("a void that undoes 998", 15, ADMIN, "POST", f"/counts/{middle}/void")
+    assert held_and_missing() == (SACKS - 1, SACKS - 1)
+    move = f"/sacks/{sacks[0]}/move"
+    timed("a move that matches 998", 15, ADMIN, "POST", move, {"load_id": spare_id})
+    assert held_and_missing() == (1, 1)
+    timed("a move that undoes 998", 15, ADMIN, "POST", move, {"load_id": load_id})
     assert held_and_missing() == (SACKS - 1, SACKS - 1)
     timed("a count that's compared with 999", 3, *report("stray", [1]))
     timed("a list of candidates", 3, ADMIN, "GET", f"/counts/{counts[1]}/candidates?limit=100")
