@@ -14,6 +14,12 @@ import ./matching { Carried, Guess, Held, HeldCount, MissingSack, Reason }
 // The limits for a route that may compare each of a load's counts with each of its sacks.
 pub const route_options = http.Options { cpu: 30s }
 
+// Postgres would otherwise end this transaction after 3 s of comparing, which it takes for a
+// freeze. This is sent with the next read, so call it before the last one.
+fn allow_long_pause(edit tx: Tx) {
+  tx.execute("set local idle_in_transaction_session_timeout = '30s'")
+}
+
 pub fn place_new_count(edit tx: Tx, books: Books, load_id: Int, count_id: Int, tag: Str?) {
   // Apart from narrowing down, it only matches the new count, to the sack that its own tag chose.
   claim before credit(_, _, credited_id, sack_id, reason) {
@@ -64,6 +70,7 @@ fn match_by_contents(edit tx: Tx, books: Books, load_id: Int) {
   missing = missing_from(edit tx, books, load_id)
   if missing.is_empty() { return }
 
+  allow_long_pause(edit tx)
   counts = books.counts().read_only().where("load_id = {load_id} and status = 'held'")
   held = tx.all<Tallied>(
     "select * from {tallied(counts, books.count_lines().read_only())} order by id"
@@ -152,6 +159,8 @@ pub fn set_aside(edit tx: Tx, books: Books, count_id: Int, reason: Reason) {
 pub fn undo_doubts(edit tx: Tx, books: Books, load_id: Int) {
   guesses = guesses_on(edit tx, books, load_id)
   if guesses.is_empty() { return }
+
+  allow_long_pause(edit tx)
   for at in matching.in_doubt(missing_from(edit tx, books, load_id), guesses) {
     _ = unmatch(edit tx, books, guesses[at].count_id, :untagged)
   }
