@@ -16,8 +16,9 @@ It needs Postgres 14 or later. This starts it on a development database:
 
 Elsewhere, set `DATABASE_URL` and `ADMIN_TOKEN` (16 bytes or more), and run the program itself. It
 listens on `HOST` and `PORT` (127.0.0.1:8080), and `HOSTS` lists the names that it answers to.
-Several copies can share a database. Stop any that are older than finished loads before you finish
-one, since they can't read or undo a match by contents. They won't start again once this has run.
+Several copies can share a database. Stop any that are older than moves before you start this one.
+Once it has run, they can't make a closing or show its list, and they won't start again. Its first
+start adds each sack's load to the past lists, which takes about 6 seconds for 500,000 rows.
 
 Once it's listening, this follows one sack, whose tag is torn off on the way:
 
@@ -60,6 +61,10 @@ Once it's listening, this follows one sack, whose tag is torn off on the way:
   Its sack is then missing again, so an untagged count that was assigned automatically on that
   sack's load is reversed too, and held until the load is narrowed down again. A match by contents
   is only reversed if its count fits that sack, or one that such a reversal leaves missing.
+- **Moves.** An operator can move a collected sack that has no count to the load that it was really
+  on. It keeps its advance, and past closings still list it where it was then. It's now missing from
+  the new load, so automatic matches there that could be this sack are reversed in the same way.
+  Both loads' untagged counts are then tried again, so the reply may show the sack as counted.
 
 ## Routes
 Send a bearer token. Money is in euro cents. A list is `{"items": […], "next": "…"}`, and takes
@@ -89,9 +94,10 @@ repeated with the same `Idempotency-Key` header is done once, apart from issuing
 | `POST`, `DELETE /counts/:id/assignment` | operator | Assigns a held count to `sack_id`, or releases a matched one |
 | `POST /counts/:id/void` | operator | Cancels a wrong count |
 | `POST /sacks/:id/write-off` | operator | Gives up on a missing sack |
+| `POST /sacks/:id/move` | operator | Moves a missing sack to `load_id`, and answers with the sack |
 | `GET /entries` | shop, operator | Each advance, credit, deduction and reversal. `?closing_id`, `?shop_id`, `?sack_id` |
 | `POST`, `GET /closings` | operator | |
-| `GET /closings/:id/uncounted-sacks` | shop, operator | Each has `is_written_off` and `is_load_finished`, as they were at that closing |
+| `GET /closings/:id/uncounted-sacks` | shop, operator | Each has `load_id`, `is_written_off` and `is_load_finished`, as they were at that closing |
 | `GET /settlements` | shop, operator | `?closing_id` |
 | `GET /invoices`, `/invoices/:id` | producer, operator | `?closing_id` |
 
@@ -114,8 +120,9 @@ The numbers are those of the rules in NOTES.md.
 - A count fits a sack just as described above, for the totals by type that were found.
 - Of the missing sacks and held counts found, an untagged count goes to a sack by contents just when
   that's the only one it fits, no other of those counts fits it, and its tag has never been read.
-- Of the automatic matches found when a sack loses its count, one only stays if it's by contents and
-  fits no sack that's then missing. One by contents is only chosen for undoing if it fits such a sack.
+- Of the automatic matches found when a sack loses its count or is moved to their load, one only stays
+  if it's by contents and fits no sack that's then missing. One by contents is only chosen for undoing
+  if it fits such a sack.
 - A tagged count is only matched automatically to a sack with that tag.
 - A settlement's payout less its new debt is what the shop earned less its old debt. Neither is
   negative, and a shop that's left in debt isn't paid.
@@ -124,6 +131,8 @@ The numbers are those of the rules in NOTES.md.
 - The functions that save an automatic match and an advance are given what was just decided above.
   For an advance, that's the formula's answer, cut to the limit that was last read.
   The only other caller of the first is the operator's route for assigning a count.
+- A move posts no pickup and no write-off to the ledger, only counts that are matched or taken back.
+  That claim is in src/corrections.stet.
 - A write that locks the books hasn't read a sack, a load, a count, a limit or any money before it does.
   That claim names today's handlers, so a new one has to be added to it.
 
@@ -139,8 +148,9 @@ those to the function that decides, or that a statement saves what it's given.
    written off.
 3. An untagged count is only matched automatically to a sack on its own load whose tag has never been
    read. If that's as the last missing sack, no other sack there is missing, no other count there is
-   held, and no sack there becomes missing while the match stands. If it's by contents, the load is
-   finished and the count fits the sack. The database doesn't look for a second fit, then or later.
+   held, and no sack there becomes missing while the match stands, even by a move. If it's by contents,
+   the load is finished and the count fits the sack. The database doesn't look for a second fit, then
+   or later. A sack that has a count isn't moved.
    A tagged count is only matched automatically to the sack on its load that has its tag. The
    database takes the server's word that a match was an operator's.
 4. An advance is no more than was declared. Each shop with an entry or a debt gets a settlement of
@@ -151,6 +161,7 @@ those to the function that decides, or that a statement saves what it's given.
    off before the last closing and have had no count reversed since.
 
 For rule 9, it refuses an advance of more than 0 that leaves its shop's outstanding total above its limit.
+For rule 10, a list is saved with the load that each sack is then on, and can't be edited.
 
 The rules on closings, matches and limits don't recheck what was saved before their migration. Tests
 send the database writes that it has to refuse (most are in src/database.tests), and ones that it has
@@ -161,7 +172,9 @@ to accept.
   which leaves no doubt is made, and that a reply shows what's stored. For a match by contents, so are
   finding all of a load's missing sacks and held counts, and undoing it in the database.
   src/model.tests compares the server with a plain model, on generated declarations, withdrawals,
-  limits, pickups, counts, finished loads, corrections and closings.
+  limits, pickups, counts, finished loads, corrections, moves and closings.
+- That a move undoes the new load's matches by contents, tries both loads, and is refused as NOTES.md
+  says, as by a full load. So is filling in the loads on older lists.
 - Rule 7. src/access.tests tries the routes as the wrong party, by generated requests, or by plain
   ones for `POST /sacks` and a shop's attempt at a pickup. src/privacy.tests checks that:
   - no other party can tell what a shop declared or was advanced, or what its limit is, as long
@@ -178,7 +191,7 @@ to accept.
 Writes take turns on one lock, so they wait while a closing runs. On four cores, a closing of 20,000
 shops and 100,000 counts takes about 3 seconds. slow/large_closing.py measures that.
 
-Finishing a load of 1,000 untagged sacks takes 1 to 2 seconds, and a later count on it about a tenth
-of a second. A count or a correction that makes or undoes nearly all of those matches takes as long
-as the finish. With 1,000 container types in every sack, a finish takes about 5 seconds and a later
-count 1.5. test/finished_load.py measures these.
+Finishing a load of 1,000 untagged sacks takes 1 to 3 seconds, and a later count on it about a tenth
+of a second. A count, a correction or a move that makes or undoes nearly all of those matches takes as
+long as the finish. With 1,000 container types in every sack, that's 5 to 15 seconds, and a later
+count takes up to 3. test/finished_load.py measures these.
