@@ -106,38 +106,39 @@ Everyone but an operator reaches only their own rows. `GET /healthz` needs no to
 ## What's proved, checked and tested
 The numbers are those of the rules in NOTES.md.
 
-**Proved,** of the functions that decide:
-- A sack is worth each line's quantity times its deposit.
-- Before the limit, an advance follows the formula above for the history that was found, and is never
-  more than was declared.
-- For the limit and the outstanding total that were found, an advance is then the lesser of that and
-  the room that's left, and never below 0.
-- In any possible order of pickup, counts, releases and write-offs, a sack has at most one advance. That's
-  deducted in full, once, when the sack is first counted or written off. Its credits less its
-  reversals are its current count. That the order is possible is checked on every call.
-- Of the sacks and held counts found for a load, an untagged count goes to the last missing sack just
-  when it's the only held count, one sack is missing, and that sack's tag has never been read.
-- A count fits a sack just as described above, for the totals by type that were found.
-- Of the missing sacks and held counts found, an untagged count goes to a sack by contents just when
-  that's the only one it fits, no other of those counts fits it, and its tag has never been read.
-- Of the automatic matches found when a sack loses its count or is moved to their load, one only stays
-  if it's by contents and fits no sack that's then missing. One by contents is only chosen for undoing
-  if it fits such a sack.
-- A tagged count is only matched automatically to a sack with that tag.
-- A settlement's payout less its new debt is what the shop earned less its old debt. Neither is
-  negative, and a shop that's left in debt isn't paid.
+The proofs cover decisions, and take it on trust that each is given the right sacks, counts and amounts.
+Finding those in the database, and saving the outcome, is only checked or tested, as listed further down.
 
-**Proved,** of every route (src/main.stet and src/reconcile.stet):
-- The functions that save an automatic match and an advance are given what was just decided above.
-  For an advance, that's the formula's answer, cut to the limit that was last read.
-  The only other caller of the first is the operator's route for assigning a count.
-- A move posts no pickup and no write-off to the ledger, only counts that are matched or taken back.
-  That claim is in src/corrections.stet.
-- A write that locks the books hasn't read a sack, a load, a count, a limit or any money before it does.
-  That claim names today's handlers, so a new one has to be added to it.
+**Proved,** of money:
+- A sack is worth the sum of each line's quantity times its deposit.
+- An advance follows the formula above, and is never more than was declared. It's then cut to the room
+  under the limit, and never below 0.
+- A sack has at most one advance. That's deducted in full, once, when the sack is first counted or
+  written off. Its credits less its reversals are its current count. This holds in any possible order
+  of pickup, counts, releases and write-offs. That the order is possible is checked on every call.
+- A settlement pays what the shop earned, less its old debt. If that's negative, it pays nothing, and
+  the shortfall is the new debt.
 
-The proofs stop at the SQL. They don't say that a query finds the right rows, that a handler passes
-those to the function that decides, or that a statement saves what it's given.
+**Proved,** of matching. Here an untagged count is one that's held with the reason `untagged`.
+- A match by tag only goes to a sack with that tag. A tagged count is never matched as if it were
+  untagged, but that's checked by the database, and not proved.
+- An untagged count is chosen for the last missing sack exactly when it's the load's only held count,
+  one sack is missing, and that sack's tag has never been read.
+- A count fits a sack exactly as described above.
+- An untagged count is chosen for a sack by contents exactly when that's the only missing sack it fits,
+  no other held count fits that sack, and the sack's tag has never been read. The load must also be
+  finished, but that's checked by the database, and not proved.
+- When a sack goes missing, its load's match to the last missing sack is chosen for undoing. A match by
+  contents is chosen exactly when its count fits a missing sack, including one that this undoing leaves
+  missing. It isn't proved that a release, a void or a move goes on to undo them.
+
+**Proved,** of the routes (src/main.stet, src/reconcile.stet and src/corrections.stet):
+- Every advance comes from the formula and the limit. Every match comes from one of the three ways
+  above, or from an operator's assignment.
+- A move never pays an advance or writes a sack off. It can still match counts or take them back, and a
+  sack's first match deducts its advance.
+- Each of today's write routes waits for its turn before it reads a sack, a load, a count, a limit or
+  any money. A new route has to be added to that claim.
 
 **Checked by the database at each commit,** whoever writes (src/database.stet):
 1. A count has at most one sack, which is credited just what the count's lines are worth. For each
