@@ -43,8 +43,8 @@ I saw each of these. They follow README.md and NOTES.md, but could hurt a user.
    far from the last missing sack's declaration wait for an operator?
 4. **A long list of uncounted sacks makes a closing hold everyone up.** README.md's 3 seconds is for a
    list of 10,000 to 20,000, but counts may come weeks late. With 416,000 listed and nothing to settle,
-   a closing took 37 to 40 s. Twenty writes sent meanwhile got 503 after 30 s, and while they waited, so
-   did `GET /invoices/:id` and `/counts/:id`. Will the network be that large?
+   a closing took 37 to 40 s. Twenty writes sent meanwhile got 503 after 30 s. `GET /invoices/:id` and
+   `/counts/:id` waited 29 s behind them, and then succeeded. Will the network be that large?
 
 ### What's called proved
 In a scratch copy, `stet prove` passed with all five of these slips. I didn't run the tests on them.
