@@ -176,6 +176,12 @@ pub fn move_sack(sack_id: Int, load: Int) -> Reply {
 
 pub fn close_books() -> Reply { admin().post("/closings", "") }
 
+// Runs a closing, and returns what it paid the shops and billed the producers.
+pub fn paid_and_billed() -> (Int, Int) {
+  closing = close_books()
+  (closing.int_at("payout_cents"), closing.int_at("billed_cents"))
+}
+
 // Returns each listed sack's id and whether its load was finished, as in "1 true, 2 false".
 pub fn finished_on_list(closing_id: Int) -> Text {
   page = admin().get("/closings/{closing_id}/uncounted-sacks")

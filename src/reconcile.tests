@@ -2,7 +2,8 @@ import keys
 import tasks
 import server/scenarios
 import ./harness {
-  Network, admin, assign_count, close_books, finished_on_list, matches_on, reasons_on, with_network,
+  Network, add_party, admin, assign_count, close_books, finished_on_list, loads_on_list, matches_on,
+  paid_and_billed, reasons_on, with_network,
 }
 
 with scenarios, Keys, keys.KeyChecks = harness.secrets()
@@ -254,6 +255,75 @@ test "displacing either kind of match leaves those that its sack would undo if i
     _ = net.count(load, "tagged", tag, 100)
     expect matches_on(load) == expected
     expect not shops[1].entries().contains("reversal")
+  })
+}
+
+// ## Counts far above the declaration
+
+test "a tagged count far above the declaration waits for an operator, and a recount is matched" {
+  with_network(net => {
+    load = net.haul([(net.ann, "A-1", 100)])
+    expect net.count(load, "slip", "A-1", 10_000) == "over_declared"
+    expect admin().get("/counts/1").text_at("status") == "held"
+    candidates = admin().get("/counts/1/candidates")
+    expect candidates.int_at("items.size") == 1 and candidates.int_at("items.0.id") == 1
+    expect paid_and_billed() == (1_250, 0)
+    expect loads_on_list(1) == "1 on 1"
+
+    _ = net.count(load, "recount", "A-1", 100)
+    expect matches_on(load) == "over_declared, tag 1"
+    expect paid_and_billed() == (1_250, 2_500)
+    expect net.count(load, "second slip", "A-1", 10_000) == "tag_already_counted"
+  })
+}
+
+test "an untagged count far above the last missing sack's declaration stays held, and is a doubt" {
+  with_network(net => {
+    load = net.haul([(net.ann, "A-1", 40)])
+    net.count_untagged(load, [900, 40])
+    _ = net.center.finish(load)
+    expect matches_on(load) == "untagged, contents 1"
+    expect paid_and_billed() == (1_000, 1_000)
+  })
+}
+
+test "a count is matched up to twice the declaration and 5 euros, and then only by an operator" {
+  with_network(net => {
+    shops = List.filled_by(4, i => add_party("shop {i + 1}", :shop))
+    loads = List.filled_by(4, i => net.haul([(shops[i], "S-{i + 1}", 40)]))
+    expect net.count(loads[0], "r1", "S-1", 100) == "tag"
+    expect net.count(loads[1], "r2", none, 100) == "only_missing_sack"
+    expect net.count(loads[2], "r3", "S-3", 101) == "over_declared"
+    expect net.count(loads[3], "r4", none, 101) == "untagged"
+
+    for id in [3, 4] { expect assign_count(id, id).text_at("reason") == "operator" }
+    _ = close_books()
+    expect shops.map(shop => shop.settlement(1)[4]) == [2_500, 2_500, 2_525, 2_525]
+  })
+}
+
+test "a count that fits a sack but is worth far more stays held, and is still a rival" {
+  with_network(net => {
+    (load, _) = net.haul_from_new_shops([40, 400])
+    keg = admin().post("/container-types", `{"name":"keg","deposit_cents":3000}`).int_at("id")
+    _ = net.center.report(load, "r1", none, [(net.cola.id, harness.can, 40), (net.beer.id, keg, 1)])
+    _ = net.center.finish(load)
+    expect matches_on(load) == "untagged"
+    expect admin().get("/counts/1/candidates").json_at("items.0.fits") == "true"
+    expect net.count(load, "r2", none, 40) == "untagged"
+  })
+}
+
+test "a count that's held as over the declaration leaves a doubt, as any with a tag does" {
+  with_network(net => {
+    (load, _) = net.haul_from_new_shops([40, 400])
+    _ = (net.count(load, "slip", "S-1", 400), net.count(load, "recount", "S-1", 40))
+    net.count_untagged(load, [398])
+    _ = net.center.finish(load)
+    expect matches_on(load) == "over_declared, tag 1, untagged"
+
+    _ = (admin().post("/counts/1/void", ""), net.center.finish(load))
+    expect matches_on(load) == "voided, tag 1, contents 2"
   })
 }
 
