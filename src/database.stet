@@ -704,5 +704,17 @@ pub Migrations is db.Schema {
         """,
     ),
     db_rules.drop("pickup_is_final"),
+
+    // This isn't an `always`, since older builds' matches stay. Those builds can't read a count
+    // that's held as `over_declared`.
+    db_rules.on_update(
+      "automatic_match_is_within_limit",
+      "sack_count",
+      """
+        case when new.status <> 'matched' or new.reason = 'operator' then true else
+          new.cents <= (select 2 * sack.declared_cents + 500 from sack where sack.id = new.sack_id)
+        end
+        """,
+    ).block_rollback(),
   ]
 }

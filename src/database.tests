@@ -1,4 +1,5 @@
 // Writes what a faulty route might, and checks that the database refuses it.
+import json
 import keys
 import sql
 import server/scenarios
@@ -223,6 +224,36 @@ test "a count is only matched by contents on its own finished load, to a sack th
 test "a match by contents is accepted at either end of what fits" {
   cans = each(90, 110)
   with_network(net => { expect refusal_by_contents(net, cans, none) == "" })
+}
+
+test "only an operator gives a sack a count of more than twice its declaration and 5 euros" {
+  (reason, extra_cents) = (each("tag", "only_missing_sack", "contents", "operator"), each(0, 1))
+  with_network(net => {
+    // With a keg, the count still fits Ann's 100 cans, and is worth 5500 cents or one more.
+    keg = json.object().put("name", "keg").put("deposit_cents", 3_000 + extra_cents).finish()
+    keg_id = admin().post("/container-types", keg).int_at("id")
+    load = net.haul([(net.ann, "A-1", 100)])
+    tag: Str? = if reason == "tag" { "A-1" } else { none }
+
+    // The route would make the match itself.
+    add: List<Sql> = [
+      "update load set finished_at = now()",
+      """
+        insert into sack_count (load_id, center_id, reference, tag, cents, status, reason)
+        values ({load}, {net.center.id}, 'r1', {tag}, {5_500 + extra_cents}, 'held', 'untagged')
+        """,
+      """
+        insert into count_line
+        values (1, {net.cola.id}, {can}, 100, 25), (1, {net.cola.id}, {keg_id}, 1, {3_000 + extra_cents})
+        """,
+    ]
+    refusal = refusal_of_all(add + first_match(reason, 5_500 + extra_cents))
+    expect if extra_cents == 0 or reason == "operator" {
+      refusal == ""
+    } else {
+      refusal.contains("automatic_match_is_within_limit")
+    }
+  })
 }
 
 test "a count can't skip the rule on doubts by being added as matched" {

@@ -93,6 +93,10 @@ fn ModelCount.fits(self, sack: ModelSack) -> Bool {
   })
 }
 
+fn ModelCount.is_too_much_for(self, sack: ModelSack) -> Bool {
+  @cents() - 500 > sack.declared + sack.declared
+}
+
 // What a shop has had in all, and what it owes.
 data Account { advanced: Int = 0, credited: Int = 0, deducted: Int = 0, debt: Int = 0 }
 
@@ -221,6 +225,11 @@ fn Model.give(edit self, count: Int, sack: Int, guess: Guess? = none) {
   @sacks[sack].is_deducted = @sacks[sack].load is not none
 }
 
+// Only an operator gives a sack a count that's far above its declaration.
+fn Model.offer(edit self, count: Int, sack: Int, guess: Guess? = none) {
+  if not @counts[count].is_too_much_for(@sacks[sack]) { @give(count, sack, guess) }
+}
+
 fn Model.take_back(edit self, count: Int) {
   @counts[count].sack = none
   @counts[count].was_taken_back = true
@@ -260,7 +269,7 @@ fn Model.match_by_contents(edit self, load: Int) {
   for (count, sack) in fitting {
     is_alone = fitting.count(pair => pair.0 == count or pair.1 == sack) == 1
     if is_alone and @counts[count].is_untagged() and not @was_tag_read(sack) {
-      @give(count, sack, :contents)
+      @offer(count, sack, :contents)
     }
   }
 }
@@ -269,7 +278,7 @@ fn Model.narrow(edit self, load: Int) {
   if @finished_loads.has(load) { @match_by_contents(load) }
   [sack] = @missing_from(load) else return
   [count] = @held_on(load) else return
-  if @counts[count].is_untagged() and not @was_tag_read(sack) { @give(count, sack, :last_sack) }
+  if @counts[count].is_untagged() and not @was_tag_read(sack) { @offer(count, sack, :last_sack) }
 }
 
 fn Model.finish(edit self, net: Network, age: SackAge) {
@@ -328,9 +337,10 @@ fn Model.report(edit self, net: Network, age: SackAge, read: TagRead, found: Fou
   @counts.push(ModelCount { load, tag, lines })
   if @sacks.find_where(each => each.tag == tag and each.load == load) is some(at) {
     if @count_of(at) is some(earlier) and @counts[earlier].guess is not none { @take_back(earlier) }
-    if @count_of(at) is none { @give(@counts.size - 1, at) }
+    if @count_of(at) is none { @offer(@counts.size - 1, at) }
   }
 
+  @undo_doubts()
   @narrow(load)
 }
 
