@@ -21,6 +21,7 @@
 9. No pickup raises my outstanding advances above my limit, even when several drivers collect from me
    at once.
 10. A past closing's list still shows the load that my sack was on at that closing.
+11. No automatic match credits me more than twice what I declared for the sack, plus 5 euros.
 
 ## Other rules
 Sacks and loads:
@@ -66,6 +67,8 @@ Counts:
 - Nobody is credited or billed for a count until it's matched to a sack.
 - A count whose tag isn't on its load, or has been counted, is held. While it is, no untagged count on
   that load goes to the last missing sack, or by contents to a sack that this count fits.
+- A count that rule 11 keeps from a sack stays `untagged`, or is held as `over_declared` if its tag would
+  otherwise have matched it. It fits the same sacks, and leaves the same doubts, as any other held count.
 - A count that was displaced or released is only matched again by an operator.
 
 Untagged counts:
@@ -100,8 +103,8 @@ Write-offs and closings:
 
 Access:
 - Drivers and centers never see what a shop declared or was advanced, and only an operator sees whether
-  a count fits a sack. Which counts get matched may hint at a declaration, to the center or another
-  shop on that load, and rule 7 allows that.
+  a count fits a sack. Which counts get matched or held may hint at a declaration, to the center or
+  another shop on that load, and rule 7 allows that.
 - Finishing a load gets 404 for another center, and 403 for any driver, shop or producer.
 - Only an operator or the shop itself reads its limit. Another shop gets the same 404 as for an unknown
   id, and drivers, centers and producers get 403. Only an operator sets it. An operator gets 404 for

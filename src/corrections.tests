@@ -118,7 +118,7 @@ test "a released count stays held, even with one sack missing" {
 test "a voided count is reversed once, and makes way for a recount" {
   with_network(net => {
     load = net.haul([(net.ann, "A-1", 100)])
-    _ = net.count(load, "r1", "A-1", 1000)
+    _ = net.count(load, "r1", "A-1", 200)
     for _ in 0..2 {
       expect admin().post("/counts/1/void", "").text_at("status") == "void"
     }
@@ -128,26 +128,26 @@ test "a voided count is reversed once, and makes way for a recount" {
 
     expect net.count(load, "r2", "A-1", 100) == "tag"
     expect net.ann.entries()
-      == "advance 1250, credit 25000, deduction -1250, reversal -25000, credit 2500"
+      == "advance 1250, credit 5000, deduction -1250, reversal -5000, credit 2500"
   })
 }
 
 test "undoing an assignment undoes the automatic match that followed from it" {
   with_network(net => {
-    load = net.haul([(net.ann, "A-1", 10), (net.bo, "B-1", 400)])
+    load = net.haul([(net.ann, "A-1", 200), (net.bo, "B-1", 400)])
 
     // Bo's sack is reported twice. An operator gives him one count, and then voids it as the copy.
     _ = (net.count(load, "r1", none, 400), net.count(load, "r2", none, 400), assign_count(1, 2))
     _ = admin().post("/counts/1/void", "")
 
     // This is Ann's sack, but nothing says so. Either count could be either sack.
-    _ = net.count(load, "r3", none, 10)
+    _ = net.count(load, "r3", none, 200)
     expect reasons_on(load) == "voided, untagged, untagged"
-    expect net.ann.entries() == "advance 125, credit 10000, deduction -125, reversal -10000"
+    expect net.ann.entries() == "advance 2500, credit 10000, deduction -2500, reversal -10000"
 
     _ = assign_count(2, 2)
     expect reasons_on(load) == "voided, operator, only_missing_sack"
-    expect net.ann.client.get("/sacks/1").int_at("counted_cents") == 250
+    expect net.ann.client.get("/sacks/1").int_at("counted_cents") == 5_000
   })
 }
 

@@ -72,7 +72,7 @@ fn report(center: Center, edit tx: Tx, id: Int, new: Report) -> Created<Count> {
     }),
   )
 
-  reconcile.place_new_count(edit tx, books, id, count_id, tag)
+  reconcile.place_new_count(edit tx, books, id, count_id, tag, value.cents)
   Created(row.required(tx.find<Count>(books.counts(), count_id)))
 }
 

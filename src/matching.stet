@@ -2,6 +2,7 @@
 import json { Json }
 import sql { Row }
 import ./contents { Contents, fits }
+import ./deposit { SackCents }
 
 // A held count moves no money until it's matched, and a void one never will.
 pub type Status = matched | held | void
@@ -17,6 +18,7 @@ pub table Reason      | status: Status {
   untagged            | :held
   tag_not_on_load     | :held
   tag_already_counted | :held
+  over_declared       | :held  // Its tag's sack was declared as worth far less.
   displaced           | :held  // It was matched automatically, until its sack's tag was read.
   released            | :held  // An operator took it back from a sack.
   voided              | :void
@@ -25,48 +27,76 @@ pub table Reason      | status: Status {
 pub Reason is Json
 pub Reason is Row
 
+// A count that's worth more than this is probably a slip, or another sack's, so only an operator
+// gives it to the sack. It still leaves the doubts that any held count does.
+fn automatic_limit(declared_cents: SackCents) -> Int { 2 * declared_cents + 500 }
+
+spec fn is_modest(cents: Int, declared_cents: Int) -> Bool {
+  cents - declared_cents <= declared_cents + 500
+}
+
 // A sack on a load. It's missing if no count is matched to it.
 pub data Carried is Row {
   id: Int,
   tag: Text,
+  declared_cents: SackCents,
   count_id: Int?,
   matched_by: Reason?,
   was_tag_read: Bool,  // by any count, on any load
 }
 
 // A count on that load which has no sack.
-pub data Held is Row { id: Int, reason: Reason }
+pub data Held is Row { id: Int, reason: Reason, cents: SackCents }
 
-pub type Verdict = credit(sack_id: Int) | displace(sack_id: Int, count_id: Int) | hold(Reason)
+// What becomes of a new count. It may displace the untagged count that its sack had.
+pub type Verdict =
+  | credit(sack_id: Int)
+  | displace(sack_id: Int, count_id: Int)
+  | hold(Reason)
+  | displace_and_hold(count_id: Int, reason: Reason)
+
+spec fn has_guess(sack: Carried) -> Bool {
+  sack.count_id is not none and sack.matched_by is some(:only_missing_sack | :contents)
+}
 
 // Decides what a new count's tag says. A tag is better evidence than elimination or contents, which
 // go wrong if the truck had a sack that nobody recorded, or a declaration is wrong.
-pub fn by_tag(tag: Str?, load: [Carried]) -> Verdict {
+pub fn by_tag(tag: Str?, cents: SackCents, load: [Carried]) -> Verdict {
   claim match result {
     :credit(id) => any sack in load { sack.id == id and tag == sack.tag and sack.count_id is none }
     :displace(id, count_id) => any sack in load {
-      sack.id == id
-        and tag == sack.tag
-        and sack.count_id == count_id
-        and sack.matched_by is some(:only_missing_sack | :contents)
+      sack.id == id and tag == sack.tag and sack.count_id == count_id and has_guess(sack)
     }
     :hold(reason) => reason.status == :held and (reason == :untagged) == (tag is none)
+    :displace_and_hold(count_id, reason) => reason == :over_declared and any sack in load {
+      tag == sack.tag and sack.count_id == count_id and has_guess(sack)
+    }
   }
 
-  // A count isn't kept from the sack that has its tag, unless that has been counted.
-  claim if result is :hold(_) and load.any(sack => tag == sack.tag) {
+  claim if result is :credit(id) | :displace(id, _) {
+    any sack in load { sack.id == id and is_modest(cents, sack.declared_cents) }
+  }
+
+  // A count isn't kept from the sack that has its tag, unless that has been counted, or was
+  // declared as worth far less.
+  claim if result is :hold(_) | :displace_and_hold(_, _) and load.any(sack => tag == sack.tag) {
     any sack in load {
       tag == sack.tag
-        and sack.count_id is not none
-        and sack.matched_by is not some(:only_missing_sack | :contents)
+        and ((sack.count_id is not none and not has_guess(sack))
+          or not is_modest(cents, sack.declared_cents))
     }
   }
 
   read = tag else return :hold(:untagged)
   sack = load.first_where(each => each.tag == read) else return :hold(:tag_not_on_load)
-  count_id = sack.count_id else return :credit(sack.id)
-  if sack.matched_by is some(:only_missing_sack | :contents) { return :displace(sack.id, count_id) }
-  :hold(:tag_already_counted)
+  is_over = cents > automatic_limit(sack.declared_cents)
+  count_id = sack.count_id
+    else return if is_over { :hold(:over_declared) } else { :credit(sack.id) }
+  if sack.matched_by is not some(:only_missing_sack | :contents) {
+    return :hold(:tag_already_counted)
+  }
+
+  if is_over { :displace_and_hold(count_id, :over_declared) } else { :displace(sack.id, count_id) }
 }
 
 pub data Match { count_id: Int, sack_id: Int }
@@ -78,7 +108,10 @@ pub fn by_elimination(load: [Carried], held: [Held]) -> Match? {
     == (held.size == 1
       and held[0].reason == :untagged
       and load.count(sack => sack.count_id is none) == 1
-      and load.all(sack => sack.count_id is not none or not sack.was_tag_read))
+      and every sack in load {
+        sack.count_id is not none
+          or (not sack.was_tag_read and is_modest(held[0].cents, sack.declared_cents))
+      })
 
   // The sack is missing from this load, no other shop's sack is passed over, and no other count is.
   claim if result is some(found) {
@@ -91,14 +124,15 @@ pub fn by_elimination(load: [Carried], held: [Held]) -> Match? {
   missing = load.filter(each => each.count_id is none)
   [sack] = missing else return none
   if count.reason != :untagged or sack.was_tag_read { return none }
+  if count.cents > automatic_limit(sack.declared_cents) { return none }
   Match { count_id: count.id, sack_id: sack.id }
 }
 
 // ## Finished loads
 
 // A sack on a load that has no count, and a count there that has no sack.
-pub data MissingSack { id: Int, declared: Contents, was_tag_read: Bool }
-pub data HeldCount { id: Int, reason: Reason, counted: Contents }
+pub data MissingSack { id: Int, declared: Contents, declared_cents: SackCents, was_tag_read: Bool }
+pub data HeldCount { id: Int, reason: Reason, counted: Contents, cents: SackCents }
 
 // Whether the count at one position goes to the sack at another.
 spec fn is_sure(missing: [MissingSack], held: [HeldCount], at: Int, sack_at: Int) -> Bool {
@@ -106,6 +140,7 @@ spec fn is_sure(missing: [MissingSack], held: [HeldCount], at: Int, sack_at: Int
     and 0 <= sack_at < missing.size
     and held[at].reason == :untagged
     and not missing[sack_at].was_tag_read
+    and is_modest(held[at].cents, missing[sack_at].declared_cents)
     and (every i, sack in missing { fits(held[at].counted, sack.declared) == (i == sack_at) })
     and (every i, count in held { fits(count.counted, missing[sack_at].declared) == (i == at) })
 }
@@ -161,7 +196,7 @@ fn sole_fit(missing: [MissingSack], held: [HeldCount], at: Int) -> Int? {
   if missing[sack_at + 1..].any(other => fits(count.counted, other.declared)) { return none }
 
   sack = missing[sack_at]
-  if sack.was_tag_read { return none }
+  if sack.was_tag_read or count.cents > automatic_limit(sack.declared_cents) { return none }
   for other_at, other in held {
     if other_at != at and fits(other.counted, sack.declared) { return none }
   }

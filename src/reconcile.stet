@@ -20,22 +20,30 @@ fn allow_long_pause(edit tx: Tx) {
   tx.execute("set local idle_in_transaction_session_timeout = '30s'")
 }
 
-pub fn place_new_count(edit tx: Tx, books: Books, load_id: Int, count_id: Int, tag: Str?) {
+pub fn place_new_count(
+  edit tx: Tx,
+  books: Books,
+  load_id: Int,
+  count_id: Int,
+  tag: Str?,
+  cents: SackCents,
+) {
   // Apart from narrowing down, it only matches the new count, to the sack that its own tag chose.
   claim before credit(_, _, credited_id, sack_id, reason) {
     if reason is not :only_missing_sack | :contents {
       reason == :tag
         and credited_id == count_id
-        and last matching.by_tag(read, _) returned verdict
+        and last matching.by_tag(read, worth, _) returned verdict
         and read == tag
+        and worth == cents
         and match verdict {
           :credit(id) | :displace(id, _) => id == sack_id
-          :hold(_) => false
+          :hold(_) | :displace_and_hold(_, _) => false
         }
     }
   }
 
-  match matching.by_tag(tag, sacks_on(edit tx, books, load_id)) {
+  match matching.by_tag(tag, cents, sacks_on(edit tx, books, load_id)) {
     :credit(sack_id) => credit(edit tx, books, count_id, sack_id, :tag)
     :displace(sack_id, guess_id) => {
       // This leaves no sack missing, so the load's other matches stay.
@@ -43,6 +51,10 @@ pub fn place_new_count(edit tx: Tx, books: Books, load_id: Int, count_id: Int, t
       credit(edit tx, books, count_id, sack_id, :tag)
     }
     :hold(reason) => set_aside(edit tx, books, count_id, reason)
+    :displace_and_hold(guess_id, reason) => {
+      set_aside(edit tx, books, guess_id, :displaced)
+      set_aside(edit tx, books, count_id, reason)
+    }
   }
 
   narrow_down(edit tx, books, load_id)
@@ -79,6 +91,7 @@ fn match_by_contents(edit tx: Tx, books: Books, load_id: Int) {
       id: count.id,
       reason: count.reason,
       counted: contents.of(count.items.value),
+      cents: count.cents,
     })
 
   for found in matching.by_contents(missing, held) {
@@ -96,11 +109,16 @@ fn held_on(edit tx: Tx, books: Books, load_id: Int) -> List<Held> {
   tx.all<Held>("select * from {books.counts()} where load_id = {load_id} and status = 'held'")
 }
 
-data Declared is Row { id: Int, contents: json.AsText<List<Item>>, was_tag_read: Bool }
+data Declared is Row {
+  id: Int,
+  contents: json.AsText<List<Item>>,
+  declared_cents: SackCents,
+  was_tag_read: Bool,
+}
 
 fn missing_from(edit tx: Tx, books: Books, load_id: Int) -> List<MissingSack> {
   sacks = tx.all<Declared>("""
-    select id, contents,
+    select id, contents, declared_cents,
       (select 1 from {books.counts()} where sack_count.tag = sack.tag limit 1) is not null as was_tag_read
     from {books.sacks()} where load_id = {load_id} and count_id is null order by id
     """)
@@ -108,6 +126,7 @@ fn missing_from(edit tx: Tx, books: Books, load_id: Int) -> List<MissingSack> {
     MissingSack {
       id: sack.id,
       declared: contents.of(sack.contents.value),
+      declared_cents: sack.declared_cents,
       was_tag_read: sack.was_tag_read,
     }
   })
@@ -115,7 +134,7 @@ fn missing_from(edit tx: Tx, books: Books, load_id: Int) -> List<MissingSack> {
 
 fn sacks_on(edit tx: Tx, books: Books, load_id: Int) -> List<Carried> {
   tx.all<Carried>("""
-    select id, tag, count_id,
+    select id, tag, declared_cents, count_id,
       (select reason from {books.counts()} where sack_count.id = sack.count_id) as matched_by,
       (select 1 from {books.counts()} where sack_count.tag = sack.tag limit 1) is not null as was_tag_read
     from {books.sacks()} where load_id = {load_id} order by id
@@ -123,11 +142,17 @@ fn sacks_on(edit tx: Tx, books: Books, load_id: Int) -> List<Carried> {
 }
 
 // A count, with how many containers of each type it has over all producers.
-pub data Tallied is Row { id: Int, reason: Reason, sack_id: Int?, items: json.AsText<List<Item>> }
+pub data Tallied is Row {
+  id: Int,
+  reason: Reason,
+  cents: SackCents,
+  sack_id: Int?,
+  items: json.AsText<List<Item>>,
+}
 
 pub fn tallied(counts: sql.Rows<Counts>, lines: sql.Rows<CountLines>) -> sql.Rows<Tallied> {
   """
-    select id, reason, sack_id,
+    select id, reason, cents, sack_id,
       (select coalesce(json_agg(item), '[]') from (
         select container_type_id, sum(quantity) as quantity from {lines}
         where count_line.count_id = sack_count.id group by container_type_id) item) as items

@@ -62,7 +62,7 @@ test "a tag that turns up later displaces the untagged sack, with no second dedu
 
 test "counts that arrive together still narrow the load down" {
   with_network(net => {
-    load = net.haul([(net.ann, "A-1", 100), (net.bo, "B-1", 10), (net.bo, "B-2", 10)])
+    load = net.haul([(net.ann, "A-1", 100), (net.bo, "B-1", 50), (net.bo, "B-2", 50)])
     tags: List<Text?> = [none, "B-1", "B-2"]
     _ = tasks.map_index(3, i => net.count(load, "r{i}", tags[i], 50 + i))
     expect net.ann.entries() == "advance 1250, credit 1250, deduction -1250"
