@@ -327,6 +327,69 @@ test "a count that's held as over the declaration leaves a doubt, as any with a 
   })
 }
 
+// ## A tag that contradicts a match
+
+test "a sack loses its untagged count when its tag is read on another load" {
+  with_network(net => {
+    (own, other) = (net.haul([(net.ann, "A-1", 40)]), net.haul([]))
+    expect net.count(own, "torn", none, 90) == "only_missing_sack"
+    expect net.count(other, "tagged", "A-1", 40) == "tag_not_on_load"
+    expect matches_on(own) == "displaced"
+    expect paid_and_billed() == (0, 0)
+    expect loads_on_list(1) == "1 on 1"
+
+    expect harness.move_sack(1, other).status() == 200
+    expect assign_count(2, 1).status() == 200
+    expect paid_and_billed() == (1_000, 1_000)
+    expect net.ann.entries()
+      == "advance 500, credit 2250, deduction -500, reversal -2250, credit 1000"
+  })
+}
+
+test "an operator's assignment stays wherever the sack's tag is read" {
+  with_network(net => {
+    (own, other) = (net.haul([(net.ann, "A-1", 40)]), net.haul([]))
+    _ = (net.count(own, "torn", none, 90), admin().delete("/counts/1/assignment"))
+    _ = assign_count(1, 1)
+    expect net.count(other, "elsewhere", "A-1", 40) == "tag_not_on_load"
+    _ = [40, 4_000].map(cans => net.count(own, "{cans} cans", "A-1", cans))
+    expect matches_on(own) == "operator 1, tag_already_counted, tag_already_counted"
+  })
+}
+
+test "a tag that leaves its sack missing undoes the matches that could be that sack" {
+  is_on_own_load = each(true, false)
+  with_network(net => {
+    (load, _) = net.haul_from_new_shops([40, 400, 900])
+    net.count_untagged(load, [41, 398, 700])
+    _ = net.center.finish(load)
+    expect matches_on(load) == "contents 1, contents 2, only_missing_sack 3"
+
+    if is_on_own_load {
+      _ = net.count(load, "tagged", "S-1", 4_000)
+      expect matches_on(load) == "displaced, contents 2, untagged, over_declared"
+    } else {
+      expect net.count(net.haul([]), "tagged", "S-1", 40) == "tag_not_on_load"
+      expect matches_on(load) == "displaced, contents 2, untagged"
+    }
+  })
+}
+
+test "a tag that's read on another load as an untagged count comes in leaves the sack missing" {
+  with_network(net => {
+    (own, other) = (net.haul([(net.ann, "A-1", 40)]), net.haul([]))
+    simulate(only: [], () => {
+      _ = tasks.all(
+        () => net.count(own, "torn", none, 90),
+        () => net.count(other, "tagged", "A-1", 40),
+      )
+    })
+
+    expect (matches_on(own), net.ann.entries()) is ("untagged", "advance 500")
+      | ("displaced", "advance 500, credit 2250, deduction -500, reversal -2250")
+  })
+}
+
 // ## Finishing at the same time as other writes
 
 test "two finishes that race a late count and a closing match each count once" {
