@@ -716,5 +716,18 @@ pub Migrations is db.Schema {
         end
         """,
     ).block_rollback(),
+
+    // `match_has_its_evidence` keeps an untagged count from a sack whose tag has been read, and
+    // this covers a tag that's read afterward. It isn't an `always` either.
+    db_rules.on_insert(
+      "read_tag_ends_untagged_match",
+      "sack_count",
+      """
+        not exists (
+          select 1 from sack where sack.tag = new.tag
+            and (select other.reason from sack_count other where other.id = sack.count_id)
+              in ('only_missing_sack', 'contents'))
+        """,
+    ),
   ]
 }

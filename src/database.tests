@@ -297,6 +297,25 @@ test "no sack goes missing from a load while an untagged count is assigned autom
   })
 }
 
+test "no count names the tag of a sack that keeps an untagged count, unless an operator gave it that" {
+  (is_finished, is_on_own_load) = (each(true, false), each(true, false))
+  with_network(net => {
+    (own, other) = (net.haul([(net.ann, "A-1", 100)]), net.haul([]))
+    if is_finished { _ = net.center.finish(own) }
+    expect net.count(own, "r1", none, 96)
+      == if is_finished { "contents" } else { "only_missing_sack" }
+
+    load = if is_on_own_load { own } else { other }
+    add: Sql = """
+      insert into sack_count (load_id, center_id, reference, tag, cents, status, reason)
+      values ({load}, {net.center.id}, 'r2', 'A-1', 0, 'held', 'tag_not_on_load')
+      """
+    expect refusal_of(add).contains("read_tag_ends_untagged_match")
+    expect refusal_of("update sack_count set reason = 'operator'") == ""
+    expect refusal_of(add) == ""
+  })
+}
+
 // ## Moves
 
 test "a sack is only moved while it has no count" {

@@ -335,9 +335,9 @@ fn Model.report(edit self, net: Network, age: SackAge, read: TagRead, found: Fou
   expect net.center.report(load, "r{@counts.size}", tag, lines).status() == 201
 
   @counts.push(ModelCount { load, tag, lines })
-  if @sacks.find_where(each => each.tag == tag and each.load == load) is some(at) {
+  if @sacks.find_where(each => each.tag == tag and not each.is_withdrawn) is some(at) {
     if @count_of(at) is some(earlier) and @counts[earlier].guess is not none { @take_back(earlier) }
-    if @count_of(at) is none { @offer(@counts.size - 1, at) }
+    if @count_of(at) is none and @sacks[at].load == load { @offer(@counts.size - 1, at) }
   }
 
   @undo_doubts()
@@ -756,4 +756,31 @@ test "the server agrees with a plain model as similar sacks are moved between tw
   }
 
   play(hauls, actions.map(action => Step.action(action)))
+}
+
+// Every sack is counted with no tag, and then tags are read, anywhere and with any contents.
+test "the server agrees with a plain model as tags turn up after their sacks were matched" (
+  sacks: [(Shop, Gap, Slip); 4],
+  is_finished: Bool,
+  readings: [(SackAge, Bool, Found, Action); 4],
+) {
+  set_time_limit(5m)
+  var hauls = List<Step>(), actions = List<Action>(), cans = 20
+  if is_finished { actions.push(:finish(0)) }
+  for i, (shop, gap, slip) in sacks {
+    cans += gap
+    hauls.push(:errand(:hand_over(shop, cans)))
+    actions.push(
+      :count_near(3 - i, if is_finished or i == 3 { :torn_off } else { :right }, slip, none)
+    )
+  }
+
+  for (age, is_on_own_load, found, action) in readings {
+    actions.extend([
+      :count(age, if is_on_own_load { :right } else { :from_other_load }, found),
+      action,
+    ])
+  }
+
+  play(hauls + [Step.errand(:deliver)], actions.map(action => Step.action(action)))
 }
