@@ -22,6 +22,7 @@
    at once.
 10. A past closing's list still shows the load that my sack was on at that closing.
 11. No automatic match credits me more than twice what I declared for the sack, plus 5 euros.
+12. Once my sack's tag is read, on any load, it keeps no untagged count unless an operator assigned it.
 
 ## Other rules
 Sacks and loads:
@@ -81,13 +82,15 @@ Untagged counts:
 - That rule ignores contents, and is the only one on an unfinished load.
 - Matches are tried at each call to finish a load, after a count is reported or assigned, and after a
   move. Releasing or voiding a count doesn't by itself assign another, since a recount may be on its way.
-- If a sack was given an untagged count automatically, and its tag is then read on the same load, the
-  tagged count takes its place, and the load's other matches stay. An operator's assignment is never
-  displaced.
+- A count that rule 12 takes back is held as `displaced`, and the tagged one is matched or held as usual.
+  If it's matched, the load's other matches stay. If it's held, the sack has lost its count, as below.
+  Matches are then tried on the new count's load alone. An operator's assignment is never displaced.
 - When a sack loses its count, even for a recount, its load's match to the last missing sack is undone,
   and so is each match by contents there whose count fits it. Those counts are held as `untagged`, and
   their sacks are then missing, with the same effect.
-- An automatic match stays if a further count is held on its load, or the tag is read on another load.
+- An automatic match stays if a further count is held on its load, unless that has its sack's tag.
+- An upgrade undoes no match, so one that an older build made or kept may break rule 3, 11 or 12. A new
+  count with its sack's tag still displaces it.
 
 Write-offs and closings:
 - Writing a sack off deducts its advance, so the shop bears the loss, with no compensation. Nothing is

@@ -14,7 +14,7 @@ import ./accounts
 import ./container_types { Item, Valuation }
 import ./deposit { Quantity, SackCents }
 import ./loads { Load }
-import ./matching { Reason, Status }
+import ./matching { NewCount, Reason, Status }
 import ./reconcile
 import ./sacks { Tag }
 
@@ -72,7 +72,13 @@ fn report(center: Center, edit tx: Tx, id: Int, new: Report) -> Created<Count> {
     }),
   )
 
-  reconcile.place_new_count(edit tx, books, id, count_id, tag, value.cents)
+  reconcile.place_new_count(edit tx, books, NewCount {
+    id: count_id,
+    load_id: id,
+    tag,
+    cents: value.cents,
+  })
+
   Created(row.required(tx.find<Count>(books.counts(), count_id)))
 }
 

@@ -35,10 +35,11 @@ spec fn is_modest(cents: Int, declared_cents: Int) -> Bool {
   cents - declared_cents <= declared_cents + 500
 }
 
-// A sack on a load. It's missing if no count is matched to it.
+// A sack, and the load that carried it. It's missing if no count is matched to it.
 pub data Carried is Row {
   id: Int,
   tag: Text,
+  load_id: Int?,
   declared_cents: SackCents,
   count_id: Int?,
   matched_by: Reason?,
@@ -47,6 +48,8 @@ pub data Carried is Row {
 
 // A count on that load which has no sack.
 pub data Held is Row { id: Int, reason: Reason, cents: SackCents }
+
+pub data NewCount { id: Int, load_id: Int, tag: Text?, cents: SackCents }
 
 // What becomes of a new count. It may displace the untagged count that its sack had.
 pub type Verdict =
@@ -59,44 +62,62 @@ spec fn has_guess(sack: Carried) -> Bool {
   sack.count_id is not none and sack.matched_by is some(:only_missing_sack | :contents)
 }
 
+spec fn may_go_to(new: NewCount, sack: Carried) -> Bool {
+  new.tag == sack.tag and sack.load_id == new.load_id and is_modest(new.cents, sack.declared_cents)
+}
+
 // Decides what a new count's tag says. A tag is better evidence than elimination or contents, which
-// go wrong if the truck had a sack that nobody recorded, or a declaration is wrong.
-pub fn by_tag(tag: Str?, cents: SackCents, load: [Carried]) -> Verdict {
+// go wrong if the truck had a sack that nobody recorded, or a declaration is wrong. `sacks` has to
+// include the one with that tag, whatever load it's on.
+pub fn by_tag(new: NewCount, sacks: [Carried]) -> Verdict {
   claim match result {
-    :credit(id) => any sack in load { sack.id == id and tag == sack.tag and sack.count_id is none }
-    :displace(id, count_id) => any sack in load {
-      sack.id == id and tag == sack.tag and sack.count_id == count_id and has_guess(sack)
+    :credit(id) => any sack in sacks {
+      sack.id == id and may_go_to(new, sack) and sack.count_id is none
     }
-    :hold(reason) => reason.status == :held and (reason == :untagged) == (tag is none)
-    :displace_and_hold(count_id, reason) => reason == :over_declared and any sack in load {
-      tag == sack.tag and sack.count_id == count_id and has_guess(sack)
+    :displace(id, count_id) => any sack in sacks {
+      sack.id == id and may_go_to(new, sack) and sack.count_id == count_id and has_guess(sack)
     }
+    :hold(reason) => reason.status == :held and (reason == :untagged) == (new.tag is none)
+    :displace_and_hold(count_id, reason) => reason is :tag_not_on_load | :over_declared
+      and any sack in sacks {
+        new.tag == sack.tag and sack.count_id == count_id and has_guess(sack)
+      }
   }
 
-  claim if result is :credit(id) | :displace(id, _) {
-    any sack in load { sack.id == id and is_modest(cents, sack.declared_cents) }
-  }
-
-  // A count isn't kept from the sack that has its tag, unless that has been counted, or was
-  // declared as worth far less.
-  claim if result is :hold(_) | :displace_and_hold(_, _) and load.any(sack => tag == sack.tag) {
-    any sack in load {
-      tag == sack.tag
-        and ((sack.count_id is not none and not has_guess(sack))
-          or not is_modest(cents, sack.declared_cents))
+  // A count isn't kept from the sack that it may go to, unless that has been counted.
+  claim if result is :hold(_) | :displace_and_hold(_, _) and sacks.all_distinct(sack => sack.tag) {
+    every sack in sacks {
+      if may_go_to(new, sack) { sack.count_id is not none and not has_guess(sack) }
     }
   }
 
-  read = tag else return :hold(:untagged)
-  sack = load.first_where(each => each.tag == read) else return :hold(:tag_not_on_load)
-  is_over = cents > automatic_limit(sack.declared_cents)
-  count_id = sack.count_id
-    else return if is_over { :hold(:over_declared) } else { :credit(sack.id) }
-  if sack.matched_by is not some(:only_missing_sack | :contents) {
-    return :hold(:tag_already_counted)
+  // A sack whose tag has been read doesn't keep an untagged count that it got automatically.
+  claim every sack in sacks {
+    if new.tag == sack.tag and has_guess(sack) and sacks.all_distinct(each => each.tag) {
+      result is :displace(_, count_id) | :displace_and_hold(count_id, _)
+        and sack.count_id == count_id
+    }
   }
 
-  if is_over { :displace_and_hold(count_id, :over_declared) } else { :displace(sack.id, count_id) }
+  read = new.tag else return :hold(:untagged)
+  sack = sacks.first_where(each => each.tag == read) else return :hold(:tag_not_on_load)
+  guess_id = if sack.matched_by is some(:only_missing_sack | :contents) {
+    sack.count_id
+  } else {
+    none
+  }
+
+  reason: Reason = if sack.load_id != new.load_id {
+    :tag_not_on_load
+  } else if sack.count_id is not none and guess_id is none {
+    :tag_already_counted
+  } else if new.cents > automatic_limit(sack.declared_cents) {
+    :over_declared
+  } else {
+    return if guess_id is some(id) { :displace(sack.id, id) } else { :credit(sack.id) }
+  }
+
+  if guess_id is some(id) { :displace_and_hold(id, reason) } else { :hold(reason) }
 }
 
 pub data Match { count_id: Int, sack_id: Int }

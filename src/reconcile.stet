@@ -4,12 +4,12 @@ import sql { Row }
 import server/db { Tx }
 import server/http
 import server/row
-import ./access { Books, CountLines, Counts }
+import ./access { Books, CountLines, Counts, Sacks }
 import ./container_types { Item }
 import ./contents
 import ./deposit { SackCents }
 import ./ledger
-import ./matching { Carried, Guess, Held, HeldCount, MissingSack, Reason }
+import ./matching { Carried, Guess, Held, HeldCount, MissingSack, NewCount, Reason }
 
 // The limits for a route that may compare each of a load's counts with each of its sacks.
 pub const route_options = http.Options { cpu: 30s }
@@ -20,22 +20,14 @@ fn allow_long_pause(edit tx: Tx) {
   tx.execute("set local idle_in_transaction_session_timeout = '30s'")
 }
 
-pub fn place_new_count(
-  edit tx: Tx,
-  books: Books,
-  load_id: Int,
-  count_id: Int,
-  tag: Str?,
-  cents: SackCents,
-) {
+pub fn place_new_count(edit tx: Tx, books: Books, new: NewCount) {
   // Apart from narrowing down, it only matches the new count, to the sack that its own tag chose.
   claim before credit(_, _, credited_id, sack_id, reason) {
     if reason is not :only_missing_sack | :contents {
       reason == :tag
-        and credited_id == count_id
-        and last matching.by_tag(read, worth, _) returned verdict
-        and read == tag
-        and worth == cents
+        and credited_id == new.id
+        and last matching.by_tag(judged, _) returned verdict
+        and judged == new
         and match verdict {
           :credit(id) | :displace(id, _) => id == sack_id
           :hold(_) | :displace_and_hold(_, _) => false
@@ -43,21 +35,21 @@ pub fn place_new_count(
     }
   }
 
-  match matching.by_tag(tag, cents, sacks_on(edit tx, books, load_id)) {
-    :credit(sack_id) => credit(edit tx, books, count_id, sack_id, :tag)
+  match matching.by_tag(new, sacks_where(edit tx, books, "tag = {new.tag}")) {
+    :credit(sack_id) => credit(edit tx, books, new.id, sack_id, :tag)
     :displace(sack_id, guess_id) => {
       // This leaves no sack missing, so the load's other matches stay.
       _ = unmatch(edit tx, books, guess_id, :displaced)
-      credit(edit tx, books, count_id, sack_id, :tag)
+      credit(edit tx, books, new.id, sack_id, :tag)
     }
-    :hold(reason) => set_aside(edit tx, books, count_id, reason)
+    :hold(reason) => set_aside(edit tx, books, new.id, reason)
     :displace_and_hold(guess_id, reason) => {
       set_aside(edit tx, books, guess_id, :displaced)
-      set_aside(edit tx, books, count_id, reason)
+      set_aside(edit tx, books, new.id, reason)
     }
   }
 
-  narrow_down(edit tx, books, load_id)
+  narrow_down(edit tx, books, new.load_id)
 }
 
 // Assigns the untagged counts that a finished load's contents leave no doubt about. Then it assigns
@@ -73,7 +65,8 @@ pub fn narrow_down(edit tx: Tx, books: Books, load_id: Int) {
   }
 
   if held.is_empty() { return }
-  if matching.by_elimination(sacks_on(edit tx, books, load_id), held) is some(found) {
+  load = sacks_where(edit tx, books, "load_id = {load_id}")
+  if matching.by_elimination(load, held) is some(found) {
     credit(edit tx, books, found.count_id, found.sack_id, :only_missing_sack)
   }
 }
@@ -132,12 +125,12 @@ fn missing_from(edit tx: Tx, books: Books, load_id: Int) -> List<MissingSack> {
   })
 }
 
-fn sacks_on(edit tx: Tx, books: Books, load_id: Int) -> List<Carried> {
+fn sacks_where(edit tx: Tx, books: Books, condition: sql.Fragment<Sacks>) -> List<Carried> {
   tx.all<Carried>("""
-    select id, tag, declared_cents, count_id,
+    select id, tag, load_id, declared_cents, count_id,
       (select reason from {books.counts()} where sack_count.id = sack.count_id) as matched_by,
       (select 1 from {books.counts()} where sack_count.tag = sack.tag limit 1) is not null as was_tag_read
-    from {books.sacks()} where load_id = {load_id} order by id
+    from {books.sacks()} where {condition} order by id
     """)
 }
 
