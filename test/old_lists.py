@@ -1,0 +1,117 @@
+#!/usr/bin/env python3
+"""Reads each closing's list of uncounted sacks on a long history. It needs psql.
+
+To try another size, pass the number of sacks in a period:
+
+    stet build
+    PROGRAM=tmp/main PORT=8391 DATA=$(mktemp -d) kit/bin/with-database test/old_lists.py 50000
+"""
+import contextlib
+import http.client
+import json
+import os
+import subprocess
+import sys
+import time
+
+ADMIN = "a token for this script only"
+PORT = int(os.environ["PORT"])
+PERIODS = 12
+SACKS_PER_PERIOD = int(sys.argv[1]) if sys.argv[1:] else 10_000
+SACKS = PERIODS * SACKS_PER_PERIOD
+CLOSINGS = range(1, PERIODS + 1)
+
+# Account 1 is the admin, and the rest are shops. The first has a seventh of the sacks, and the
+# second about a hundredth. The others share the rest.
+SHOPS = 2_000
+LARGE_SHOP, MIDDLING_SHOP, SMALL_SHOP = 2, 3, 4
+
+
+def shop_of(sack):
+    return LARGE_SHOP if sack % 7 == 0 else MIDDLING_SHOP if sack % 97 == 0 else SMALL_SHOP + sack % SHOPS
+
+
+def listed_by(closing):
+    """A sack is counted in the period after its pickup, but every 101st never is."""
+    last = closing * SACKS_PER_PERIOD
+    return [sack for sack in range(1, last + 1) if sack > last - SACKS_PER_PERIOD or sack % 101 == 0]
+
+
+def send_sql(text):
+    command = ["psql", "--quiet", "--tuples-only", "--set", "ON_ERROR_STOP=1", os.environ["DATABASE_URL"]]
+    return subprocess.run(command, input=text, text=True, check=True, stdout=subprocess.PIPE).stdout
+
+
+def add_history():
+    """Saves just what the lists show, so the rules on money have to be off."""
+    send_sql("""
+        alter table sack disable trigger user;
+        alter table closing disable trigger user;
+        alter table uncounted_sack disable trigger user, set (autovacuum_enabled = false);
+    """)
+    sacks = "".join(f"S-{sack}\t{shop_of(sack)}\t[]\t2500\t1\t2027-01-01\n" for sack in range(1, SACKS + 1))
+    lists = "".join(f"{closing}\t{sack}\tf\t1\n" for closing in CLOSINGS for sack in listed_by(closing))
+    send_sql(f"""
+        insert into account (name, role) select 'shop', 'shop' from generate_series(1, {SHOPS + 2});
+        insert into load (driver_id, center_id) values (1, 1);
+        insert into closing (id, credited_cents, billed_cents, payout_cents)
+          select n, 0, 0, 0 from generate_series(1, {PERIODS}) n;
+        copy sack (tag, shop_id, contents, declared_cents, load_id, collected_at) from stdin;\n{sacks}\\.
+        copy uncounted_sack (closing_id, sack_id, is_written_off, load_id) from stdin;\n{lists}\\.
+    """)
+
+
+@contextlib.contextmanager
+def serving():
+    """Runs the server, and gives a function that calls it."""
+    with open("server.log", "a") as log:
+        env = {**os.environ, "ADMIN_TOKEN": ADMIN}
+        server = subprocess.Popen([os.environ["PROGRAM"]], env=env, stdout=log, stderr=log)
+    connection = http.client.HTTPConnection("127.0.0.1", PORT, timeout=60)
+
+    def call(token, method, path):
+        connection.request(method, path, headers={"authorization": f"Bearer {token}"})
+        return json.load(connection.getresponse())
+
+    try:
+        for _ in range(3_000):
+            with contextlib.suppress(OSError):
+                connection.connect()
+                break
+            time.sleep(0.01)
+        yield call
+    finally:
+        connection.close()
+        server.terminate()
+        server.wait()
+
+
+def read_list(call, token, closing):
+    path = f"/closings/{closing}/uncounted-sacks?limit=100"
+    page = call(token, "GET", path)
+    items = page["items"]
+    while page.get("next"):
+        page = call(token, "GET", f"{path}&after={page['next']}")
+        items += page["items"]
+    return [item["sack_id"] for item in items]
+
+
+def check_times():
+    """The lists take turns, and each has its best of three, since other scripts run meanwhile."""
+    seconds = {closing: [] for closing in CLOSINGS}
+    with serving() as call:
+        for closing in [*CLOSINGS] * 3:
+            start = time.monotonic()
+            sacks = read_list(call, ADMIN, closing)
+            seconds[closing].append(time.monotonic() - start)
+            assert sacks == listed_by(closing), closing
+
+    best = [min(seconds[closing]) for closing in CLOSINGS]
+    print("seconds for each closing's list:", *(f"{each:.2f}" for each in best), flush=True)
+    assert max(best) <= 3 * best[-1]
+
+
+with serving():
+    add_history()
+send_sql("analyze sack, uncounted_sack")
+check_times()
