@@ -45,7 +45,7 @@ def send_sql(text):
 def add_history():
     """Saves just what the lists show, so the rules on money have to be off."""
     send_sql("""
-        alter table sack disable trigger user;
+        alter table sack disable trigger user, set (autovacuum_enabled = false);
         alter table closing disable trigger user;
         alter table uncounted_sack disable trigger user, set (autovacuum_enabled = false);
     """)
@@ -111,7 +111,45 @@ def check_times():
     assert max(best) <= 3 * best[-1]
 
 
-with serving():
+def rows_read():
+    """Returns how many rows the database has ever looked at. A session adds its own as it ends."""
+    others = "from pg_stat_activity where datname = current_database() and pid <> pg_backend_pid()"
+    while int(send_sql(f"select count(*) {others} and backend_type = 'client backend'")):
+        time.sleep(0.01)
+    return int(send_sql("""
+        select (select sum(seq_tup_read) from pg_stat_user_tables)
+          + (select sum(idx_tup_read) from pg_stat_user_indexes)
+    """))
+
+
+def check_work(tokens):
+    """Unlike a time, this shows a cost that grows with the history while that's still small."""
+    too_costly = []
+    for shop, token in tokens.items():
+        for closing in [1, PERIODS // 2, PERIODS - 1, PERIODS]:
+            before = rows_read()
+            with serving() as call:
+                sacks = read_list(call, token, closing)
+            rows = rows_read() - before
+
+            listed = listed_by(closing)
+            assert sacks == [sack for sack in listed if shop in (None, shop_of(sack))], (shop, closing)
+            print(f"shop {shop}, closing {closing}: {rows} rows read for {len(sacks)}", flush=True)
+
+            # It may go through the list or through the shop's sacks, but only once.
+            own = sum(shop == shop_of(sack) for sack in range(1, SACKS + 1))
+            if rows > 3 * max(len(listed), own):
+                too_costly.append((shop, closing))
+    assert not too_costly, too_costly
+
+
+with serving() as call:
     add_history()
+    shops = [LARGE_SHOP, MIDDLING_SHOP, SMALL_SHOP]
+    tokens = {None: ADMIN} | {shop: call(ADMIN, "POST", f"/accounts/{shop}/token")["token"] for shop in shops}
+
+# The database plans its queries differently once it has statistics.
+check_work(tokens)
 send_sql("analyze sack, uncounted_sack")
+check_work(tokens)
 check_times()
