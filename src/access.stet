@@ -392,10 +392,27 @@ pub data UncountedSack is Json, Row {
 }
 
 // The columns that come from the sack are fixed once it's collected.
-pub fn uncounted_sacks_seen_by(user: User) -> sql.Rows<UncountedSack> {
+//
+// A page's cursor only narrows the table that `sack_id` comes from, and a plain join may read the
+// other from its start for every page. So an operator goes through the list, and a shop through its
+// own sacks. `limit 1` makes Postgres look the other row up by its key.
+pub fn uncounted_sacks_seen_by(user: User, closing_id: Int) -> sql.Rows<UncountedSack> {
+  sacks = sacks_seen_by(user)
+  list = UncountedSacks.rows().read_only().where("closing_id = {closing_id}")
+  if user.role == :operator {
+    return """
+      select closing_id, sack_id, tag, shop_id, uncounted_sack.load_id, collected_at, declared_cents,
+        advance_cents, is_written_off, is_load_finished
+      from {list}
+        cross join lateral (select * from {sacks} where sack.id = uncounted_sack.sack_id limit 1) listed
+      """
+  }
+
   """
-    select closing_id, sack_id, tag, shop_id, uncounted_sack.load_id, collected_at, declared_cents,
+    select closing_id, sack.id as sack_id, tag, shop_id, listed.load_id, collected_at, declared_cents,
       advance_cents, is_written_off, is_load_finished
-    from {UncountedSacks.rows()} join {sacks_seen_by(user)} on sack.id = uncounted_sack.sack_id
+    from {sacks}
+      cross join lateral (select * from {list} where uncounted_sack.sack_id = sack.id limit 1) listed
+    where sack.id between (select min(sack_id) from {list}) and (select max(sack_id) from {list})
     """
 }

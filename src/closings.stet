@@ -107,7 +107,7 @@ fn list_uncounted_sacks(
   id: Int,
   paging: Wanted<100>,
 ) -> Page<UncountedSack> {
-  rows = access.uncounted_sacks_seen_by(user).where("closing_id = {id}")
+  rows = access.uncounted_sacks_seen_by(user, id)
   if not access.has_closing(edit tx, id) { fail error.not_found() }
   tx.page<UncountedSack>(rows, "sack_id", paging.page())
 }

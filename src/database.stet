@@ -729,5 +729,13 @@ pub Migrations is db.Schema {
               in ('only_missing_sack', 'contents'))
         """,
     ),
+
+    // The foreign key needs an index by sack. With `nulls first`, a page can't take its order from
+    // it, which would walk through every other closing's list too.
+    db.step(
+      "index_listed_by_sack",
+      "create index concurrently if not exists listed_by_sack on uncounted_sack (sack_id nulls first)",
+    ),
+    db.step("drop_uncounted_by_sack", "drop index concurrently if exists uncounted_by_sack"),
   ]
 }

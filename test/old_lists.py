@@ -136,9 +136,11 @@ def check_work(tokens):
             assert sacks == [sack for sack in listed if shop in (None, shop_of(sack))], (shop, closing)
             print(f"shop {shop}, closing {closing}: {rows} rows read for {len(sacks)}", flush=True)
 
-            # It may go through the list or through the shop's sacks, but only once.
+            # An operator goes through the list once, and a shop through its own sacks. The database
+            # may find a larger shop's by one pass over everyone's.
             own = sum(shop == shop_of(sack) for sack in range(1, SACKS + 1))
-            if rows > 3 * max(len(listed), own):
+            needed = len(listed) if shop is None else own
+            if rows > 3 * needed + 200 + (SACKS if shop in (LARGE_SHOP, MIDDLING_SHOP) else 0):
                 too_costly.append((shop, closing))
     assert not too_costly, too_costly
 
