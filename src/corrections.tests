@@ -86,9 +86,6 @@ test "a sack whose pickup wasn't recorded is credited with no advance, and gets 
     expect net.driver.pick_up(net.open_load(), net.ann, "A-1").text_at("code")
       == "already_collected"
     expect net.ann.entries() == "credit 2500"
-
-    _ = admin().delete("/counts/1/assignment")
-    expect net.ann.client.delete("/sacks/1").text_at("code") == "already_collected"
   })
 }
 

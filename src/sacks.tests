@@ -1,7 +1,7 @@
 import keys
 import tasks
 import server/scenarios
-import ./harness { admin, with_network }
+import ./harness { admin, assign_count, close_books, with_network }
 
 with scenarios, Keys, keys.KeyChecks = harness.secrets()
 
@@ -61,5 +61,49 @@ test "withdrawing a sack frees its tag" {
     expect net.bo.client.delete(path).status() == 404
     expect net.ann.client.delete(path).status() == 204
     expect net.bo.declare("A-1", 12).status() == 201
+  })
+}
+
+test "a sack that was given a count in its shop is withdrawn once that's released" {
+  is_by_shop = each(true, false)
+  with_network(net => {
+    caller = if is_by_shop { net.ann.client } else { admin() }
+    _ = (net.ann.declare("A-1", 100), net.count(net.haul([]), "r1", none, 96), assign_count(1, 1))
+    expect caller.delete("/sacks/1").text_at("code") == "already_collected"
+    expect close_books().int_at("payout_cents") == 2_400
+
+    _ = admin().delete("/counts/1/assignment")
+    expect caller.delete("/sacks/1").status() == 204
+    expect caller.get("/sacks/1").status() == 404 and caller.delete("/sacks/1").status() == 404
+    expect caller.get("/sacks").int_at("items.size") == 0
+    refused = assign_count(1, 1)
+    expect refused.status() == 400 and refused.text_at("code") == "unknown_sack"
+    expect net.ann.entries() == "credit 2400, reversal -2400"
+
+    expect close_books().int_at("uncounted_sacks") == 0
+    expect net.ann.settlement(2) == [0, -2_400, 0, 0, 0, 2_400]
+    expect net.cola.client.get("/invoices?closing_id=2").int_at("items.0.total_cents") == -2_400
+
+    expect net.ann.declare("A-1", 90).int_at("id") == 2
+    expect net.driver.pick_up(net.open_load(), net.ann, "A-1").int_at("id") == 2
+    expect net.ann.entries() == "credit 2400, reversal -2400, advance 1125"
+  })
+}
+
+test "a withdrawal that races an assignment leaves no count with a sack that's gone" {
+  with_network(net => {
+    _ = (net.ann.declare("A-1", 100), net.count(net.haul([]), "r1", none, 96), assign_count(1, 1))
+    _ = admin().delete("/counts/1/assignment")
+    var statuses = List<Int>()
+    simulate(only: [], () => {
+      statuses = tasks.map_index(3, i => match i {
+        0 => net.ann.client.delete("/sacks/1").status()
+        1 => assign_count(1, 1).status()
+        else => close_books().status()
+      })
+    })
+
+    expect (statuses, net.ann.entries()) is ([204, 400, 201], "credit 2400, reversal -2400")
+      | ([409, 200, 201], "credit 2400, reversal -2400, credit 2400")
   })
 }
