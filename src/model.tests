@@ -55,7 +55,6 @@ data ModelSack {
   load: Int? = none,
   advance: Int = 0,
   is_deducted: Bool = false,
-  was_credited: Bool = false,
   is_withdrawn: Bool = false,
   is_written_off: Bool = false,
   was_listed_as_lost: Bool = false,  // by a closing since it last had a count
@@ -146,6 +145,18 @@ fn Model.declare(edit self, net: Network, shop: Shop, cans: Int) {
   @sacks.push(ModelSack { shop, tag: "S-{number}", declared: cans * 25 })
 }
 
+fn money_so_far() -> List<Text> {
+  ["/entries", "/settlements", "/invoices"][..].map(path => admin().get("{path}?limit=100").body)
+}
+
+fn Model.withdraw(edit self, net: Network, sack: Int) {
+  (shop, before) = (@sacks.get(sack)?.shop else :ann, money_so_far())
+  status = shop.party(net).client.delete("/sacks/{sack + 1}").status()
+  expect (status == 204) == @is_in_shop(sack)
+  expect money_so_far() == before
+  if status == 204 { @sacks[sack].is_withdrawn = true }
+}
+
 // This is README.md's formula, on the shop's last ten counts.
 fn Model.advance_on(self, sack: ModelSack) -> Int {
   var past = List<(Int, Int)>()
@@ -195,13 +206,7 @@ fn Model.pick_up(edit self, net: Network, at: Int) {
 fn Model.run_errand(edit self, net: Network, errand: Errand) {
   match errand {
     :declare(shop, cans) => @declare(net, shop, cans)
-    :withdraw(age) => {
-      sack = @sack_at(age)
-      is_allowed = @is_in_shop(sack) and not @sacks[sack].was_credited
-      shop = @sacks.get(sack)?.shop else :ann
-      expect (shop.party(net).client.delete("/sacks/{sack + 1}").status() == 204) == is_allowed
-      if is_allowed { @sacks[sack].is_withdrawn = true }
-    }
+    :withdraw(age) => @withdraw(net, @sack_at(age))
     :pick_up(age) => @pick_up(net, @sack_at(age))
     :hand_over(shop, cans) => {
       @declare(net, shop, cans)
@@ -220,7 +225,6 @@ fn Model.run_errand(edit self, net: Network, errand: Errand) {
 fn Model.give(edit self, count: Int, sack: Int, guess: Guess? = none) {
   @counts[count].sack = sack
   @counts[count].guess = guess
-  @sacks[sack].was_credited = true
   @sacks[sack].was_listed_as_lost = false
   @sacks[sack].is_deducted = @sacks[sack].load is not none
 }
@@ -783,4 +787,34 @@ test "the server agrees with a plain model as tags turn up after their sacks wer
   }
 
   play(hauls + [Step.errand(:deliver)], actions.map(action => Step.action(action)))
+}
+
+// A sack is given a count while it's in its shop, which may be taken back. Then anything happens,
+// and a sack is withdrawn.
+data Mistake {
+  shop: Shop,
+  found: Found,
+  undo: Undo,
+  is_settled: Bool,
+  step: Step,
+  withdrawn: SackAge,
+}
+
+type Undo = kept | released | voided
+
+test "the server agrees with a plain model as sacks are counted in their shops, and withdrawn" (
+  mistakes: [Mistake; 5],
+) {
+  set_time_limit(5m)
+  var steps = List<Step>()
+  for mistake in mistakes {
+    steps.push(:errand(:declare(mistake.shop, 100)))
+    steps.extend([:action(:count_untagged(0, mistake.found)), :action(:assign(0, 0))])
+    if mistake.is_settled { steps.push(:action(:close)) }
+    if mistake.undo == :released { steps.push(:action(:release(0))) }
+    if mistake.undo == :voided { steps.push(:action(:void(0))) }
+    steps.extend([mistake.step, :errand(:withdraw(mistake.withdrawn))])
+  }
+
+  play([], steps)
 }
