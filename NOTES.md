@@ -23,10 +23,13 @@
 10. A past closing's list still shows the load that my sack was on at that closing.
 11. No automatic match credits me more than twice what I declared for the sack, plus 5 euros.
 12. Once my sack's tag is read, on any load, it keeps no untagged count unless an operator assigned it.
+13. Withdrawing a sack changes no entry, settlement or invoice.
 
 ## Other rules
 Sacks and loads:
 - A tag is 1 to 40 capital letters, digits or hyphens. It's used once, unless its sack is withdrawn.
+- Any sack whose status is `declared` can be withdrawn, even if it once had a count. Its entries are
+  settled as usual, and keep its id, which no other sack gets.
 - A container type's deposit never changes. A new deposit is a new type.
 - A sack has to be declared before its pickup. If a center finds one that wasn't, the shop declares it
   afterward and an operator assigns the count. A sack with no recorded pickup gets no advance.

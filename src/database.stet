@@ -737,5 +737,20 @@ pub Migrations is db.Schema {
       "create index concurrently if not exists listed_by_sack on uncounted_sack (sack_id nulls first)",
     ),
     db.step("drop_uncounted_by_sack", "drop index concurrently if exists uncounted_by_sack"),
+
+    // An entry may outlive its sack, so these take the place of its foreign key. Such a sack has no
+    // advance and no count, so its entries add up to nothing.
+    db_rules.on_insert(
+      "entry_is_for_sacks_shop",
+      "entry",
+      "new.shop_id = (select sack.shop_id from sack where sack.id = new.sack_id)",
+    ),
+    db_rules.on_update(
+      "sack_keeps_its_shop",
+      "sack",
+      "new.id = old.id and new.shop_id = old.shop_id",
+    ),
+    db_rules.on_delete("only_declared_sack_is_withdrawn", "sack", "old.status = 'declared'"),
+    db.step("drop_entry_sack_key", "alter table entry drop constraint entry_is_for_sacks_shop"),
   ]
 }

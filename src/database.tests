@@ -339,6 +339,35 @@ test "no sack is moved to a load while a count is with its last missing sack" {
   })
 }
 
+// ## Withdrawals
+
+test "a sack is only removed while it's declared, and then gets no more entries" {
+  with_network(net => {
+    load = net.haul([(net.ann, "A-1", 100), (net.ann, "A-2", 100)])
+    _ = (admin().post("/sacks/2/write-off", ""), net.ann.declare("A-3", 100))
+    _ = (net.count(load, "r1", "A-3", 80), assign_count(1, 3))
+    for id in [1, 2] {
+      expect refusal_of("delete from sack where id = {id}")
+        .contains("only_declared_sack_is_withdrawn")
+    }
+
+    expect refusal_of("delete from sack where id = 3").contains("sack_count_sack_id_fkey")
+    _ = admin().delete("/counts/1/assignment")
+    changes: List<Sql> = ["shop_id = {net.bo.id}", "id = 9"]
+    for change in changes {
+      expect refusal_of("update sack set {change} where id = 3").contains("sack_keeps_its_shop")
+    }
+
+    remove: Sql = "delete from sack where id = 3"
+    pay: Sql = """
+      insert into entry (closing_id, shop_id, sack_id, kind, cents) values (1, {net.ann.id}, 3, 'advance', 1)
+      """
+    expect refusal_of_all([pay, remove]).contains("entry_is_for_sacks_shop")
+    expect refusal_of(remove) == ""
+    expect refusal_of(pay).contains("entry_is_for_sacks_shop")
+  })
+}
+
 // ## Advances
 
 test "an advance is deducted when its sack is counted or written off, and not before" {

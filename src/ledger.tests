@@ -22,8 +22,10 @@ test "the database refuses entries that don't fit their sack" {
     add: Sql = "insert into entry (closing_id, shop_id, sack_id, kind, cents) values"
     expect refusal_of("{add} (1, {net.ann.id}, 1, 'advance', 0)").contains("advance_moves_once")
     expect refusal_of("{add} (1, {net.ann.id}, 1, 'deduction', -1250)").contains("sack_adds_up")
-    expect refusal_of("{add} (1, {net.bo.id}, 1, 'deduction', 0)")
-      .contains("entry_is_for_sacks_shop")
+    expect harness.refusal_of_all([
+      "update sack set advance_status = 'deducted', written_off_in = 1",
+      "{add} (1, {net.bo.id}, 1, 'deduction', -1250)",
+    ]).contains("entry_is_for_sacks_shop")
     expect refusal_of("update entry set closing_id = 2").contains("entry_is_final")
   })
 }

@@ -92,10 +92,9 @@ fn declare(shop: Shop, edit tx: Tx, new: Declaration) -> Created<Sack> {
 fn withdraw(user: User, edit tx: Tx, id: Int) {
   books = access.lock_books(edit tx, user)
   sack = error.found(tx.find<Sack>(access.sacks_seen_by(user), id))
+  if sack.status != :declared { fail already_collected() }
 
-  // A sack may have entries without a pickup, if an operator once assigned it a count.
-  entry = tx.one<Int>("select id from {books.entries()} where sack_id = {id} limit 1")
-  if sack.status != :declared or entry is not none { fail already_collected() }
+  // If an operator once assigned it a count, the credit and its reversal stay.
   tx.must_change("delete from {books.sacks()} where id = {sack.id}")
 }
 
