@@ -1,0 +1,53 @@
+import keys
+import tasks
+import server/db
+import server/scenarios { anonymous, becomes_true, set_peer, wait }
+import server/test_db
+import ./harness { close_books, with_network }
+
+with scenarios, Keys, keys.KeyChecks = harness.secrets()
+
+fn health() -> Int { anonymous().get("/healthz").status() }
+
+test "the health check fails while the database refuses connections, and needs no restart" {
+  with_network(_ => {
+    expect health() == 200
+    set_peer("sql", :down)
+    expect becomes_true(10s, () => health() == 503)
+    set_peer("sql", :ok)
+    expect becomes_true(10s, () => health() == 200)
+  })
+}
+
+// A statement takes no time here, so this holds the books as a long closing would.
+fn hold_books(time: Duration) {
+  with db.Pool = db.new_pool(), db.Db = test_db.of_scene() {
+    db.transaction_no_retry(tx => {
+      for _ in 0..time.seconds() {
+        _ = tx.execute_and_count(db.unchecked("select 1 from books for update"))
+        wait(1s)
+      }
+    })
+  }
+}
+
+test "the health check passes while twenty writes wait for a closing" {
+  with_network(net => {
+    (_, statuses, _) = tasks.all(
+      () => hold_books(20s),
+      () => tasks.map_index(21, i => {
+        wait(500ms)
+        if i == 0 { close_books().status() } else { net.ann.declare("A-{i}", 1).status() }
+      }),
+      () => {
+        for _ in 0..15 {
+          wait(1s)
+          expect health() == 200
+        }
+
+        expect net.ann.client.get("/sacks").int_at("items.size") == 0
+      },
+    )
+    expect statuses.all(status => status == 201)
+  })
+}
