@@ -19,6 +19,44 @@ test "the health check fails while the database refuses connections, and needs n
   })
 }
 
+type Fault = refused | dropped | silent
+type Seconds = Int where 1 <= it <= 90
+type Callers = Int where 0 <= it <= 20
+data Outage { fault: Fault, seconds: Seconds, callers: Callers }
+
+// Expects this status within 10 s, and then for that many seconds more.
+fn expect_health(status: Int, seconds: Int) {
+  start = Clock.monotonic()
+  expect becomes_true(10s, () => health() == status)
+  expect Clock.monotonic() - start <= 10s
+  while Clock.monotonic() - start < 10s + 1s * seconds {
+    expect health() == status
+    wait(2s)
+  }
+}
+
+test "the health check follows the database through any outages" (outages: [Outage; 3]) {
+  set_time_limit(5m)
+  with_network(net => {
+    for i, outage in outages {
+      set_peer("sql", match outage.fault {
+        :refused => :down
+        :dropped => :drop
+        :silent => :stall
+      })
+
+      _ = tasks.all(
+        () => expect_health(503, outage.seconds),
+        () => tasks.map_index(outage.callers, n => net.ann.declare("A-{i}-{n}", 1)),
+      )
+
+      set_peer("sql", :ok)
+      expect_health(200, 1)
+      expect net.ann.declare("A-{i}", 1).status() == 201
+    }
+  })
+}
+
 // A statement takes no time here, so this holds the books as a long closing would.
 fn hold_books(time: Duration) {
   with db.Pool = db.new_pool(), db.Db = test_db.of_scene() {
