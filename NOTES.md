@@ -118,6 +118,7 @@ Access:
 - Rule 7 lets a party tell how busy the network is. Ids are numbered across it, so the gaps between a
   party's own show how many sacks, counts, entries or invoices the others have in all. A shop that
   declares a tag learns whether it's taken, and a driver learns whether a shop has declared a tag.
+- `GET /healthz` gets 503 whenever the database doesn't answer that copy within 3 seconds.
 - A party's requests aren't limited, since an operator admits each party and can revoke it.
 - Sizes: 10,000 containers in a sack, a deposit of 100 euros, 1,000 sacks on a load, 1,000 sacks
   waiting at a shop, and 64 KiB in a request.

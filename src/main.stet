@@ -5,6 +5,7 @@ import cores
 import keys
 import settings
 import system
+import tasks
 import server/config
 import server/db { Db }
 import server/http
@@ -106,7 +107,13 @@ fn add_routes(edit router: http.Router<Bearer>) {
   corrections.add_routes(edit router)
   closings.add_routes(edit router)
   invoices.add_routes(edit router)
-  router.health("/healthz", () => true)
+  router.health("/healthz", has_database)
+}
+
+// The pool keeps connections for statements outside a transaction, so this doesn't wait behind
+// writes that wait for a closing.
+fn has_database() -> Bool {
+  tasks.limit_waits(3s, () => db.one<Int>("select 1") is not none) catch _ { false }
 }
 
 // HOSTS lists the names that the server answers to, and DATABASE_URL names the database.
