@@ -80,8 +80,8 @@ Untagged counts:
 - A sack whose tag any count has named, even a void one, isn't given an untagged count automatically.
 - A count fits a sack if, for every container type, the number counted over all producers is within 5
   of the number declared, or within a tenth of that, rounded down. A type that's left out is 0.
-- On a finished load, all the pairs that rule 3 allows by contents are matched together. The closer fit
-  never breaks a tie. The rule of the last missing sack is then tried on what's left.
+- On a finished load, all the pairs that rules 3 and 11 allow by contents are matched together. The closer
+  fit never breaks a tie. The rule of the last missing sack is then tried on what's left.
 - That rule ignores contents, and is the only one on an unfinished load.
 - Matches are tried at each call to finish a load, after a count is reported or assigned, and after a
   move. Releasing or voiding a count doesn't by itself assign another, since a recount may be on its way.
@@ -91,7 +91,7 @@ Untagged counts:
 - When a sack loses its count, even for a recount, its load's match to the last missing sack is undone,
   and so is each match by contents there whose count fits it. Those counts are held as `untagged`, and
   their sacks are then missing, with the same effect.
-- An automatic match stays if a further count is held on its load, unless that has its sack's tag.
+- A further count that's held on a load undoes no automatic match there, except by rule 12.
 - An upgrade undoes no match, so one that an older build made or kept may break rule 3, 11 or 12. A new
   count with its sack's tag still displaces it.
 

@@ -16,9 +16,10 @@ It needs Postgres 14 or later. This starts it on a development database:
 
 Elsewhere, set `DATABASE_URL` and `ADMIN_TOKEN` (16 bytes or more), and run the program itself. It
 listens on `HOST` and `PORT` (127.0.0.1:8080), and `HOSTS` lists the names that it answers to.
-Several copies can share a database. Stop any that are older than moves before you start this one.
-Once it has run, they can't make a closing or show its list, and they won't start again. Its first
-start adds each sack's load to the past lists, which takes about 6 seconds for 500,000 rows.
+Several copies can share a database. Stop any that are older than the limit on matches, below, before
+you start this one. Once it has run, some of their calls fail, and they won't start again. Its first
+start undoes no match. If the last build was older than moves, it adds each sack's load to the past
+lists, which takes about 6 seconds for 500,000 rows.
 
 Once it's listening, this follows one sack, whose tag is torn off on the way:
 
@@ -49,7 +50,12 @@ Once it's listening, this follows one sack, whose tag is torn off on the way:
   advances, which is 1,000 euros until an operator sets another.
 - **Matching.** A count goes to the sack on its load that has its tag. An untagged count is assigned
   as soon as its load is down to one missing sack and that one unmatched count. Any other is `held`
-  for an operator, and its `reason` says why.
+  for an operator, and its `reason` says why. If a sack got an untagged count automatically, and its
+  tag is then read on any load, that count is taken back and held as `displaced`.
+- **The limit on matches.** A count that's worth more than twice a sack's declared deposit plus 500
+  cents never goes to it automatically. With the sack's tag, it's held as `over_declared`, and with
+  none it stays `untagged`. An operator can assign either. Smaller slips are still paid and billed: a
+  sack of 40 cans at 25 cents takes a count of up to 100. Being held can hint at a declaration.
 - **Finished loads.** Once a load is finished, an untagged count also goes to the one missing sack
   whose declaration it fits, unless another held count fits that sack too. Its reason is `contents`.
   A count fits if each container type is within 5 of the number declared, or within a tenth of it.
@@ -81,7 +87,7 @@ repeated with the same `Idempotency-Key` header is done once, apart from issuing
 | `POST /container-types` | operator | `name`, `deposit_cents` |
 | `GET /container-types` | anyone | |
 | `POST /sacks` | shop | `tag`, `contents`: [`container_type_id`, `quantity`] |
-| `DELETE /sacks/:id` | shop, operator | Withdraws a sack before its pickup |
+| `DELETE /sacks/:id` | shop, operator | Withdraws a sack whose status is `declared`, and frees its tag. Any entries stay |
 | `GET /sacks`, `/sacks/:id` | shop, operator | `?shop_id`, `?tag`, `?status`: declared, collected, counted or written_off |
 | `POST /loads` | driver | `center_id` |
 | `POST /loads/:id/pickups` | driver | `shop_id`, `tag` |
@@ -101,7 +107,10 @@ repeated with the same `Idempotency-Key` header is done once, apart from issuing
 | `GET /settlements` | shop, operator | `?closing_id` |
 | `GET /invoices`, `/invoices/:id` | producer, operator | `?closing_id` |
 
-Everyone but an operator reaches only their own rows. `GET /healthz` needs no token.
+Everyone but an operator reaches only their own rows.
+
+`GET /healthz` needs no token. It answers 503 within 10 seconds of losing the database, and 200 within
+10 seconds of its return. It stays 200 while writes only wait for a closing.
 
 ## What's proved, checked and tested
 The numbers are those of the rules in NOTES.md.
@@ -120,17 +129,21 @@ Finding those in the database, and saving the outcome, is only checked or tested
   the shortfall is the new debt.
 
 **Proved,** of matching. Here an untagged count is one that's held with the reason `untagged`.
-- A match by tag only goes to a sack with that tag. A tagged count is never matched as if it were
-  untagged, but that's checked by the database, and not proved.
+- A match by tag only goes to a sack on the count's load that has its tag, and only within the limit on
+  matches. A tagged count is never matched as if it were untagged, but that's checked by the database,
+  and not proved.
+- When a new count names a sack's tag, on any load, the sack's count is chosen to be taken back exactly
+  when it was matched by contents or as the last missing sack. That it's then taken back is checked by
+  the database.
 - An untagged count is chosen for the last missing sack exactly when it's the load's only held count,
-  one sack is missing, and that sack's tag has never been read.
+  one sack is missing, that sack's tag has never been read, and the count is within its limit.
 - A count fits a sack exactly as described above.
 - An untagged count is chosen for a sack by contents exactly when that's the only missing sack it fits,
-  no other held count fits that sack, and the sack's tag has never been read. The load must also be
-  finished, but that's checked by the database, and not proved.
+  no other held count fits that sack, the sack's tag has never been read, and the count is within its
+  limit. The load must also be finished, but that's checked by the database, and not proved.
 - When a sack goes missing, its load's match to the last missing sack is chosen for undoing. A match by
   contents is chosen exactly when its count fits a missing sack, including one that this undoing leaves
-  missing. It isn't proved that a release, a void or a move goes on to undo them.
+  missing. It isn't proved that a release, a void, a move or a tag goes on to undo them.
 
 **Proved,** of the routes (src/main.stet, src/reconcile.stet and src/corrections.stet):
 - Every advance comes from the formula and the limit. Every match comes from one of the three ways
@@ -163,8 +176,11 @@ Finding those in the database, and saving the outcome, is only checked or tested
 
 For rule 9, it refuses an advance of more than 0 that leaves its shop's outstanding total above its limit.
 For rule 10, a list is saved with the load that each sack is then on, and can't be edited.
+For rule 11, it refuses any match but an operator's that's above the limit on matches.
+For rule 12, it refuses a new count that leaves its tag's sack with an automatic untagged count.
+For rule 13, rule 5 holds. An entry is only added for its sack's shop, and only a declared sack is removed.
 
-The rules on closings, matches and limits don't recheck what was saved before their migration. Tests
+The rules on closings, matches, tags and limits don't recheck what was saved before their migration. Tests
 send the database writes that it has to refuse (most are in src/database.tests), and ones that it has
 to accept.
 
@@ -176,10 +192,14 @@ to accept.
   limits, pickups, counts, finished loads, corrections, moves and closings.
 - That a move undoes the new load's matches by contents, tries both loads, and is refused as NOTES.md
   says, as by a full load. So is filling in the loads on older lists.
+- Which reason a count is held with, that a tag which leaves its sack missing undoes the matches by
+  contents that fit that sack, and that an upgrade undoes no match.
+- That any declared sack can be withdrawn, and that this adds no entry.
+- The health check. src/main.tests draws outages of the database, and holds up twenty writes.
 - Rule 7. src/access.tests tries the routes as the wrong party, by generated requests, or by plain
   ones for `POST /sacks` and a shop's attempt at a pickup. src/privacy.tests checks that:
   - no other party can tell what a shop declared or was advanced, or what its limit is, as long
-    as the same counts fit its sacks on a finished load
+    as the same counts are within its sacks' limits on matches, and fit them on a finished load
   - a driver, another shop or another producer can't tell what was counted in a sack
   - a producer can't tell which shop its containers came from
   - another shop or producer can't read that a shop has any sacks
@@ -190,9 +210,18 @@ to accept.
   test/full_load.py takes the largest load through two copies of the built program.
 
 Writes take turns on one lock, so they wait while a closing runs. On four cores, a closing of 20,000
-shops and 100,000 counts takes about 3 seconds. slow/large_closing.py measures that.
+shops and 100,000 counts takes about 3 seconds. slow/large_closing.py measures that. There are two
+limits to plan for:
+- A closing that lists 416,000 sacks can take 45 seconds.
+- A copy that freezes can hold up every copy's writes for 30 seconds.
 
-Finishing a load of 1,000 untagged sacks takes 1 to 3 seconds, and a later count on it about a tenth
+A write that waits 30 seconds gets 503, and can be repeated.
+
+An older closing's list takes as long to read as the latest, about a second for 50,000 sacks by pages
+of 100. The time for a shop's part grows with the number of sacks that it has had.
+test/old_lists.py measures these.
+
+Finishing a load of 1,000 untagged sacks takes 1 to 4 seconds, and a later count on it about a tenth
 of a second. A count, a correction or a move that makes or undoes nearly all of those matches takes as
 long as the finish. With 1,000 container types in every sack, that's 5 to 15 seconds, and a later
 count takes up to 3. test/finished_load.py measures these.
