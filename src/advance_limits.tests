@@ -6,7 +6,7 @@ import server/scenarios
 import server/test_db
 import ./database
 import ./main as server
-import ./harness { Network, Party, add_party, admin, close_books, set_limit, with_network }
+import ./harness { Network, Party, Settled, add_party, admin, close_books, set_limit, with_network }
 
 with scenarios, Keys, keys.KeyChecks = harness.secrets()
 
@@ -79,12 +79,6 @@ test "an advance is outstanding until it's deducted, paid or not, and a debt nev
 
 // ## Pickups
 
-// Returns what each of the shop's sacks was advanced, in the order they were declared.
-fn Party.advances(self) -> List<Int> {
-  page = @client.get("/sacks?limit=100")
-  List.filled_by(page.int_at("items.size"), i => page.int_at("items.{i}.advance_cents"))
-}
-
 // Hauls some of Ann's sacks, which are tagged NAME-0 and so on. Returns the load's id.
 fn Network.haul_many(self, name: Str, sacks: Int, cans: Int) -> Int {
   tags = List.filled_by(sacks, i => "{name}-{i}")
@@ -107,7 +101,7 @@ test "three accurate cans earn a shop no more than its limit, even after write-o
 
     _ = (net.haul_many("MORE", 40, 10_000), close_books())
     expect net.ann.advances()[23..] == [100_000] + List.filled(39, 0)
-    expect net.ann.settlement(3) == [100_000, 0, 100_000, 0, 0, 0]
+    expect net.ann.settlement(3) == Settled { advanced: 100_000, deducted: 100_000 }
   })
 }
 

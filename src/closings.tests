@@ -4,7 +4,10 @@ import server/db { Schema }
 import server/scenarios
 import server/test_db
 import ./database
-import ./harness { admin, close_books, finished_on_list, loads_on_list, refusal_of, with_network }
+import ./harness {
+  Settled, admin, close_books, finished_on_list, listed_by, loads_on_list, refusal_of, tags_on_list,
+  with_network,
+}
 import ./main as server
 
 with scenarios, Keys, keys.KeyChecks = harness.secrets()
@@ -18,9 +21,9 @@ test "one closing pays the advance, and the next pays the rest" {
     _ = net.count(load, "r1", "A-1", 90)
     expect close_books().int_at("credited_cents") == 2250
     expect close_books().int_at("payout_cents") == 0
-    expect net.ann.settlement(1) == [1250, 0, 0, 0, 1250, 0]
-    expect net.ann.settlement(2) == [0, 2250, 1250, 0, 1000, 0]
-    expect net.ann.settlement(3).is_empty() and net.bo.settlement(1).is_empty()
+    expect net.ann.settlement(1) == Settled { advanced: 1250, payout: 1250 }
+    expect net.ann.settlement(2) == Settled { credited: 2250, deducted: 1250, payout: 1000 }
+    expect net.ann.settlement(3) is none and net.bo.settlement(1) is none
     expect admin().get("/closings").int_at("items.size") == 3
   })
 }
@@ -30,15 +33,11 @@ test "an advance that was too large is carried as a debt, through idle closings 
     (first, _) = (net.haul([(net.ann, "A-1", 100)]), close_books())
     _ = (net.count(first, "r1", "A-1", 10), close_books(), close_books())
     _ = (net.count(net.haul([(net.ann, "A-2", 100)]), "r2", "A-2", 100), close_books())
-    expect net.ann.settlement(2) == [0, 250, 1250, 0, 0, 1000]
-    expect net.ann.settlement(3) == [0, 0, 0, 1000, 0, 1000]
-    expect net.ann.settlement(4) == [250, 2500, 250, 1000, 1500, 0]
+    expect net.ann.settlement(2) == Settled { credited: 250, deducted: 1250, debt_after: 1000 }
+    expect net.ann.settlement(3) == Settled { debt_before: 1000, debt_after: 1000 }
+    expect net.ann.settlement(4)
+      == Settled { advanced: 250, credited: 2500, deducted: 250, debt_before: 1000, payout: 1500 }
   })
-}
-
-fn uncounted_tags(client: scenarios.TestClient, closing_id: Int) -> Text {
-  page = client.get("/closings/{closing_id}/uncounted-sacks")
-  List.filled_by(page.int_at("items.size"), i => page.text_at("items.{i}.tag")).join(" ")
 }
 
 test "a collected sack is on each closing's list until it's counted or written off" {
@@ -51,25 +50,18 @@ test "a collected sack is on each closing's list until it's counted or written o
 
     _ = (net.count(load, "r3", "LATE", 100), close_books())
     _ = (admin().post("/sacks/3/write-off", ""), close_books(), close_books())
-    expect [1, 2, 3, 4].map(id => uncounted_tags(admin(), id)) == ["LATE LOST", "LOST", "LOST", ""]
-    expect admin().get("/closings/2/uncounted-sacks").json_at("items.0.is_written_off") == "false"
-    expect admin().get("/closings/3/uncounted-sacks").json_at("items.0.is_written_off") == "true"
-    expect uncounted_tags(net.bo.client, 1) == "LOST"
+    expect [1, 2, 3, 4].map(id => tags_on_list(id))
+      == ["LATE, LOST", "LOST", "LOST written off", ""]
+    expect tags_on_list(1, net.bo.client) == "LOST"
     expect admin().get("/closings/5/uncounted-sacks").status() == 404
   })
 }
 
-// Runs a closing, and returns its list, as in "A-1 written off, A-2".
+// Runs a closing, and returns its list.
 fn next_list() -> Text {
   closing = close_books()
-  page = admin().get("/closings/{closing.int_at("id")}/uncounted-sacks")
-  expect closing.int_at("uncounted_sacks") == page.int_at("items.size")
-  items = List.filled_by(page.int_at("items.size"), i => {
-    mark = if page.json_at("items.{i}.is_written_off") == "true" { " written off" } else { "" }
-    "{page.text_at("items.{i}.tag")}{mark}"
-  })
-
-  items.join(", ")
+  expect closing.int_at("uncounted_sacks") == listed_by(closing.int_at("id"), admin()).size
+  tags_on_list(closing.int_at("id"))
 }
 
 test "a written-off sack that had a count at its first closing is listed once it loses that" {
@@ -78,13 +70,14 @@ test "a written-off sack that had a count at its first closing is listed once it
     _ = admin().post("/sacks/1/write-off", "")
     expect net.count(load, "r1", none, 80) == "only_missing_sack"
     expect next_list() == ""
-    expect net.ann.settlement(1) == [1250, 2000, 1250, 0, 2000, 0]
+    expect net.ann.settlement(1)
+      == Settled { advanced: 1250, credited: 2000, deducted: 1250, payout: 2000 }
 
     _ = admin().delete("/counts/1/assignment")
     expect next_list() == "A-1 written off"
-    expect net.ann.settlement(2) == [0, -2000, 0, 0, 0, 2000]
+    expect net.ann.settlement(2) == Settled { credited: -2000, debt_after: 2000 }
     expect next_list() == ""
-    expect uncounted_tags(admin(), 1) == ""
+    expect tags_on_list(1) == ""
   })
 }
 
@@ -192,7 +185,7 @@ test "closings that race each other and a count pay everything once" {
     })
 
     expect close_books().int_at("id") == 3
-    expect [1, 2, 3].sum(id => net.ann.settlement(id).get(4) else 0) == 2250
+    expect [1, 2, 3].sum(id => net.ann.settlement(id)?.payout else 0) == 2250
   })
 }
 

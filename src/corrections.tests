@@ -3,7 +3,7 @@ import tasks
 import server/scenarios
 import ./harness {
   Network, Party, add_party, admin, assign_count, bottle, can, close_books, finished_on_list,
-  loads_on_list, matches_on, move_sack, reasons_on, with_network,
+  items_of, loads_on_list, matches_on, move_sack, reasons_on, with_network,
 }
 
 with scenarios, Keys, keys.KeyChecks = harness.secrets()
@@ -203,11 +203,8 @@ test "a sack that's counted, written off and closed at once is deducted once, an
 // ## Moving a sack
 
 fn Party.tags_on(self, load: Int) -> Text {
-  page = @client.get("/loads/{load}/pickups")
-  List.filled_by(page.int_at("items.size"), i => page.text_at("items.{i}.tag")).join(" ")
+  items_of(@client.get("/loads/{load}/pickups")).map(pickup => pickup.text_at("tag")).join(" ")
 }
-
-fn Party.payout(self, closing_id: Int) -> Int { @settlement(closing_id)[4] }
 
 test "a sack is moved to another driver's load for another center, and counted there" {
   with_network(net => {
@@ -244,7 +241,7 @@ test "each closing lists a moved sack with the load that it was on then" {
     expect [1, 2, 3].map(id => loads_on_list(id)) == ["1 on 1", "1 on 2", "1 on 1"]
     expect [1, 2, 3].map(id => finished_on_list(id)) == ["1 false", "1 true", "1 false"]
     expect net.ann.client.get("/closings/1/uncounted-sacks").body == first_list
-    expect net.ann.settlement(2).is_empty() and net.ann.entries() == "advance 1250"
+    expect net.ann.settlement(2) is none and net.ann.entries() == "advance 1250"
   })
 }
 

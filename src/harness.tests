@@ -32,6 +32,13 @@ pub fn add_party(name: Str, role: Role) -> Party {
   Party { id, client: with_token(name, admin().post("/accounts/{id}/token", "").text_at("token")) }
 }
 
+// Returns each of a page's items as if it were a reply of its own.
+pub fn items_of(page: Reply) -> List<Reply> {
+  List.filled_by(page.int_at("items.size"), i => {
+    Reply { end: page.end, body: page.json_at("items.{i}") }
+  })
+}
+
 // Sends a statement straight to the database, as a faulty route might, and returns why it was
 // refused. That's empty if it wasn't.
 pub fn refusal_of(statement: Sql) -> Text { refusal_of_all([statement]) }
@@ -101,11 +108,8 @@ pub fn Party.finish(self, load: Int) -> Reply { @client.post("/loads/{load}/fini
 
 // Returns the shop's entries, as in "advance 1250, credit 2400".
 pub fn Party.entries(self) -> Text {
-  page = @client.get("/entries")
-  List
-    .filled_by(page.int_at("items.size"), i => {
-      "{page.text_at("items.{i}.kind")} {page.int_at("items.{i}.cents")}"
-    })
+  items_of(@client.get("/entries"))
+    .map(entry => "{entry.text_at("kind")} {entry.int_at("cents")}")
     .join(", ")
 }
 
@@ -150,20 +154,18 @@ pub fn Network.count(self, load: Int, reference: Str, tag: Str?, cans: Int) -> T
   @center.report(load, reference, tag, [(@cola.id, can, cans)]).text_at("reason")
 }
 
+fn counts_on(load: Int) -> List<Reply> { items_of(admin().get("/counts?load_id={load}")) }
+
 // Returns the reason for the status of each of a load's counts, in the order they were reported.
 pub fn reasons_on(load: Int) -> Text {
-  page = admin().get("/counts?load_id={load}")
-  List.filled_by(page.int_at("items.size"), i => page.text_at("items.{i}.reason")).join(", ")
+  counts_on(load).map(count => count.text_at("reason")).join(", ")
 }
 
 // The same, with each matched count's sack, as in "contents 2, untagged".
 pub fn matches_on(load: Int) -> Text {
-  page = admin().get("/counts?load_id={load}")
-  items = List.filled_by(page.int_at("items.size"), i => {
-    "{page.text_at("items.{i}.reason")} {page.json_at("items.{i}.sack_id")}".replace(" null", "")
-  })
-
-  items.join(", ")
+  counts_on(load)
+    .map(count => "{count.text_at("reason")} {count.json_at("sack_id")}".replace(" null", ""))
+    .join(", ")
 }
 
 pub fn assign_count(count_id: Int, sack_id: Int) -> Reply {
@@ -182,33 +184,73 @@ pub fn paid_and_billed() -> (Int, Int) {
   (closing.int_at("payout_cents"), closing.int_at("billed_cents"))
 }
 
+// Returns a closing's list of uncounted sacks, as this reader sees it.
+pub fn listed_by(closing_id: Int, reader: TestClient) -> List<Reply> {
+  items_of(reader.get("/closings/{closing_id}/uncounted-sacks"))
+}
+
 // Returns each listed sack's id and whether its load was finished, as in "1 true, 2 false".
 pub fn finished_on_list(closing_id: Int) -> Text {
-  page = admin().get("/closings/{closing_id}/uncounted-sacks")
-  items = List.filled_by(page.int_at("items.size"), i => {
-    "{page.int_at("items.{i}.sack_id")} {page.json_at("items.{i}.is_load_finished")}"
-  })
-
-  items.join(", ")
+  listed_by(closing_id, admin())
+    .map(sack => "{sack.int_at("sack_id")} {sack.json_at("is_load_finished")}")
+    .join(", ")
 }
 
 // Returns each listed sack's id and its load, as in "1 on 1, 2 on 3".
 pub fn loads_on_list(closing_id: Int) -> Text {
-  page = admin().get("/closings/{closing_id}/uncounted-sacks")
-  items = List.filled_by(page.int_at("items.size"), i => {
-    "{page.int_at("items.{i}.sack_id")} on {page.int_at("items.{i}.load_id")}"
-  })
-
-  items.join(", ")
+  listed_by(closing_id, admin())
+    .map(sack => "{sack.int_at("sack_id")} on {sack.int_at("load_id")}")
+    .join(", ")
 }
 
-// Returns what was advanced, credited, deducted, owed before, paid and owed after.
-pub fn Party.settlement(self, closing_id: Int) -> List<Int> {
-  page = @client.get("/settlements?closing_id={closing_id}")
-  if page.int_at("items.size") == 0 { return [] }
-  ["advanced", "credited", "deducted", "debt_before", "payout", "debt_after"].map(
-    name => page.int_at("items.0.{name}_cents")
-  )
+// Returns each listed sack's tag, and marks those that were written off, as in "A-1 written off,
+// A-2".
+pub fn tags_on_list(closing_id: Int, reader: TestClient = admin()) -> Text {
+  sacks = listed_by(closing_id, reader).map(sack => {
+    mark = match sack.json_at("is_written_off") {
+      "true" => " written off"
+      "false" => ""
+      else => panic("is_written_off is a Bool")
+    }
+
+    "{sack.text_at("tag")}{mark}"
+  })
+
+  sacks.join(", ")
+}
+
+// A settlement's cents. A test leaves out those that are 0.
+pub data Settled {
+  advanced: Int = 0,
+  credited: Int = 0,
+  deducted: Int = 0,
+  debt_before: Int = 0,
+  payout: Int = 0,
+  debt_after: Int = 0,
+}
+
+pub fn settled_by(settlement: Reply) -> Settled {
+  Settled {
+    advanced: settlement.int_at("advanced_cents"),
+    credited: settlement.int_at("credited_cents"),
+    deducted: settlement.int_at("deducted_cents"),
+    debt_before: settlement.int_at("debt_before_cents"),
+    payout: settlement.int_at("payout_cents"),
+    debt_after: settlement.int_at("debt_after_cents"),
+  }
+}
+
+pub fn Party.settlement(self, closing_id: Int) -> Settled? {
+  settled_by(try items_of(@client.get("/settlements?closing_id={closing_id}")).first())
+}
+
+pub fn Party.payout(self, closing_id: Int) -> Int {
+  @settlement(closing_id)?.payout else panic("the shop has no settlement")
+}
+
+// Returns what each of the shop's sacks was advanced, in the order they were declared.
+pub fn Party.advances(self) -> List<Int> {
+  items_of(@client.get("/sacks?limit=100")).map(sack => sack.int_at("advance_cents"))
 }
 
 pub fn set_limit(shop: Party, cents: Int) -> Reply {

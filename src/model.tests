@@ -3,7 +3,9 @@
 import json
 import keys
 import server/scenarios
-import ./harness { Network, Party, admin, assign_count, bottle, can, close_books, with_network }
+import ./harness {
+  Network, Party, Settled, admin, assign_count, bottle, can, close_books, items_of, with_network,
+}
 
 with scenarios, Keys, keys.KeyChecks = harness.secrets()
 
@@ -407,15 +409,9 @@ fn Model.act(edit self, net: Network, action: Action) {
 
 // ## Closings
 
-fn column(page: scenarios.Reply, name: Str) -> List<Int> {
-  List.filled_by(page.int_at("items.size"), i => page.int_at("items.{i}.{name}"))
-}
-
 // Returns each item's fields, with spaces between them.
 fn rows_of(page: scenarios.Reply, names: [Str]) -> List<Text> {
-  List.filled_by(page.int_at("items.size"), i => {
-    names.map(name => page.json_at("items.{i}.{name}")).join(" ")
-  })
+  items_of(page).map(item => names.map(name => item.json_at(name)).join(" "))
 }
 
 fn Model.read_paper(edit self, path: Str) -> scenarios.Reply {
@@ -458,15 +454,19 @@ fn Model.check_settlements(edit self, net: Network) {
     now.debt = max(-balance, 0)
 
     // A shop with no settlement reads as zeros.
-    row = column(page, "shop_id").find(shop.id)
-    settled = ["advanced", "credited", "deducted", "debt_before", "payout", "debt_after"].map(
-      name => { row.map(at => page.int_at("items.{at}.{name}_cents")) else 0 }
-    )
-    expect settled == [advanced, credited, deducted, before.debt, max(balance, 0), now.debt]
+    row = items_of(page).first_where(each => each.int_at("shop_id") == shop.id)
+    expect (row.map(each => harness.settled_by(each)) else Settled {}) == Settled {
+      advanced,
+      credited,
+      deducted,
+      debt_before: before.debt,
+      payout: max(balance, 0),
+      debt_after: now.debt,
+    }
 
     // In all, it has had what was counted, and the advances on the sacks that are still missing.
-    expect column(shop.client.get("/settlements?limit=100"), "payout_cents").sum() - now.debt
-      == earned
+    settlements = items_of(shop.client.get("/settlements?limit=100"))
+    expect settlements.sum(each => each.int_at("payout_cents")) - now.debt == earned
     @accounts[shop.id] = now
   }
 }
@@ -493,7 +493,8 @@ fn Model.check_invoices(edit self, net: Network) {
       )
     }
 
-    ids = column(producer.client.get("/invoices?closing_id={@next_closing}"), "id")
+    ids = items_of(producer.client.get("/invoices?closing_id={@next_closing}"))
+      .map(each => each.int_at("id"))
     expect ids.size == if lines.is_empty() { 0 } else { 1 }
     for id in ids {
       invoice = @read_paper("/invoices/{id}")
@@ -536,9 +537,9 @@ fn Model.check_sacks(self, net: Network) {
 }
 
 fn Model.check_guesses(self) {
-  page = admin().get("/counts?limit=100")
+  reported = items_of(admin().get("/counts?limit=100"))
   for i, count in @counts {
-    shown: Guess? = match page.text_at("items.{i}.reason") {
+    shown: Guess? = match reported[i].text_at("reason") {
       "only_missing_sack" => :last_sack
       "contents" => :contents
       else => none

@@ -107,14 +107,14 @@ test "finishing a load matches its untagged counts by their contents" {
     (load, shops) = net.haul_from_new_shops([40, 400])
     net.count_untagged(load, [39, 396])
     _ = close_books()
-    expect shops.map(shop => shop.settlement(1)[4]) == [500, 5_000]
+    expect shops.map(shop => shop.payout(1)) == [500, 5_000]
     expect finished_on_list(1) == "1 false, 2 false"
     first_list = admin().get("/closings/1/uncounted-sacks").body
 
     expect net.center.finish(load).status() == 200
     expect matches_on(load) == "contents 1, contents 2"
     expect close_books().int_at("billed_cents") == 10_875
-    expect shops.map(shop => shop.settlement(2)[4]) == [475, 4_900]
+    expect shops.map(shop => shop.payout(2)) == [475, 4_900]
     expect finished_on_list(2) == ""
     expect admin().get("/closings/1/uncounted-sacks").body == first_list
   })
@@ -302,7 +302,7 @@ test "a count is matched up to twice the declaration and 5 euros, and then only 
 
     for id in [3, 4] { expect assign_count(id, id).text_at("reason") == "operator" }
     _ = close_books()
-    expect shops.map(shop => shop.settlement(1)[4]) == [2_500, 2_500, 2_525, 2_525]
+    expect shops.map(shop => shop.payout(1)) == [2_500, 2_500, 2_525, 2_525]
   })
 }
 
@@ -467,7 +467,7 @@ test "two finishes that race a late count and a closing match each count once" {
     expect shops[1].entries() == "advance 5000, credit 9900, deduction -5000"
 
     // The closing either listed every sack on an unfinished load, or paid for the second.
-    (paid, listed) = (shops[1].settlement(1)[4], finished_on_list(1))
+    (paid, listed) = (shops[1].payout(1), finished_on_list(1))
     if listed != "1 false, 2 false, 3 false" {
       expect paid == 9_900
       expect if is_held_up { listed == "1 true, 3 true" } else { listed is "3 true" | "" }

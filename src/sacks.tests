@@ -1,7 +1,7 @@
 import keys
 import tasks
 import server/scenarios
-import ./harness { admin, assign_count, close_books, with_network }
+import ./harness { Settled, admin, assign_count, close_books, with_network }
 
 with scenarios, Keys, keys.KeyChecks = harness.secrets()
 
@@ -81,7 +81,7 @@ test "a sack that was given a count in its shop is withdrawn once that's release
     expect net.ann.entries() == "credit 2400, reversal -2400"
 
     expect close_books().int_at("uncounted_sacks") == 0
-    expect net.ann.settlement(2) == [0, -2_400, 0, 0, 0, 2_400]
+    expect net.ann.settlement(2) == Settled { credited: -2_400, debt_after: 2_400 }
     expect net.cola.client.get("/invoices?closing_id=2").int_at("items.0.total_cents") == -2_400
 
     expect net.ann.declare("A-1", 90).int_at("id") == 2
