@@ -2,7 +2,10 @@ import keys
 import server/access_test { Customer }
 import server/request_search
 import server/scenarios
-import ./harness { Network, add_party, admin, assign_count, close_books, refusal_of, with_server }
+import ./harness {
+  Network, add_party, admin, assign_count, close_books, refusal_of, release_count, with_server,
+  write_off_sack,
+}
 
 with scenarios, Keys, keys.KeyChecks = harness.secrets()
 
@@ -36,8 +39,8 @@ fn set_up_customer(name: Str) -> Customer {
   _ = net.count(load, "{name} 1", tags[0], 90)
   untagged = center.report(load, "{name} 2", none, [(producer.id, harness.can, 80)]).int_at("id")
   sack = shop.client.get("/sacks?tag={tags[1]}").int_at("items.0.id")
-  _ = (assign_count(untagged, sack), admin().delete("/counts/{untagged}/assignment"))
-  _ = (assign_count(untagged, sack), admin().post("/sacks/{sack + 1}/write-off", ""))
+  _ = (assign_count(untagged, sack), release_count(untagged))
+  _ = (assign_count(untagged, sack), write_off_sack(sack + 1))
   _ = net.count(load, "{name} 3", "STRAY", 70)
   _ = net.haul([(shop, tags[3], 100), (branch, tags[4], 100)])
   _ = harness.move_sack(sack + 2, load)

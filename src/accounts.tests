@@ -1,10 +1,9 @@
 import keys
 import tasks
-import server/db
 import server/scenarios { Call, Reply, anonymous, wait }
 import server/test_db
 import ./access { Role }
-import ./harness { add_party, admin, with_server }
+import ./harness { add_party, admin, hold_books, with_server }
 
 with scenarios, Keys, keys.KeyChecks = harness.secrets()
 
@@ -49,17 +48,10 @@ test "any account's token stops working just if its revocation or replacement su
   })
 }
 
-// Holds up writes as a closing does, so that both requests are signed in before the first is saved.
+// Holds up writes, so that both requests are signed in before the first is saved.
 fn overlap(first: Call, second: Call) -> (Reply, Reply) {
   (_, early, late) = tasks.all(
-    () => {
-      with db.Pool = db.new_pool(), db.Db = test_db.of_scene() {
-        db.transaction_no_retry(tx => {
-          _ = tx.execute_and_count(db.unchecked("select 1 from books, account for update"))
-          wait(900ms)
-        })
-      }
-    },
+    () => hold_books(900ms),
     () => {
       wait(300ms)
       first.send()

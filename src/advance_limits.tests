@@ -6,7 +6,10 @@ import server/scenarios
 import server/test_db
 import ./database
 import ./main as server
-import ./harness { Network, Party, Settled, add_party, admin, close_books, set_limit, with_network }
+import ./harness {
+  Network, Party, Settled, add_party, admin, close_books, release_count, set_limit, with_network,
+  write_off_sack,
+}
 
 with scenarios, Keys, keys.KeyChecks = harness.secrets()
 
@@ -68,7 +71,7 @@ test "an advance is outstanding until it's deducted, paid or not, and a debt nev
     _ = close_books()
     expect net.ann.limit() == (100_000, 1750)
 
-    _ = (admin().post("/sacks/1/write-off", ""), close_books())
+    _ = (write_off_sack(1), close_books())
     expect net.ann.client.get("/settlements").int_at("items.0.debt_after_cents") == 1250
     expect net.ann.limit() == (100_000, 500)
 
@@ -95,9 +98,7 @@ test "three accurate cans earn a shop no more than its limit, even after write-o
     expect net.ann.advances()[3..] == [100_000] + List.filled(19, 0)
     expect close_books().int_at("payout_cents") == 100_000
 
-    for id in 4..24 {
-      expect admin().post("/sacks/{id}/write-off", "").status() == 200
-    }
+    for id in 4..24 { expect write_off_sack(id).status() == 200 }
 
     _ = (net.haul_many("MORE", 40, 10_000), close_books())
     expect net.ann.advances()[23..] == [100_000] + List.filled(39, 0)
@@ -130,7 +131,7 @@ test "a lowered limit cuts no advance, and a released count restores none" {
       == `{"shop_id":2,"limit_cents":1000,"outstanding_cents":5000}`
     _ = net.haul([(net.ann, "A-2", 100)])
 
-    _ = (net.count(load, "r1", "A-1", 400), admin().delete("/counts/1/assignment"))
+    _ = (net.count(load, "r1", "A-1", 400), release_count(1))
     expect net.ann.limit() == (1000, 0)
     _ = net.haul([(net.ann, "A-3", 100)])
     expect net.ann.advances() == [5000, 0, 1000]

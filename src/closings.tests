@@ -5,8 +5,8 @@ import server/scenarios
 import server/test_db
 import ./database
 import ./harness {
-  Settled, admin, close_books, finished_on_list, listed_by, loads_on_list, refusal_of, tags_on_list,
-  with_network,
+  Settled, admin, close_books, finished_on_list, listed_by, loads_on_list, refusal_of,
+  release_count, tags_on_list, void_count, with_network, write_off_sack,
 }
 import ./main as server
 
@@ -49,7 +49,7 @@ test "a collected sack is on each closing's list until it's counted or written o
     expect first.int_at("uncounted_sacks") == 2 and first.int_at("held_counts") == 1
 
     _ = (net.count(load, "r3", "LATE", 100), close_books())
-    _ = (admin().post("/sacks/3/write-off", ""), close_books(), close_books())
+    _ = (write_off_sack(3), close_books(), close_books())
     expect [1, 2, 3, 4].map(id => tags_on_list(id))
       == ["LATE, LOST", "LOST", "LOST written off", ""]
     expect tags_on_list(1, net.bo.client) == "LOST"
@@ -67,13 +67,13 @@ fn next_list() -> Text {
 test "a written-off sack that had a count at its first closing is listed once it loses that" {
   with_network(net => {
     load = net.haul([(net.ann, "A-1", 100)])
-    _ = admin().post("/sacks/1/write-off", "")
+    _ = write_off_sack(1)
     expect net.count(load, "r1", none, 80) == "only_missing_sack"
     expect next_list() == ""
     expect net.ann.settlement(1)
       == Settled { advanced: 1250, credited: 2000, deducted: 1250, payout: 2000 }
 
-    _ = admin().delete("/counts/1/assignment")
+    _ = release_count(1)
     expect next_list() == "A-1 written off"
     expect net.ann.settlement(2) == Settled { credited: -2000, debt_after: 2000 }
     expect next_list() == ""
@@ -84,14 +84,14 @@ test "a written-off sack that had a count at its first closing is listed once it
 test "a written-off sack is listed again when it loses a count, unless it has another by then" {
   with_network(net => {
     load = net.haul([(net.ann, "A-1", 100)])
-    _ = admin().post("/sacks/1/write-off", "")
+    _ = write_off_sack(1)
     expect [next_list(), next_list()] == ["A-1 written off", ""]
 
-    _ = (net.count(load, "r1", "A-1", 80), admin().post("/counts/1/void", ""))
+    _ = (net.count(load, "r1", "A-1", 80), void_count(1))
     expect net.count(load, "r2", "A-1", 90) == "tag"
     expect next_list() == ""
 
-    _ = admin().post("/counts/2/void", "")
+    _ = void_count(2)
     expect [next_list(), next_list()] == ["A-1 written off", ""]
   })
 }
@@ -99,9 +99,9 @@ test "a written-off sack is listed again when it loses a count, unless it has an
 test "a list says whether each sack's load was finished at that closing" {
   with_network(net => {
     load = net.haul([(net.ann, "A-1", 100), (net.ann, "A-2", 100)])
-    _ = (net.haul([(net.bo, "B-1", 100)]), admin().post("/sacks/2/write-off", ""), close_books())
+    _ = (net.haul([(net.bo, "B-1", 100)]), write_off_sack(2), close_books())
     _ = (net.center.finish(load), net.count(load, "r1", "A-2", 90))
-    _ = (admin().post("/counts/1/void", ""), close_books())
+    _ = (void_count(1), close_books())
     expect finished_on_list(1) == "1 false, 2 false, 3 false"
     expect finished_on_list(2) == "1 true, 2 true, 3 false"
   })

@@ -3,7 +3,8 @@ import tasks
 import server/scenarios
 import ./harness {
   Network, Party, add_party, admin, assign_count, bottle, can, close_books, finished_on_list,
-  items_of, loads_on_list, matches_on, move_sack, reasons_on, with_network,
+  items_of, loads_on_list, matches_on, move_sack, reasons_on, release_count, void_count,
+  with_network, write_off_sack,
 }
 
 with scenarios, Keys, keys.KeyChecks = harness.secrets()
@@ -92,7 +93,7 @@ test "a sack whose pickup wasn't recorded is credited with no advance, and gets 
 test "a sack that was wrongly given a count in its shop is still advanced at its pickup" {
   with_network(net => {
     _ = (net.ann.declare("A-1", 100), net.count(net.haul([]), "r1", none, 40), assign_count(1, 1))
-    _ = admin().delete("/counts/1/assignment")
+    _ = release_count(1)
     expect net.driver.pick_up(net.open_load(), net.ann, "A-1").status() == 201
     expect net.ann.entries() == "credit 1000, reversal -1000, advance 1250"
   })
@@ -102,8 +103,8 @@ test "a released count stays held, even with one sack missing" {
   with_network(net => {
     load = net.haul([(net.ann, "A-1", 100), (net.bo, "B-1", 40)])
     _ = (net.count(load, "r1", none, 40), assign_count(1, 1))
-    expect admin().delete("/counts/1/assignment").text_at("status") == "held"
-    expect admin().delete("/counts/1/assignment").text_at("code") == "not_matched"
+    expect release_count(1).text_at("status") == "held"
+    expect release_count(1).text_at("code") == "not_matched"
 
     _ = net.count(load, "r2", "A-1", 100)
     expect reasons_on(load) == "released, tag"
@@ -116,11 +117,9 @@ test "a voided count is reversed once, and makes way for a recount" {
   with_network(net => {
     load = net.haul([(net.ann, "A-1", 100)])
     _ = net.count(load, "r1", "A-1", 200)
-    for _ in 0..2 {
-      expect admin().post("/counts/1/void", "").text_at("status") == "void"
-    }
+    for _ in 0..2 { expect void_count(1).text_at("status") == "void" }
 
-    expect admin().post("/counts/9/void", "").status() == 404
+    expect void_count(9).status() == 404
     expect assign_count(1, 1).text_at("code") == "not_held"
 
     expect net.count(load, "r2", "A-1", 100) == "tag"
@@ -135,7 +134,7 @@ test "undoing an assignment undoes the automatic match that followed from it" {
 
     // Bo's sack is reported twice. An operator gives him one count, and then voids it as the copy.
     _ = (net.count(load, "r1", none, 400), net.count(load, "r2", none, 400), assign_count(1, 2))
-    _ = admin().post("/counts/1/void", "")
+    _ = void_count(1)
 
     // This is Ann's sack, but nothing says so. Either count could be either sack.
     _ = net.count(load, "r3", none, 200)
@@ -151,18 +150,16 @@ test "undoing an assignment undoes the automatic match that followed from it" {
 test "a written-off sack has its advance deducted, and may still be the untagged one" {
   with_network(net => {
     load = net.haul([(net.ann, "A-1", 100), (net.bo, "B-1", 40)])
-    for _ in 0..2 {
-      expect admin().post("/sacks/1/write-off", "").text_at("status") == "written_off"
-    }
+    for _ in 0..2 { expect write_off_sack(1).text_at("status") == "written_off" }
 
     expect net.ann.client.get("/sacks?status=written_off").int_at("items.size") == 1
     expect net.count(load, "r1", none, 100) == "untagged"
 
     _ = net.count(load, "r2", "B-1", 40)
     expect net.ann.entries() == "advance 1250, deduction -1250, credit 2500"
-    expect admin().post("/sacks/1/write-off", "").text_at("code") == "already_counted"
+    expect write_off_sack(1).text_at("code") == "already_counted"
     _ = net.ann.declare("A-2", 1)
-    expect admin().post("/sacks/3/write-off", "").text_at("code") == "not_collected"
+    expect write_off_sack(3).text_at("code") == "not_collected"
   })
 }
 
@@ -181,7 +178,7 @@ test "a sack that's counted, written off and closed at once is deducted once, an
     simulate(only: [], () => {
       statuses = tasks.map_index(3, i => match i {
         0 => net.center.report(load, "r1", "A-1", [(net.cola.id, harness.can, 90)]).status()
-        1 => admin().post("/sacks/1/write-off", "").status()
+        1 => write_off_sack(1).status()
         else => harness.close_books().status()
       })
     })
@@ -248,7 +245,7 @@ test "each closing lists a moved sack with the load that it was on then" {
 test "a written-off sack that's moved isn't listed again, and is still credited if it turns up" {
   with_network(net => {
     (_, second) = (net.haul([(net.ann, "A-1", 100)]), net.haul([]))
-    _ = (admin().post("/sacks/1/write-off", ""), close_books())
+    _ = (write_off_sack(1), close_books())
     expect admin().get("/closings/1/uncounted-sacks").json_at("items.0.is_written_off") == "true"
     expect move_sack(1, second).text_at("status") == "written_off"
     expect close_books().int_at("uncounted_sacks") == 0
@@ -406,7 +403,7 @@ test "moving a sack to the load that it's on tries no matches" {
   with_network(net => {
     load = net.haul([(net.ann, "A-1", 100)])
     _ = (net.count(load, "r1", "STRAY", 96), net.count(load, "r2", none, 96))
-    _ = admin().post("/counts/1/void", "")
+    _ = void_count(1)
     before = admin().get("/sacks/1").body
     expect move_sack(1, load).body == before
     expect matches_on(load) == "voided, untagged"

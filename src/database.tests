@@ -4,7 +4,8 @@ import keys
 import sql
 import server/scenarios
 import ./harness {
-  admin, assign_count, bottle, can, close_books, refusal_of, refusal_of_all, with_network,
+  admin, assign_count, bottle, can, close_books, refusal_of, refusal_of_all, release_count,
+  void_count, with_network, write_off_sack,
 }
 
 with scenarios, Keys, keys.KeyChecks = harness.secrets()
@@ -72,7 +73,7 @@ test "a count's producers and value stay as they were reported" {
   with_network(net => {
     load = net.haul([(net.ann, "A-1", 100)])
     _ = (net.count(load, "r1", "A-1", 80), net.center.report(load, "r2", "X", []))
-    _ = admin().post("/counts/2/void", "")
+    _ = void_count(2)
 
     // This would have billed Cola, and given a later credit note to Beer.
     expect refusal_of_all([
@@ -146,15 +147,13 @@ test "an untagged count isn't assigned automatically while there's a doubt" {
     _ = net.count(load, "r1", none, 80)
     match doubt {
       :other_sack => {}
-      :written_off_sack => _ = admin().post("/sacks/2/write-off", "")
+      :written_off_sack => _ = write_off_sack(2)
       :other_count => _ = net.count(load, "r2", "MISREAD", 80)
       :tag_read => _ = net.count(net.haul([]), "r2", "A-1", 80)
       :tag_read_and_voided => {
-        _ = (net.count(net.haul([]), "r2", "A-1", 80), admin().post("/counts/2/void", ""))
+        _ = (net.count(net.haul([]), "r2", "A-1", 80), void_count(2))
       }
-      :released => {
-        _ = (assign_count(1, 2), admin().delete("/counts/1/assignment"))
-      }
+      :released => { _ = (assign_count(1, 2), release_count(1)) }
     }
 
     // That leaves Ann's as the only missing sack.
@@ -344,7 +343,7 @@ test "no sack is moved to a load while a count is with its last missing sack" {
 test "a sack is only removed while it's declared, and then gets no more entries" {
   with_network(net => {
     load = net.haul([(net.ann, "A-1", 100), (net.ann, "A-2", 100)])
-    _ = (admin().post("/sacks/2/write-off", ""), net.ann.declare("A-3", 100))
+    _ = (write_off_sack(2), net.ann.declare("A-3", 100))
     _ = (net.count(load, "r1", "A-3", 80), assign_count(1, 3))
     for id in [1, 2] {
       expect refusal_of("delete from sack where id = {id}")
@@ -352,7 +351,7 @@ test "a sack is only removed while it's declared, and then gets no more entries"
     }
 
     expect refusal_of("delete from sack where id = 3").contains("sack_count_sack_id_fkey")
-    _ = admin().delete("/counts/1/assignment")
+    _ = release_count(1)
     changes: List<Sql> = ["shop_id = {net.bo.id}", "id = 9"]
     for change in changes {
       expect refusal_of("update sack set {change} where id = 3").contains("sack_keeps_its_shop")
@@ -443,7 +442,7 @@ fn before_third_closing(scene: fn()) {
 
     (cola, beer) = (net.cola.id, net.beer.id)
     _ = net.center.report(load, "r2", "B-1", [(cola, can, 80), (beer, can, 30), (beer, bottle, 25)])
-    _ = admin().post("/sacks/3/write-off", "")
+    _ = write_off_sack(3)
     _ = (net.haul([(net.ann, "A-2", 100)]), net.ann.declare("A-3", 100))
     scene()
   })
@@ -571,12 +570,12 @@ test "a closing lists each sack with the load that it's on" {
 test "a closing lists a sack that was written off before the last just if it has lost a count since" {
   with_network(net => {
     load = net.haul([(net.ann, "A-1", 100), (net.ann, "A-2", 100), (net.ann, "A-3", 100)])
-    for id in 1..=3 { _ = admin().post("/sacks/{id}/write-off", "") }
+    for id in 1..=3 { _ = write_off_sack(id) }
 
     // Sack 1 loses its count, sack 2 is counted again, and sack 3 never has one. The counts are
     // worth nothing, so no money shows it.
     _ = (net.center.report(load, "r1", "A-1", []), net.center.report(load, "r2", "A-2", []))
-    _ = (close_books(), admin().post("/counts/1/void", ""), admin().post("/counts/2/void", ""))
+    _ = (close_books(), void_count(1), void_count(2))
     _ = net.center.report(load, "r3", "A-2", [])
 
     lists: List<List<Int>> = [[], [1, 2], [1, 3], [1]]

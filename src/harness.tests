@@ -3,7 +3,7 @@ import json
 import keys { FakeKeys }
 import sql
 import server/db { Schema }
-import server/scenarios { Reply, TestClient, as_user }
+import server/scenarios { Reply, TestClient, as_user, wait }
 import server/test_db
 import ./access { Role }
 import ./database
@@ -54,6 +54,22 @@ pub fn refusal_of_all(statements: [Sql]) -> Text {
   }
 
   ""
+}
+
+// A statement takes no time here, so this holds up writes as a long closing would. It locks the
+// accounts too, so that a change of token would wait even if it didn't lock the books. The database
+// ends a transaction that falls silent, so the statement is sent again each second.
+pub fn hold_books(time: Duration) {
+  with db.Pool = db.new_pool(), db.Db = test_db.of_scene() {
+    db.transaction_no_retry(tx => {
+      var left = time
+      while left > 0s {
+        _ = tx.execute_and_count(db.unchecked("select 1 from books, account for update"))
+        wait(min(left, 1s))
+        left -= 1s
+      }
+    })
+  }
 }
 
 // ## A small network
@@ -171,6 +187,10 @@ pub fn matches_on(load: Int) -> Text {
 pub fn assign_count(count_id: Int, sack_id: Int) -> Reply {
   admin().post("/counts/{count_id}/assignment", json.object().put("sack_id", sack_id).finish())
 }
+
+pub fn release_count(count_id: Int) -> Reply { admin().delete("/counts/{count_id}/assignment") }
+pub fn void_count(count_id: Int) -> Reply { admin().post("/counts/{count_id}/void", "") }
+pub fn write_off_sack(sack_id: Int) -> Reply { admin().post("/sacks/{sack_id}/write-off", "") }
 
 pub fn move_sack(sack_id: Int, load: Int) -> Reply {
   admin().post("/sacks/{sack_id}/move", json.object().put("load_id", load).finish())

@@ -1,6 +1,8 @@
 import keys
 import server/scenarios
-import ./harness { admin, assign_count, bottle, can, close_books, refusal_of, with_network }
+import ./harness {
+  assign_count, bottle, can, close_books, refusal_of, release_count, void_count, with_network,
+}
 
 with scenarios, Keys, keys.KeyChecks = harness.secrets()
 
@@ -30,7 +32,7 @@ test "a held count is billed when it's matched, and only once if it moves to ano
     expect close_books().int_at("billed_cents") == 0
     _ = assign_count(1, 1)
     expect close_books().int_at("billed_cents") == 2000
-    _ = (admin().delete("/counts/1/assignment"), assign_count(1, 2), close_books())
+    _ = (release_count(1), assign_count(1, 2), close_books())
     expect net.cola.client.get("/invoices").int_at("items.size") == 1
   })
 }
@@ -39,7 +41,7 @@ test "voiding a billed count leaves its invoice alone, and makes a credit note" 
   with_network(net => {
     _ = (net.count(net.haul([(net.ann, "A-1", 100)]), "r1", "A-1", 80), close_books())
     before = net.cola.client.get("/invoices/1").body
-    _ = (admin().post("/counts/1/void", ""), close_books())
+    _ = (void_count(1), close_books())
     expect net.cola.client.get("/invoices/1").body == before
     expect net.cola.client.get("/invoices/2").int_at("lines.0.quantity") == -80
     expect net.cola.client.get("/invoices?closing_id=2").int_at("items.0.total_cents") == -2000

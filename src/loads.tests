@@ -1,7 +1,7 @@
 import keys
 import tasks
 import server/scenarios
-import ./harness { Network, Party, add_party, admin, refusal_of, with_network }
+import ./harness { Network, Party, add_party, admin, refusal_of, void_count, with_network }
 
 with scenarios, Keys, keys.KeyChecks = harness.secrets()
 
@@ -81,7 +81,7 @@ test "a finished load keeps its first time, and still takes counts and correctio
     scenarios.wait(1h)
     expect finished.status() == 200 and net.center.finish(load).body == finished.body
     expect net.count(load, "r1", "A-1", 90) == "tag"
-    expect admin().post("/counts/1/void", "").status() == 200
+    expect void_count(1).status() == 200
 
     expect refusal_of("update load set finished_at = null").contains("finish_is_final")
     expect refusal_of("update load set finished_at = now() where id = {open}")

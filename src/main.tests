@@ -1,9 +1,7 @@
 import keys
 import tasks
-import server/db
 import server/scenarios { anonymous, becomes_true, set_peer, wait }
-import server/test_db
-import ./harness { close_books, with_network }
+import ./harness { close_books, hold_books, with_network }
 
 with scenarios, Keys, keys.KeyChecks = harness.secrets()
 
@@ -55,18 +53,6 @@ test "the health check follows the database through any outages" (outages: [Outa
       expect net.ann.declare("A-{i}", 1).status() == 201
     }
   })
-}
-
-// A statement takes no time here, so this holds the books as a long closing would.
-fn hold_books(time: Duration) {
-  with db.Pool = db.new_pool(), db.Db = test_db.of_scene() {
-    db.transaction_no_retry(tx => {
-      for _ in 0..time.seconds() {
-        _ = tx.execute_and_count(db.unchecked("select 1 from books for update"))
-        wait(1s)
-      }
-    })
-  }
 }
 
 test "the health check passes while twenty writes wait for a closing" {

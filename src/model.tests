@@ -4,7 +4,8 @@ import json
 import keys
 import server/scenarios
 import ./harness {
-  Network, Party, Settled, admin, assign_count, bottle, can, close_books, items_of, with_network,
+  Network, Party, Settled, admin, assign_count, bottle, can, close_books, items_of, release_count,
+  void_count, with_network, write_off_sack,
 }
 
 with scenarios, Keys, keys.KeyChecks = harness.secrets()
@@ -380,12 +381,12 @@ fn Model.act(edit self, net: Network, action: Action) {
     :release(age) => {
       count = @count_at(age)
       is_allowed = @counts.get(count) is some(known) and known.sack is not none
-      expect (admin().delete("/counts/{count + 1}/assignment").status() == 200) == is_allowed
+      expect (release_count(count + 1).status() == 200) == is_allowed
       if is_allowed { @take_back(count) }
     }
     :void(age) => {
       count = @count_at(age)
-      expect (admin().post("/counts/{count + 1}/void", "").status() == 200) == (count >= 0)
+      expect (void_count(count + 1).status() == 200) == (count >= 0)
       if count >= 0 {
         @take_back(count)
         @counts[count].is_void = true
@@ -394,7 +395,7 @@ fn Model.act(edit self, net: Network, action: Action) {
     :write_off(age) => {
       sack = @sack_at(age)
       is_allowed = @is_missing(sack)
-      expect (admin().post("/sacks/{sack + 1}/write-off", "").status() == 200) == is_allowed
+      expect (write_off_sack(sack + 1).status() == 200) == is_allowed
       if is_allowed {
         @sacks[sack].is_deducted = true
         @sacks[sack].is_written_off = true

@@ -4,7 +4,8 @@ import keys
 import server/scenarios { TestClient }
 import server/two_worlds
 import ./harness {
-  Network, Party, add_network, admin, assign_count, bottle, can, close_books, with_server,
+  Network, Party, add_network, assign_count, bottle, can, close_books, release_count, with_server,
+  write_off_sack,
 }
 
 with scenarios, Keys, keys.KeyChecks = harness.secrets()
@@ -82,7 +83,7 @@ test "a match by contents shows no other party what was declared" {
     expect net.center.client.get("/counts/1").text_at("reason") == "contents"
     expect net.count(load, "r2", none, 61) == "contents"
     expect net.count(load, "r3", none, 300) == "only_missing_sack"
-    _ = (admin().delete("/counts/1/assignment"), close_books())
+    _ = (release_count(1), close_books())
   })
 }
 
@@ -154,7 +155,7 @@ test "another shop and another producer can't read that a shop has any sacks" {
       trade_with_bo(net, "B")
       _ = worlds.secretly(owner: net.ann.client, outsiders: clients(outsiders), () => {
         load = net.haul([(net.ann, "A-1", 100), (net.ann, "A-2", 100), (net.ann, "A-3", 100)])
-        _ = (net.count(load, "r1", "A-1", 90), admin().post("/sacks/4/write-off", ""))
+        _ = (net.count(load, "r1", "A-1", 90), write_off_sack(4))
         net.ann.declare("A-4", 100)
       })
 

@@ -6,7 +6,7 @@ import server/test_db
 import ./database
 import ./harness {
   Network, add_party, admin, assign_count, close_books, finished_on_list, loads_on_list, matches_on,
-  paid_and_billed, reasons_on, with_network,
+  paid_and_billed, reasons_on, release_count, void_count, with_network, write_off_sack,
 }
 import ./main as server
 
@@ -136,13 +136,13 @@ test "any held count that fits is a rival, and a written-off sack is a candidate
   with_network(net => {
     (load, _) = net.haul_from_new_shops([40, 200, 400])
     net.count_untagged(load, [39, 198])
-    _ = (net.count(load, "stray", "STRAY", 42), admin().post("/sacks/2/write-off", ""))
+    _ = (net.count(load, "stray", "STRAY", 42), write_off_sack(2))
     finished = net.center.finish(load)
     expect matches_on(load) == "untagged, contents 2, tag_not_on_load"
     _ = close_books()
     expect finished_on_list(1) == "1 true, 3 true"
 
-    _ = admin().post("/counts/3/void", "")
+    _ = void_count(3)
     expect matches_on(load) == "untagged, contents 2, voided"
     scenarios.wait(1h)
     expect net.center.finish(load).json_at("finished_at") == finished.json_at("finished_at")
@@ -178,7 +178,7 @@ test "the last missing sack is tried after contents, and is undone by any missin
     _ = net.center.finish(load)
     expect matches_on(load) == "contents 1, only_missing_sack 2"
 
-    _ = admin().delete("/counts/1/assignment")
+    _ = release_count(1)
     expect matches_on(load) == "released, untagged"
     _ = net.center.finish(load)
     expect matches_on(load) == "released, untagged"
@@ -195,7 +195,7 @@ test "a sack that loses its count undoes the matches that fit it, and those that
     expect net.count(load, "late", none, 120) == "contents"
     expect matches_on(load) == "tag 1, contents 2, contents 3"
 
-    _ = admin().post("/counts/1/void", "")
+    _ = void_count(1)
     expect matches_on(load) == "voided, untagged, untagged"
     _ = net.count(load, "recount", "S-1", 100)
     expect matches_on(load) == "voided, untagged, untagged, tag 1"
@@ -211,7 +211,7 @@ test "a match by contents outlasts a missing sack that it doesn't fit, and a fur
   with_network(net => {
     (load, _) = net.haul_from_new_shops([40, 400, 900])
     net.count_untagged(load, [39, 396])
-    _ = (net.center.finish(load), admin().delete("/counts/1/assignment"))
+    _ = (net.center.finish(load), release_count(1))
     net.count_untagged(load, [400])
     expect matches_on(load) == "released, contents 2, untagged"
   })
@@ -222,7 +222,7 @@ test "a match by contents is undone on the load of the sack that loses a count f
     (load, _) = net.haul_from_new_shops([100, 115, 300])
     _ = (net.count(net.haul([]), "stray", none, 100), assign_count(1, 1), net.center.finish(load))
     expect net.count(load, "late", none, 107) == "contents"
-    _ = admin().delete("/counts/1/assignment")
+    _ = release_count(1)
     expect matches_on(load) == "untagged"
   })
 }
@@ -236,7 +236,7 @@ test "a tag displaces a match by contents, and the load's other matches stay" {
 
     _ = net.count(load, "tagged", "S-1", 41)
     expect matches_on(load) == "displaced, contents 2, tag 1"
-    _ = admin().post("/counts/3/void", "")
+    _ = void_count(3)
     expect matches_on(load) == "displaced, contents 2, voided"
     expect shops[1].entries() == "advance 5000, credit 9900, deduction -5000"
     expect shops[0].entries()
@@ -326,7 +326,7 @@ test "a count that's held as over the declaration leaves a doubt, as any with a 
     _ = net.center.finish(load)
     expect matches_on(load) == "over_declared, tag 1, untagged"
 
-    _ = (admin().post("/counts/1/void", ""), net.center.finish(load))
+    _ = (void_count(1), net.center.finish(load))
     expect matches_on(load) == "voided, tag 1, contents 2"
   })
 }
@@ -353,7 +353,7 @@ test "a sack loses its untagged count when its tag is read on another load" {
 test "an operator's assignment stays wherever the sack's tag is read" {
   with_network(net => {
     (own, other) = (net.haul([(net.ann, "A-1", 40)]), net.haul([]))
-    _ = (net.count(own, "torn", none, 90), admin().delete("/counts/1/assignment"))
+    _ = (net.count(own, "torn", none, 90), release_count(1))
     _ = assign_count(1, 1)
     expect net.count(other, "elsewhere", "A-1", 40) == "tag_not_on_load"
     _ = [40, 4_000].map(cans => net.count(own, "{cans} cans", "A-1", cans))
@@ -482,8 +482,7 @@ test "a finish that races a void leaves no count with a sack while it fits a mis
     (load, shops) = net.haul_from_new_shops([100, 115, 900])
     _ = (net.count(load, "first", "S-1", 100), net.count(load, "torn", none, 107))
     simulate(only: [], () => {
-      (finished, voided) =
-        tasks.all(() => net.center.finish(load), () => admin().post("/counts/1/void", ""))
+      (finished, voided) = tasks.all(() => net.center.finish(load), () => void_count(1))
       expect finished.status() == 200 and voided.status() == 200
     })
 

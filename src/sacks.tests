@@ -1,7 +1,7 @@
 import keys
 import tasks
 import server/scenarios
-import ./harness { Settled, admin, assign_count, close_books, with_network }
+import ./harness { Settled, admin, assign_count, close_books, release_count, with_network }
 
 with scenarios, Keys, keys.KeyChecks = harness.secrets()
 
@@ -72,7 +72,7 @@ test "a sack that was given a count in its shop is withdrawn once that's release
     expect caller.delete("/sacks/1").text_at("code") == "already_collected"
     expect close_books().int_at("payout_cents") == 2_400
 
-    _ = admin().delete("/counts/1/assignment")
+    _ = release_count(1)
     expect caller.delete("/sacks/1").status() == 204
     expect caller.get("/sacks/1").status() == 404 and caller.delete("/sacks/1").status() == 404
     expect caller.get("/sacks").int_at("items.size") == 0
@@ -93,7 +93,7 @@ test "a sack that was given a count in its shop is withdrawn once that's release
 test "a withdrawal that races an assignment leaves no count with a sack that's gone" {
   with_network(net => {
     _ = (net.ann.declare("A-1", 100), net.count(net.haul([]), "r1", none, 96), assign_count(1, 1))
-    _ = admin().delete("/counts/1/assignment")
+    _ = release_count(1)
     var statuses = List<Int>()
     simulate(only: [], () => {
       statuses = tasks.map_index(3, i => match i {
