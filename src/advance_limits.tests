@@ -1,13 +1,8 @@
 import keys
-import sql
 import tasks
-import server/db { Schema }
 import server/scenarios
-import server/test_db
-import ./database
-import ./main as server
 import ./harness {
-  Network, Party, Settled, add_party, admin, close_books, release_count, set_limit, with_network,
+  Network, Settled, add_party, admin, close_books, release_count, set_limit, with_network,
   write_off_sack,
 }
 
@@ -167,36 +162,4 @@ test "a pickup that races a lower limit falls wholly before or after it" {
 
     expect (outstanding, net.ann.advances()) is (1250, [1250]) | (0, [300])
   })
-}
-
-// ## Older data
-
-const steps_before_limits = 64
-
-// Account 2 is a shop, whose sack 1 was advanced 125,000 cents before there were limits.
-const old_advance: Sql = """
-  with
-    shop as (insert into account (name, role) values ('ann', 'shop')),
-    trip as (insert into load (driver_id, center_id) values (1, 1)),
-    collected as (
-      insert into sack (tag, shop_id, contents, declared_cents, load_id, collected_at, advance_status, advance_cents)
-      values ('OLD', 2, '[]', 250000, 1, now(), 'outstanding', 125000))
-  insert into entry (closing_id, shop_id, sack_id, kind, cents) values (1, 2, 1, 'advance', 125000)
-  """
-
-test "a shop from before there were limits gets one, and keeps an advance that's above it" {
-  test_db.run(
-    server.main,
-    database.Migrations.steps[..steps_before_limits],
-    inserts: [old_advance],
-    () => {
-      token = admin().post("/accounts/2/token", "").text_at("token")
-      ann = Party { id: 2, client: harness.with_token("old ann", token) }
-      expect ann.limit() == (100_000, 125_000)
-
-      _ = harness.add_network().haul([(ann, "NEW", 100)])
-      expect ann.advances() == [125_000, 0]
-      expect close_books().int_at("payout_cents") == 125_000
-    },
-  )
 }

@@ -1,14 +1,10 @@
 import keys
 import tasks
-import server/db { Schema }
 import server/scenarios
-import server/test_db
-import ./database
 import ./harness {
-  Settled, admin, close_books, finished_on_list, listed_by, loads_on_list, refusal_of,
-  release_count, tags_on_list, void_count, with_network, write_off_sack,
+  Settled, admin, close_books, finished_on_list, listed_by, refusal_of, release_count, tags_on_list,
+  void_count, with_network, write_off_sack,
 }
-import ./main as server
 
 with scenarios, Keys, keys.KeyChecks = harness.secrets()
 
@@ -104,70 +100,6 @@ test "a list says whether each sack's load was finished at that closing" {
     _ = (void_count(1), close_books())
     expect finished_on_list(1) == "1 false, 2 false, 3 false"
     expect finished_on_list(2) == "1 true, 2 true, 3 false"
-  })
-}
-
-const steps_before_finishing = 69
-
-// Closing 1 listed sack 1, of load 1, before a load could be finished.
-const old_list: Sql = """
-  with
-    shop as (insert into account (name, role) values ('ann', 'shop')),
-    trip as (insert into load (driver_id, center_id, delivered_at) values (1, 1, now())),
-    collected as (
-      insert into sack (tag, shop_id, contents, declared_cents, load_id, collected_at, advance_status)
-      values ('OLD', 2, '[]', 2500, 1, now(), 'outstanding'))
-  insert into entry (closing_id, shop_id, sack_id, kind, cents) values (1, 2, 1, 'advance', 0)
-  """
-
-const old_closing: Sql = """
-  with
-    settled as (insert into settlement values (1, 2, 0, 0, 0, 0, 0, 0)),
-    listed as (insert into uncounted_sack values (1, 1, false)),
-    closed as (
-      insert into closing (id, credited_cents, billed_cents, payout_cents, uncounted_sacks)
-      values (1, 0, 0, 0, 1))
-  update books set next_closing_id = 2
-  """
-
-test "an older load is unfinished until it's finished, and stays so on an older list" {
-  steps = database.Migrations.steps[..steps_before_finishing]
-  test_db.run(server.main, steps, inserts: [old_list, old_closing], () => {
-    expect admin().get("/loads").json_at("items.0.finished_at") == "null"
-    _ = (admin().post("/loads/1/finish", ""), close_books())
-    expect [1, 2].map(id => finished_on_list(id)) == ["1 false", "1 true"]
-  })
-}
-
-const steps_before_moving = 76
-
-// With this, closing 1 listed sack 1 of load 2 and sack 2 of load 1.
-const two_old_loads: Sql = """
-  with
-    shop as (insert into account (name, role) values ('ann', 'shop')),
-    trips as (insert into load (driver_id, center_id) values (1, 1), (1, 1)),
-    collected as (
-      insert into sack (tag, shop_id, contents, declared_cents, load_id, collected_at, advance_status)
-      values ('OLD-1', 2, '[]', 2500, 2, now(), 'outstanding'), ('OLD-2', 2, '[]', 2500, 1, now(), 'outstanding'))
-  insert into entry (closing_id, shop_id, sack_id, kind, cents)
-  values (1, 2, 1, 'advance', 0), (1, 2, 2, 'advance', 0)
-  """
-
-const closing_of_two: Sql = """
-  with
-    settled as (insert into settlement values (1, 2, 0, 0, 0, 0, 0, 0)),
-    listed as (insert into uncounted_sack values (1, 1, false), (1, 2, false)),
-    closed as (
-      insert into closing (id, credited_cents, billed_cents, payout_cents, uncounted_sacks)
-      values (1, 0, 0, 0, 2))
-  update books set next_closing_id = 2
-  """
-
-test "a list from before sacks could be moved keeps each sack's load" {
-  steps = database.Migrations.steps[..steps_before_moving]
-  test_db.run(server.main, steps, inserts: [two_old_loads, closing_of_two], () => {
-    _ = (harness.move_sack(1, 1), close_books())
-    expect [1, 2].map(id => loads_on_list(id)) == ["1 on 2, 2 on 1", "1 on 1, 2 on 1"]
   })
 }
 

@@ -28,7 +28,11 @@ pub data Party { id: Int, client: TestClient }
 
 pub fn add_party(name: Str, role: Role) -> Party {
   body = json.object().put("name", name).put("role", role.name).finish()
-  id = admin().post("/accounts", body).int_at("id")
+  sign_in(name, admin().post("/accounts", body).int_at("id"))
+}
+
+// Issues a token to an account that already exists.
+pub fn sign_in(name: Str, id: Int) -> Party {
   Party { id, client: with_token(name, admin().post("/accounts/{id}/token", "").text_at("token")) }
 }
 

@@ -1,14 +1,10 @@
 import keys
 import tasks
-import server/db { Schema }
 import server/scenarios
-import server/test_db
-import ./database
 import ./harness {
   Network, add_party, admin, assign_count, close_books, finished_on_list, loads_on_list, matches_on,
   paid_and_billed, reasons_on, release_count, void_count, with_network, write_off_sack,
 }
-import ./main as server
 
 with scenarios, Keys, keys.KeyChecks = harness.secrets()
 
@@ -391,54 +387,6 @@ test "a tag that's read on another load as an untagged count comes in leaves the
 
     expect (matches_on(own), net.ann.entries()) is ("untagged", "advance 500")
       | ("displaced", "advance 500, credit 2250, deduction -500, reversal -2250")
-  })
-}
-
-const steps_before_limit = 83
-
-// An older build gave sack 1, of 40 cans on load 1, an untagged 900. Its tag was then read on
-// load 2.
-const old_match: List<Sql> = [
-  """
-    with
-      parties as (
-        insert into account (name, role) values ('ann', 'shop'), ('center', 'center'), ('cola', 'producer')),
-      kinds as (insert into container_type (name, deposit_cents) values ('can', 25)),
-      trips as (insert into load (driver_id, center_id, delivered_at) values (1, 3, now()), (1, 3, now())),
-      collected as (
-        insert into sack (tag, shop_id, contents, declared_cents, load_id, collected_at, advance_status)
-        values ('OLD', 2, '[]', 1000, 1, now(), 'outstanding')),
-      counted as (
-        insert into sack_count (load_id, center_id, reference, cents, status, reason)
-        values (1, 3, 'torn', 22500, 'held', 'untagged')),
-      lines as (insert into count_line values (1, 4, 1, 900, 25))
-    insert into entry (closing_id, shop_id, sack_id, kind, cents) values (1, 2, 1, 'advance', 0)
-    """,
-  """
-    with
-      matched as (update sack_count set sack_id = 1, status = 'matched', reason = 'only_missing_sack'),
-      credited as (update sack set count_id = 1, counted_cents = 22500, advance_status = 'deducted')
-    insert into entry (closing_id, shop_id, sack_id, count_id, kind, cents)
-    values (1, 2, 1, 1, 'credit', 22500), (1, 2, 1, null, 'deduction', 0)
-    """,
-  """
-    insert into sack_count (load_id, center_id, reference, tag, cents, status, reason)
-    values (2, 3, 'tagged', 'OLD', 0, 'held', 'tag_not_on_load')
-    """,
-]
-
-test "an upgrade undoes no match, but the next count with its sack's tag does" {
-  steps = database.Migrations.steps[..steps_before_limit]
-  test_db.run(server.main, steps, inserts: old_match, () => {
-    token = admin().post("/accounts/3/token", "").text_at("token")
-    center = harness.Party { id: 3, client: harness.with_token("center", token) }
-    _ = (center.finish(1), center.report(1, "stray", "STRAY", []))
-    expect matches_on(1) == "only_missing_sack 1, tag_not_on_load"
-    expect paid_and_billed() == (22_500, 22_500)
-
-    _ = center.report(2, "recount", "OLD", [])
-    expect matches_on(1) == "displaced, tag_not_on_load"
-    expect paid_and_billed() == (0, -22_500)
   })
 }
 
