@@ -2,8 +2,8 @@ import keys
 import tasks
 import server/scenarios
 import ./harness {
-  Settled, admin, close_books, finished_on_list, listed_by, refusal_of, release_count, tags_on_list,
-  void_count, with_network, write_off_sack,
+  Settled, admin, close_books, finished_on_list, listed_by, release_count, tags_on_list, void_count,
+  with_network, write_off_sack,
 }
 
 with scenarios, Keys, keys.KeyChecks = harness.secrets()
@@ -128,26 +128,5 @@ test "a closing that's retried after any failure is done once" {
     _ = simulate(() => operator.post("/closings", ""))
     expect operator.post("/closings", "").int_at("payout_cents") == 2250
     expect admin().get("/closings").int_at("items.size") == 1
-  })
-}
-
-test "the database keeps a closing from changing" {
-  with_network(net => {
-    _ = (net.haul([(net.ann, "A-1", 100)]), close_books())
-    expect refusal_of("update settlement set shop_id = {net.bo.id}").contains("settlement_is_final")
-    expect refusal_of("""
-      insert into entry (closing_id, shop_id, sack_id, kind, cents)
-      values (1, {net.ann.id}, 1, 'deduction', 0)
-      """)
-      .contains("entry_is_in_open_period")
-  })
-}
-
-test "the database refuses a closing that leaves an entry unsettled" {
-  with_network(net => {
-    _ = net.haul([(net.ann, "A-1", 100)])
-    expect refusal_of(
-      "insert into closing (id, credited_cents, billed_cents, payout_cents) values (1, 0, 0, 0)"
-    ).contains("closing_settles_every_entry")
   })
 }

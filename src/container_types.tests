@@ -1,6 +1,6 @@
 import keys
 import server/scenarios
-import ./harness { add_party, admin, refusal_of, with_server }
+import ./harness { add_party, admin, with_server }
 
 with scenarios, Keys, keys.KeyChecks = harness.secrets()
 
@@ -15,12 +15,5 @@ test "an operator adds container types, and everyone lists them" {
     expect admin().post("/container-types", `{"name":"jar","deposit_cents":0}`).status() == 400
     expect ann.get("/container-types").json_at("items")
       == `[{"id":1,"name":"can","deposit_cents":25}]`
-  })
-}
-
-test "the database keeps a deposit from changing" {
-  with_server(() => {
-    _ = admin().post("/container-types", can)
-    expect refusal_of("update container_type set deposit_cents = 15").contains("deposit_is_final")
   })
 }

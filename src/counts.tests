@@ -1,7 +1,7 @@
 import keys
 import tasks
 import server/scenarios
-import ./harness { add_party, admin, bottle, can, refusal_of, with_network }
+import ./harness { add_party, admin, bottle, can, with_network }
 
 with scenarios, Keys, keys.KeyChecks = harness.secrets()
 
@@ -70,27 +70,5 @@ test "a sack that's reported three times at once is credited once" {
     ]))
     expect replies.map(reply => reply.status()).sorted() == [201, 201, 409]
     expect net.ann.entries() == "advance 1250, credit 2000, deduction -1250"
-  })
-}
-
-test "the database keeps a count's lines and its credit equal" {
-  with_network(net => {
-    _ = net.count(net.haul([(net.ann, "A-1", 100)]), "r1", "A-1", 80)
-    expect refusal_of("insert into count_line values (1, {net.beer.id}, 1, 1, 25)")
-      .contains("count_adds_up")
-    expect refusal_of("insert into count_line values (1, {net.beer.id}, 1, 1, 0)")
-      .contains("line_has_types_deposit")
-    expect refusal_of("update count_line set producer_id = {net.beer.id}").contains("line_is_final")
-    expect refusal_of("update sack_count set sack_id = null, status = 'held'")
-      .contains("sack_and_count_agree")
-
-    // These leave the sack's total right, but would bill a held count's producers in place of its
-    // own.
-    _ = net.count(net.haul([]), "r2", none, 80)
-    expect refusal_of("""
-      insert into entry (closing_id, shop_id, sack_id, count_id, kind, cents)
-      values (1, {net.ann.id}, 1, 1, 'reversal', -2000), (1, {net.ann.id}, 1, 2, 'credit', 2000)
-      """)
-      .contains("count_is_credited_once")
   })
 }

@@ -10,6 +10,11 @@ import ./harness {
 
 with scenarios, Keys, keys.KeyChecks = harness.secrets()
 
+const add_entry: Sql = "insert into entry (closing_id, shop_id, sack_id, kind, cents) values"
+
+const add_count_entry: Sql =
+  "insert into entry (closing_id, shop_id, sack_id, count_id, kind, cents) values"
+
 // ## Past closings
 
 test "nothing is added to a past closing, even the latest" {
@@ -50,6 +55,26 @@ test "nothing of a past closing is edited or removed" {
   })
 }
 
+test "a past settlement keeps its shop, and a past period gets no entry" {
+  with_network(net => {
+    _ = (net.haul([(net.ann, "A-1", 100)]), close_books())
+    expect refusal_of("update settlement set shop_id = {net.bo.id}").contains("settlement_is_final")
+    expect refusal_of("""
+      insert into entry (closing_id, shop_id, sack_id, kind, cents)
+      values (1, {net.ann.id}, 1, 'deduction', 0)
+      """)
+      .contains("entry_is_in_open_period")
+  })
+}
+
+test "a past invoice isn't changed" {
+  with_network(net => {
+    _ = (net.count(net.haul([(net.ann, "A-1", 100)]), "r1", "A-1", 80), close_books())
+    expect refusal_of("update invoice set total_cents = 1").contains("invoice_is_final")
+    expect refusal_of("update invoice_line set quantity = 1").contains("invoice_line_is_final")
+  })
+}
+
 test "a period is neither opened again nor skipped" {
   with_network(_ => {
     _ = close_books()
@@ -64,6 +89,32 @@ test "a period is neither opened again nor skipped" {
       "insert into closing (id, credited_cents, billed_cents, payout_cents) values (3, 0, 0, 0)",
       "update books set next_closing_id = 4",
     ]).contains("periods_advance_by_one")
+  })
+}
+
+// ## Deposits and loads
+
+test "a deposit doesn't change" {
+  with_network(_ => {
+    expect refusal_of("update container_type set deposit_cents = 15").contains("deposit_is_final")
+  })
+}
+
+test "a pickup isn't undone" {
+  with_network(net => {
+    _ = (net.ann.declare("A-1", 100), net.driver.pick_up(net.open_load(), net.ann, "A-1"))
+    expect refusal_of("update sack set load_id = null, collected_at = null")
+      .contains("collected_sack_is_final")
+  })
+}
+
+test "a load is only finished once it's delivered, and then stays so" {
+  with_network(net => {
+    (load, open) = (net.haul([(net.ann, "A-1", 100)]), net.open_load())
+    _ = net.center.finish(load)
+    expect refusal_of("update load set finished_at = null").contains("finish_is_final")
+    expect refusal_of("update load set finished_at = now() where id = {open}")
+      .contains("finished_load_is_delivered")
   })
 }
 
@@ -98,18 +149,39 @@ test "a count's producers and value stay as they were reported" {
   })
 }
 
+test "a count's lines and its credit stay equal" {
+  with_network(net => {
+    _ = net.count(net.haul([(net.ann, "A-1", 100)]), "r1", "A-1", 80)
+    expect refusal_of("insert into count_line values (1, {net.beer.id}, 1, 1, 25)")
+      .contains("count_adds_up")
+    expect refusal_of("insert into count_line values (1, {net.beer.id}, 1, 1, 0)")
+      .contains("line_has_types_deposit")
+    expect refusal_of("update count_line set producer_id = {net.beer.id}").contains("line_is_final")
+    expect refusal_of("update sack_count set sack_id = null, status = 'held'")
+      .contains("sack_and_count_agree")
+
+    // These leave the sack's total right, but would bill a held count's producers in place of its
+    // own.
+    _ = net.count(net.haul([]), "r2", none, 80)
+    expect refusal_of("""
+      insert into entry (closing_id, shop_id, sack_id, count_id, kind, cents)
+      values (1, {net.ann.id}, 1, 1, 'reversal', -2000), (1, {net.ann.id}, 1, 2, 'credit', 2000)
+      """)
+      .contains("count_is_credited_once")
+  })
+}
+
 test "a count is credited whole, and its sack is paid just that" {
   with_network(net => {
     load = net.haul([(net.ann, "A-1", 100), (net.bo, "B-1", 100)])
     _ = (net.count(load, "r1", "A-1", 80), net.count(load, "r2", "B-1", 10))
-    add: Sql = "insert into entry (closing_id, shop_id, sack_id, count_id, kind, cents) values"
 
     // Both of these leave each sack and each count adding up. The first would bill Cola twice, and
     // the second would pay Bo for Ann's count.
-    expect refusal_of("{add} (1, {net.ann.id}, 1, 1, 'credit', 0)")
+    expect refusal_of("{add_count_entry} (1, {net.ann.id}, 1, 1, 'credit', 0)")
       .contains("entry_is_for_whole_count")
     expect refusal_of_all([
-      "{add} (1, {net.ann.id}, 1, 1, 'reversal', -2000), (1, {net.bo.id}, 2, 1, 'credit', 2000)",
+      "{add_count_entry} (1, {net.ann.id}, 1, 1, 'reversal', -2000), (1, {net.bo.id}, 2, 1, 'credit', 2000)",
       "update sack set counted_cents = case id when 1 then 0 else 2250 end",
     ]).contains("sack_holds_its_count")
   })
@@ -277,15 +349,14 @@ test "no sack goes missing from a load while an untagged count is assigned autom
       net.count(load, "r2", "B-1", 80),
       net.bo.declare("B-2", 1),
     )
-    add: Sql = "insert into entry (closing_id, shop_id, sack_id, count_id, kind, cents) values"
     release: List<Sql> = [
       "update sack_count set sack_id = null, status = 'held', reason = 'released' where id = 2",
       "update sack set count_id = null, counted_cents = null where id = 2",
-      "{add} (1, {net.bo.id}, 2, 2, 'reversal', -2000)",
+      "{add_count_entry} (1, {net.bo.id}, 2, 2, 'reversal', -2000)",
     ]
     late_pickup: List<Sql> = [
       "update sack set load_id = {load}, collected_at = now(), advance_status = 'outstanding' where id = 3",
-      "{add} (1, {net.bo.id}, 3, null, 'advance', 0)",
+      "{add_count_entry} (1, {net.bo.id}, 3, null, 'advance', 0)",
     ]
     for statements in [release, late_pickup] {
       expect refusal_of_all(statements).contains("missing_sack_ends_elimination")
@@ -367,14 +438,29 @@ test "a sack is only removed while it's declared, and then gets no more entries"
   })
 }
 
-// ## Advances
+// ## Entries and advances
+
+test "an entry has to fit its sack, and doesn't change" {
+  with_network(net => {
+    _ = net.ann.declare("A-1", 100)
+    _ = net.driver.pick_up(net.open_load(), net.ann, "A-1")
+    expect refusal_of("{add_entry} (1, {net.ann.id}, 1, 'advance', 0)")
+      .contains("advance_moves_once")
+    expect refusal_of("{add_entry} (1, {net.ann.id}, 1, 'deduction', -1250)")
+      .contains("sack_adds_up")
+    expect refusal_of_all([
+      "update sack set advance_status = 'deducted', written_off_in = 1",
+      "{add_entry} (1, {net.bo.id}, 1, 'deduction', -1250)",
+    ]).contains("entry_is_for_sacks_shop")
+    expect refusal_of("update entry set closing_id = 2").contains("entry_is_final")
+  })
+}
 
 test "an advance is deducted when its sack is counted or written off, and not before" {
   with_network(net => {
     _ = net.haul([(net.ann, "A-1", 100)])
-    add: Sql = "insert into entry (closing_id, shop_id, sack_id, kind, cents) values"
     deduct: List<Sql> = [
-      "{add} (1, {net.ann.id}, 1, 'deduction', -1250)",
+      "{add_entry} (1, {net.ann.id}, 1, 'deduction', -1250)",
       "update sack set advance_status = 'deducted'",
     ]
     write_off: List<Sql> = ["update sack set written_off_in = 1"]
@@ -388,21 +474,24 @@ test "a sack has an advance just if it was picked up, and no entries of another 
   with_network(net => {
     (ann, load) = (net.ann.id, net.open_load())
     _ = net.ann.declare("A-1", 100)
-    add: Sql = "insert into entry (closing_id, shop_id, sack_id, kind, cents) values"
     pick_up: Sql = "update sack set load_id = {load}, collected_at = now()"
     advance: Sql = "update sack set advance_status = 'outstanding', advance_cents = 1250"
     wrong: List<List<Sql>> = [
       [pick_up],
-      [advance, "{add} (1, {ann}, 1, 'advance', 1250)"],
-      [advance, pick_up, "{add} (1, {ann}, 1, 'bonus', 1250)"],
-      [advance, pick_up, "{add} (1, {ann}, 1, 'advance', 1300), (1, {ann}, 1, 'deduction', -50)"],
+      [advance, "{add_entry} (1, {ann}, 1, 'advance', 1250)"],
+      [advance, pick_up, "{add_entry} (1, {ann}, 1, 'bonus', 1250)"],
+      [
+        advance,
+        pick_up,
+        "{add_entry} (1, {ann}, 1, 'advance', 1300), (1, {ann}, 1, 'deduction', -50)",
+      ],
     ]
     for statements in wrong {
       expect refusal_of_all(statements).contains("sack_has_its_advance")
     }
 
     expect refusal_of("update sack set advance_cents = 2501").contains("sack_check")
-    expect refusal_of_all([advance, pick_up, "{add} (1, {ann}, 1, 'advance', 1250)"]) == ""
+    expect refusal_of_all([advance, pick_up, "{add_entry} (1, {ann}, 1, 'advance', 1250)"]) == ""
   })
 }
 
@@ -480,6 +569,24 @@ fn Draft.refusal(self) -> Text {
 
 test "a closing that's right is accepted" {
   before_third_closing(() => { expect Draft {}.refusal() == "" })
+}
+
+test "a closing leaves no entry unsettled" {
+  with_network(net => {
+    _ = net.haul([(net.ann, "A-1", 100)])
+    expect refusal_of(
+      "insert into closing (id, credited_cents, billed_cents, payout_cents) values (1, 0, 0, 0)"
+    ).contains("closing_settles_every_entry")
+  })
+}
+
+test "a closing bills just what it credits" {
+  with_network(net => {
+    _ = (net.count(net.haul([(net.ann, "A-1", 100)]), "r1", "A-1", 80), close_books())
+    expect refusal_of(
+      "insert into closing (id, credited_cents, billed_cents, payout_cents) values (2, 1, 0, 0)"
+    ).contains("closing_balances")
+  })
 }
 
 test "a closing bills each producer for its own containers, at their deposit" {

@@ -1,8 +1,6 @@
 import keys
 import server/scenarios
-import ./harness {
-  assign_count, bottle, can, close_books, refusal_of, release_count, void_count, with_network,
-}
+import ./harness { assign_count, bottle, can, close_books, release_count, void_count, with_network }
 
 with scenarios, Keys, keys.KeyChecks = harness.secrets()
 
@@ -45,15 +43,5 @@ test "voiding a billed count leaves its invoice alone, and makes a credit note" 
     expect net.cola.client.get("/invoices/1").body == before
     expect net.cola.client.get("/invoices/2").int_at("lines.0.quantity") == -80
     expect net.cola.client.get("/invoices?closing_id=2").int_at("items.0.total_cents") == -2000
-  })
-}
-
-test "the database refuses an unbalanced closing, and a change to an invoice" {
-  with_network(net => {
-    _ = (net.count(net.haul([(net.ann, "A-1", 100)]), "r1", "A-1", 80), close_books())
-    add: Sql = "insert into closing (id, credited_cents, billed_cents, payout_cents) values"
-    expect refusal_of("{add} (2, 1, 0, 0)").contains("closing_balances")
-    expect refusal_of("update invoice set total_cents = 1").contains("invoice_is_final")
-    expect refusal_of("update invoice_line set quantity = 1").contains("invoice_line_is_final")
   })
 }

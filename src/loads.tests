@@ -1,7 +1,7 @@
 import keys
 import tasks
 import server/scenarios
-import ./harness { Network, Party, add_party, admin, refusal_of, void_count, with_network }
+import ./harness { Network, Party, add_party, admin, void_count, with_network }
 
 with scenarios, Keys, keys.KeyChecks = harness.secrets()
 
@@ -47,8 +47,6 @@ test "a sack goes on one load, even if two take it at once" {
     trips = [net.open_load(), net.open_load()]
     statuses = tasks.map_index(2, i => net.driver.pick_up(trips[i], net.ann, "A-1").status())
     expect statuses.sorted() == [201, 409]
-    expect refusal_of("update sack set load_id = null, collected_at = null")
-      .contains("collected_sack_is_final")
   })
 }
 
@@ -76,16 +74,12 @@ test "only its center or an operator finishes a load, once it's delivered" {
 
 test "a finished load keeps its first time, and still takes counts and corrections" {
   with_network(net => {
-    (load, open) = (net.haul([(net.ann, "A-1", 100)]), net.open_load())
+    load = net.haul([(net.ann, "A-1", 100)])
     finished = net.center.finish(load)
     scenarios.wait(1h)
     expect finished.status() == 200 and net.center.finish(load).body == finished.body
     expect net.count(load, "r1", "A-1", 90) == "tag"
     expect void_count(1).status() == 200
-
-    expect refusal_of("update load set finished_at = null").contains("finish_is_final")
-    expect refusal_of("update load set finished_at = now() where id = {open}")
-      .contains("finished_load_is_delivered")
   })
 }
 
