@@ -8,6 +8,14 @@ import ./harness {
 
 with scenarios, Keys, keys.KeyChecks = harness.secrets()
 
+// Sacks and counts are numbered from 1, in the order they were made.
+
+fn Network.count_untagged(self, load: Int, counts: [Int]) {
+  for cans in counts { expect @count(load, "{cans} cans", none, cans) == "untagged" }
+}
+
+// ## The last missing sack
+
 test "an untagged sack goes to its load's only missing sack, whatever other loads miss" {
   with_network(net => {
     _ = net.haul([(net.bo, "B-1", 100)])
@@ -49,54 +57,7 @@ test "a sack whose tag was read on another load isn't the untagged one" {
   })
 }
 
-test "a tag that turns up later displaces the untagged sack, with no second deduction" {
-  with_network(net => {
-    load = net.haul([(net.ann, "A-1", 100)])
-    _ = net.count(load, "r1", none, 40)
-    _ = net.count(load, "r2", "A-1", 100)
-    expect reasons_on(load) == "displaced, tag"
-    expect net.ann.entries()
-      == "advance 1250, credit 1000, deduction -1250, reversal -1000, credit 2500"
-  })
-}
-
-test "counts that arrive together still narrow the load down" {
-  with_network(net => {
-    load = net.haul([(net.ann, "A-1", 100), (net.bo, "B-1", 50), (net.bo, "B-2", 50)])
-    tags: List<Text?> = [none, "B-1", "B-2"]
-    _ = tasks.map_index(3, i => net.count(load, "r{i}", tags[i], 50 + i))
-    expect net.ann.entries() == "advance 1250, credit 1250, deduction -1250"
-  })
-}
-
-test "a pickup that races the delivery and an untagged count is a candidate, or is refused" {
-  with_network(net => {
-    load = net.open_load()
-    _ = (
-      net.ann.declare("A-1", 100),
-      net.bo.declare("B-1", 100),
-      net.driver.pick_up(load, net.ann, "A-1"),
-    )
-    var outcomes = List<Text>()
-    simulate(only: [], () => {
-      outcomes = tasks.map_index(2, i => {
-        if i == 0 { return "{net.driver.pick_up(load, net.bo, "B-1").status()}" }
-        _ = net.center.deliver(load)
-        net.count(load, "r1", none, 90)
-      })
-    })
-
-    expect outcomes.join(" ") is "201 untagged" | "409 only_missing_sack"
-  })
-}
-
 // ## Matching by contents
-
-// Sacks and counts are numbered from 1, in the order they were made.
-
-fn Network.count_untagged(self, load: Int, counts: [Int]) {
-  for cans in counts { expect @count(load, "{cans} cans", none, cans) == "untagged" }
-}
 
 test "finishing a load matches its untagged counts by their contents" {
   with_network(net => {
@@ -165,100 +126,7 @@ test "assigning a count from another truck matches by contents on the sack's own
   })
 }
 
-// ## Undoing a match by contents
-
-test "the last missing sack is tried after contents, and is undone by any missing sack" {
-  with_network(net => {
-    (load, _) = net.haul_from_new_shops([40, 400])
-    net.count_untagged(load, [39, 300])
-    _ = net.center.finish(load)
-    expect matches_on(load) == "contents 1, only_missing_sack 2"
-
-    _ = release_count(1)
-    expect matches_on(load) == "released, untagged"
-    _ = net.center.finish(load)
-    expect matches_on(load) == "released, untagged"
-  })
-}
-
-test "a sack that loses its count undoes the matches that fit it, and those that fit their sacks" {
-  with_network(net => {
-    (load, shops) = net.haul_from_new_shops([100, 115, 130])
-    _ = net.count(load, "first", "S-1", 100)
-    net.count_untagged(load, [107])
-    _ = net.center.finish(load)
-    expect matches_on(load) == "tag 1, contents 2"
-    expect net.count(load, "late", none, 120) == "contents"
-    expect matches_on(load) == "tag 1, contents 2, contents 3"
-
-    _ = void_count(1)
-    expect matches_on(load) == "voided, untagged, untagged"
-    _ = net.count(load, "recount", "S-1", 100)
-    expect matches_on(load) == "voided, untagged, untagged, tag 1"
-    expect shops.map(shop => shop.entries()) == [
-      "advance 1250, credit 2500, deduction -1250, reversal -2500, credit 2500",
-      "advance 1437, credit 2675, deduction -1437, reversal -2675",
-      "advance 1625, credit 3000, deduction -1625, reversal -3000",
-    ]
-  })
-}
-
-test "a match by contents outlasts a missing sack that it doesn't fit, and a further count" {
-  with_network(net => {
-    (load, _) = net.haul_from_new_shops([40, 400, 900])
-    net.count_untagged(load, [39, 396])
-    _ = (net.center.finish(load), release_count(1))
-    net.count_untagged(load, [400])
-    expect matches_on(load) == "released, contents 2, untagged"
-  })
-}
-
-test "a match by contents is undone on the load of the sack that loses a count from another truck" {
-  with_network(net => {
-    (load, _) = net.haul_from_new_shops([100, 115, 300])
-    _ = (net.count(net.haul([]), "stray", none, 100), assign_count(1, 1), net.center.finish(load))
-    expect net.count(load, "late", none, 107) == "contents"
-    _ = release_count(1)
-    expect matches_on(load) == "untagged"
-  })
-}
-
-test "a tag displaces a match by contents, and the load's other matches stay" {
-  with_network(net => {
-    (load, shops) = net.haul_from_new_shops([40, 400, 900])
-    net.count_untagged(load, [39, 396])
-    _ = net.center.finish(load)
-    expect matches_on(load) == "contents 1, contents 2"
-
-    _ = net.count(load, "tagged", "S-1", 41)
-    expect matches_on(load) == "displaced, contents 2, tag 1"
-    _ = void_count(3)
-    expect matches_on(load) == "displaced, contents 2, voided"
-    expect shops[1].entries() == "advance 5000, credit 9900, deduction -5000"
-    expect shops[0].entries()
-      == "advance 500, credit 975, deduction -500, reversal -975, credit 1025, reversal -1025"
-  })
-}
-
-test "displacing either kind of match leaves those that its sack would undo if it went missing" {
-  (tag, expected) = each(
-    ("S-1", "displaced, contents 2, only_missing_sack 3, tag 1"),
-    ("S-3", "contents 1, contents 2, displaced, tag 3"),
-  )
-  with_network(net => {
-    (load, shops) = net.haul_from_new_shops([100, 115, 900])
-    _ = net.center.finish(load)
-
-    // The 107 fits the first sack too, but that has a count by then.
-    _ = [96, 107, 300].map(cans => net.count(load, "{cans} cans", none, cans))
-    expect matches_on(load) == "contents 1, contents 2, only_missing_sack 3"
-    _ = net.count(load, "tagged", tag, 100)
-    expect matches_on(load) == expected
-    expect not shops[1].entries().contains("reversal")
-  })
-}
-
-// ## Counts far above the declaration
+// ## The limit on matches
 
 test "a tagged count far above the declaration waits for an operator, and a recount is matched" {
   with_network(net => {
@@ -327,7 +195,53 @@ test "a count that's held as over the declaration leaves a doubt, as any with a 
   })
 }
 
-// ## A tag that contradicts a match
+// ## A tag that displaces a guess
+
+test "a tag that turns up later displaces the untagged sack, with no second deduction" {
+  with_network(net => {
+    load = net.haul([(net.ann, "A-1", 100)])
+    _ = net.count(load, "r1", none, 40)
+    _ = net.count(load, "r2", "A-1", 100)
+    expect reasons_on(load) == "displaced, tag"
+    expect net.ann.entries()
+      == "advance 1250, credit 1000, deduction -1250, reversal -1000, credit 2500"
+  })
+}
+
+test "a tag displaces a match by contents, and the load's other matches stay" {
+  with_network(net => {
+    (load, shops) = net.haul_from_new_shops([40, 400, 900])
+    net.count_untagged(load, [39, 396])
+    _ = net.center.finish(load)
+    expect matches_on(load) == "contents 1, contents 2"
+
+    _ = net.count(load, "tagged", "S-1", 41)
+    expect matches_on(load) == "displaced, contents 2, tag 1"
+    _ = void_count(3)
+    expect matches_on(load) == "displaced, contents 2, voided"
+    expect shops[1].entries() == "advance 5000, credit 9900, deduction -5000"
+    expect shops[0].entries()
+      == "advance 500, credit 975, deduction -500, reversal -975, credit 1025, reversal -1025"
+  })
+}
+
+test "displacing either kind of match leaves those that its sack would undo if it went missing" {
+  (tag, expected) = each(
+    ("S-1", "displaced, contents 2, only_missing_sack 3, tag 1"),
+    ("S-3", "contents 1, contents 2, displaced, tag 3"),
+  )
+  with_network(net => {
+    (load, shops) = net.haul_from_new_shops([100, 115, 900])
+    _ = net.center.finish(load)
+
+    // The 107 fits the first sack too, but that has a count by then.
+    _ = [96, 107, 300].map(cans => net.count(load, "{cans} cans", none, cans))
+    expect matches_on(load) == "contents 1, contents 2, only_missing_sack 3"
+    _ = net.count(load, "tagged", tag, 100)
+    expect matches_on(load) == expected
+    expect not shops[1].entries().contains("reversal")
+  })
+}
 
 test "a sack loses its untagged count when its tag is read on another load" {
   with_network(net => {
@@ -375,6 +289,96 @@ test "a tag that leaves its sack missing undoes the matches that could be that s
   })
 }
 
+// ## Undoing guesses when a sack goes missing
+
+test "the last missing sack is tried after contents, and is undone by any missing sack" {
+  with_network(net => {
+    (load, _) = net.haul_from_new_shops([40, 400])
+    net.count_untagged(load, [39, 300])
+    _ = net.center.finish(load)
+    expect matches_on(load) == "contents 1, only_missing_sack 2"
+
+    _ = release_count(1)
+    expect matches_on(load) == "released, untagged"
+    _ = net.center.finish(load)
+    expect matches_on(load) == "released, untagged"
+  })
+}
+
+test "a sack that loses its count undoes the matches that fit it, and those that fit their sacks" {
+  with_network(net => {
+    (load, shops) = net.haul_from_new_shops([100, 115, 130])
+    _ = net.count(load, "first", "S-1", 100)
+    net.count_untagged(load, [107])
+    _ = net.center.finish(load)
+    expect matches_on(load) == "tag 1, contents 2"
+    expect net.count(load, "late", none, 120) == "contents"
+    expect matches_on(load) == "tag 1, contents 2, contents 3"
+
+    _ = void_count(1)
+    expect matches_on(load) == "voided, untagged, untagged"
+    _ = net.count(load, "recount", "S-1", 100)
+    expect matches_on(load) == "voided, untagged, untagged, tag 1"
+    expect shops.map(shop => shop.entries()) == [
+      "advance 1250, credit 2500, deduction -1250, reversal -2500, credit 2500",
+      "advance 1437, credit 2675, deduction -1437, reversal -2675",
+      "advance 1625, credit 3000, deduction -1625, reversal -3000",
+    ]
+  })
+}
+
+test "a match by contents outlasts a missing sack that it doesn't fit, and a further count" {
+  with_network(net => {
+    (load, _) = net.haul_from_new_shops([40, 400, 900])
+    net.count_untagged(load, [39, 396])
+    _ = (net.center.finish(load), release_count(1))
+    net.count_untagged(load, [400])
+    expect matches_on(load) == "released, contents 2, untagged"
+  })
+}
+
+test "a match by contents is undone on the load of the sack that loses a count from another truck" {
+  with_network(net => {
+    (load, _) = net.haul_from_new_shops([100, 115, 300])
+    _ = (net.count(net.haul([]), "stray", none, 100), assign_count(1, 1), net.center.finish(load))
+    expect net.count(load, "late", none, 107) == "contents"
+    _ = release_count(1)
+    expect matches_on(load) == "untagged"
+  })
+}
+
+// ## Races and retries
+
+test "counts that arrive together still narrow the load down" {
+  with_network(net => {
+    load = net.haul([(net.ann, "A-1", 100), (net.bo, "B-1", 50), (net.bo, "B-2", 50)])
+    tags: List<Text?> = [none, "B-1", "B-2"]
+    _ = tasks.map_index(3, i => net.count(load, "r{i}", tags[i], 50 + i))
+    expect net.ann.entries() == "advance 1250, credit 1250, deduction -1250"
+  })
+}
+
+test "a pickup that races the delivery and an untagged count is a candidate, or is refused" {
+  with_network(net => {
+    load = net.open_load()
+    _ = (
+      net.ann.declare("A-1", 100),
+      net.bo.declare("B-1", 100),
+      net.driver.pick_up(load, net.ann, "A-1"),
+    )
+    var outcomes = List<Text>()
+    simulate(only: [], () => {
+      outcomes = tasks.map_index(2, i => {
+        if i == 0 { return "{net.driver.pick_up(load, net.bo, "B-1").status()}" }
+        _ = net.center.deliver(load)
+        net.count(load, "r1", none, 90)
+      })
+    })
+
+    expect outcomes.join(" ") is "201 untagged" | "409 only_missing_sack"
+  })
+}
+
 test "a tag that's read on another load as an untagged count comes in leaves the sack missing" {
   with_network(net => {
     (own, other) = (net.haul([(net.ann, "A-1", 40)]), net.haul([]))
@@ -389,8 +393,6 @@ test "a tag that's read on another load as an untagged count comes in leaves the
       | ("displaced", "advance 500, credit 2250, deduction -500, reversal -2250")
   })
 }
-
-// ## Finishing at the same time as other writes
 
 test "two finishes that race a late count and a closing match each count once" {
   with_network(net => {
