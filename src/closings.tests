@@ -92,6 +92,22 @@ test "a written-off sack is listed again when it loses a count, unless it has an
   })
 }
 
+test "a written-off sack is listed again when its tag takes back a count that was paid" {
+  with_network(net => {
+    load = net.haul([(net.ann, "A-1", 40)])
+    _ = write_off_sack(1)
+    expect next_list() == "A-1 written off" and net.ann.payout(1) == 0
+    expect net.count(load, "torn", none, 90) == "only_missing_sack"
+    expect next_list() == "" and net.ann.payout(2) == 2_250
+
+    _ = net.count(net.haul([]), "tagged", "A-1", 40)
+    expect next_list() == "A-1 written off"
+    expect net.ann.settlement(3) == Settled { credited: -2_250, debt_after: 2_250 }
+    expect next_list() == ""
+    expect net.ann.entries() == "advance 500, deduction -500, credit 2250, reversal -2250"
+  })
+}
+
 test "a list says whether each sack's load was finished at that closing" {
   with_network(net => {
     load = net.haul([(net.ann, "A-1", 100), (net.ann, "A-2", 100)])

@@ -1,7 +1,9 @@
 import keys
 import tasks
 import server/scenarios
-import ./harness { Network, Party, add_party, admin, void_count, with_network }
+import ./harness {
+  Network, Party, add_party, admin, assign_count, reasons_on, void_count, with_network,
+}
 
 with scenarios, Keys, keys.KeyChecks = harness.secrets()
 
@@ -97,5 +99,19 @@ test "an advance follows the shop's own last ten counted sacks" {
     advances = List.filled_by(11, i => advance_when_counted_as(net, net.ann, "A-{i}", 100))
     expect advances == [250, 1250, 1750, 1937, 2050, 2125, 2178, 2218, 2250, 2275, 2500]
     expect advance_when_counted_as(net, net.bo, "B-1", 100) == 1250
+  })
+}
+
+test "a held count is no part of a shop's record until an operator assigns it" {
+  with_network(net => {
+    load = net.haul([(net.ann, "A-1", 40), (net.ann, "A-2", 40), (net.ann, "A-3", 40)])
+    for (tag, cans) in [("A-1", 101), ("A-2", 20), ("A-3", 40)] {
+      _ = net.count(load, tag, tag, cans)
+    }
+
+    expect reasons_on(load) == "over_declared, tag, tag"
+
+    _ = (net.haul([(net.ann, "A-4", 120)]), assign_count(1, 1), net.haul([(net.ann, "A-5", 120)]))
+    expect net.ann.advances()[3..] == [1_500, 2_500]
   })
 }

@@ -126,6 +126,15 @@ test "assigning a count from another truck matches by contents on the sack's own
   })
 }
 
+test "a count with no lines goes to the one sack that's small enough to fit it" {
+  with_network(net => {
+    (load, shops) = net.haul_from_new_shops([5, 6, 400])
+    _ = (net.center.finish(load), net.center.report(load, "empty", none, []))
+    expect matches_on(load) == "contents 1"
+    expect shops[0].entries() == "advance 62, credit 0, deduction -62"
+  })
+}
+
 // ## The limit on matches
 
 test "a tagged count far above the declaration waits for an operator, and a recount is matched" {
@@ -192,6 +201,24 @@ test "a count that's held as over the declaration leaves a doubt, as any with a 
 
     _ = (void_count(1), net.center.finish(load))
     expect matches_on(load) == "voided, tag 1, contents 2"
+  })
+}
+
+test "the limit on matches goes by deposits, and not by how many containers there are" {
+  with_network(net => {
+    load = net.open_load()
+    for (shop, tag) in [(net.ann, "A-1"), (net.bo, "B-1")] {
+      bottles = `[{"container_type_id":2,"quantity":100}]`
+      _ = shop.client.post("/sacks", "\{\"tag\":\"{tag}\",\"contents\":{bottles}}")
+      _ = net.driver.pick_up(load, shop, tag)
+    }
+
+    _ = net.driver.deliver(load)
+    expect net.count(load, "r1", "A-1", 84) == "tag"
+    _ = close_books()
+    expect net.ann.payout(1) == 2_100
+    expect net.count(load, "r2", "B-1", 85) == "over_declared"
+    expect net.bo.entries() == "advance 400"
   })
 }
 
@@ -286,6 +313,21 @@ test "a tag that leaves its sack missing undoes the matches that could be that s
       expect net.count(net.haul([]), "tagged", "S-1", 40) == "tag_not_on_load"
       expect matches_on(load) == "displaced, contents 2, untagged"
     }
+  })
+}
+
+test "a tag on another load tries no matches on its sack's load, until that's finished again" {
+  with_network(net => {
+    (load, _) = net.haul_from_new_shops([40, 400, 900])
+    _ = net.center.finish(load)
+    expect net.count(load, "torn", none, 41) == "contents"
+    expect net.count(load, "stray", "STRAY", 400) == "tag_not_on_load"
+    net.count_untagged(load, [398])
+
+    _ = (void_count(2), net.count(net.haul([]), "tagged", "S-1", 40))
+    expect matches_on(load) == "displaced, voided, untagged"
+    _ = net.center.finish(load)
+    expect matches_on(load) == "displaced, voided, contents 2"
   })
 }
 

@@ -1,7 +1,9 @@
 import keys
 import tasks
 import server/scenarios
-import ./harness { Settled, admin, assign_count, close_books, release_count, with_network }
+import ./harness {
+  Settled, admin, assign_count, close_books, release_count, void_count, with_network,
+}
 
 with scenarios, Keys, keys.KeyChecks = harness.secrets()
 
@@ -87,6 +89,22 @@ test "a sack that was given a count in its shop is withdrawn once that's release
     expect net.ann.declare("A-1", 90).int_at("id") == 2
     expect net.driver.pick_up(net.open_load(), net.ann, "A-1").int_at("id") == 2
     expect net.ann.entries() == "credit 2400, reversal -2400, advance 1125"
+  })
+}
+
+test "a repeated withdrawal spares a new sack with the same tag, and that tag stays read" {
+  with_network(net => {
+    _ = (net.ann.declare("A-1", 40), net.count(net.haul([]), "r1", "A-1", 40), void_count(1))
+    keyed = net.ann.client.with_header("idempotency-key", "mistyped")
+    expect keyed.delete("/sacks/1").status() == 204
+    expect net.ann.declare("A-1", 40).int_at("id") == 2
+    expect [keyed, net.ann.client].map(client => client.delete("/sacks/1").status()) == [204, 404]
+    expect net.ann.client.get("/sacks/2").text_at("status") == "declared"
+
+    load = net.open_load()
+    _ = (net.driver.pick_up(load, net.ann, "A-1"), net.driver.deliver(load))
+    expect net.count(load, "r2", none, 40) == "untagged"
+    expect net.count(load, "r3", "A-1", 40) == "tag"
   })
 }
 
