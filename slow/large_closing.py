@@ -3,18 +3,16 @@
 
 It needs psql and an empty database, and takes a few minutes:
 
-    stet build && DATA=$(mktemp -d) kit/bin/with-database slow/large_closing.py tmp/main
+    stet build
+    PROGRAM=tmp/main PORT=8391 DATA=$(mktemp -d) kit/bin/with-database slow/large_closing.py
 """
-import json
-import os
-import subprocess
+import pathlib
 import sys
 import time
-import urllib.request
 
-ADMIN = "a token for this script only"
-PORT = os.environ.get("PORT", "8391")
-OPENER = urllib.request.build_opener(urllib.request.ProxyHandler({}))
+sys.path.insert(0, str(pathlib.Path(__file__).resolve().parent.parent / "test"))
+from harness import ADMIN, call, send_sql, serving
+
 MAX_SECONDS = 20
 
 SHOPS = 20_000
@@ -67,27 +65,6 @@ def counted_load(load, closing):
     """
 
 
-def send_sql(text):
-    command = ["psql", "--quiet", "--set", "ON_ERROR_STOP=1", os.environ["DATABASE_URL"]]
-    subprocess.run(command, input=text, text=True, check=True)
-
-
-def wait_until_ready():
-    for _ in range(300):
-        try:
-            return OPENER.open(f"http://127.0.0.1:{PORT}/healthz", timeout=5)
-        except OSError:
-            time.sleep(0.1)
-    raise SystemExit("the server didn't start")
-
-
-def close():
-    request = urllib.request.Request(
-        f"http://127.0.0.1:{PORT}/closings", method="POST", headers={"authorization": f"Bearer {ADMIN}"}
-    )
-    return json.load(OPENER.open(request, timeout=300))
-
-
 def run():
     send_sql(NETWORK)
     for period in [1, 2]:
@@ -96,7 +73,7 @@ def run():
             send_sql(counted_load(load, period))
 
         start = time.monotonic()
-        closing = close()
+        closing = call(ADMIN, "POST", "/closings")
         seconds = time.monotonic() - start
         print(f"closing {period}: {seconds:.1f} s for {SHOPS} shops and {COUNTED} counts")
         assert closing["billed_cents"] == COUNTED * 2200, closing
@@ -105,10 +82,5 @@ def run():
         assert seconds < MAX_SECONDS
 
 
-server = subprocess.Popen([sys.argv[1]], env={**os.environ, "PORT": PORT, "ADMIN_TOKEN": ADMIN})
-try:
-    wait_until_ready()
+with serving():
     run()
-finally:
-    server.terminate()
-    server.wait()

@@ -8,58 +8,23 @@ of producers and container types. `100 10` and `1 1000` about fill a request:
     stet build
     PROGRAM=tmp/main PORT=8391 DATA=$(mktemp -d) kit/bin/with-database test/finished_load.py 100 10
 """
-import json
-import os
-import subprocess
 import sys
 import time
-import urllib.request
-from concurrent.futures import ThreadPoolExecutor
 
-ADMIN = "a token for this script only"
-PORT = os.environ["PORT"]
-OPENER = urllib.request.build_opener(urllib.request.ProxyHandler({}))
+from harness import ADMIN, add_party, call, for_each, serving
+
 SACKS = 1000
 PRODUCERS, TYPES = map(int, sys.argv[1:] or [1, 50])
 DEPOSIT = 25
 
 
-def call(token, method, path, body=None):
-    request = urllib.request.Request(
-        f"http://127.0.0.1:{PORT}{path}",
-        method=method,
-        data=None if body is None else json.dumps(body, separators=(",", ":")).encode(),
-        headers={"authorization": f"Bearer {token}", "content-type": "application/json"},
-    )
-    return json.load(OPENER.open(request, timeout=120))
-
-
-def timed(what, max_seconds, *request):
+def timed(what, max_seconds, *request, status=None):
     start = time.monotonic()
-    reply = call(*request)
+    reply = call(*request, status=status)
     seconds = time.monotonic() - start
     print(f"{what}: {seconds:.2f} s", flush=True)
     assert seconds < max_seconds or sys.argv[1:], what
     return reply
-
-
-def add_party(role):
-    account = call(ADMIN, "POST", "/accounts", {"name": role, "role": role})["id"]
-    return account, call(ADMIN, "POST", f"/accounts/{account}/token")["token"]
-
-
-def for_each(indexes, action):
-    with ThreadPoolExecutor(8) as pool:
-        return list(pool.map(action, indexes))
-
-
-def wait_until_ready():
-    for _ in range(300):
-        try:
-            return OPENER.open(f"http://127.0.0.1:{PORT}/healthz", timeout=5)
-        except OSError:
-            time.sleep(0.1)
-    raise SystemExit("the server didn't start")
 
 
 def quantities(n, step):
@@ -101,24 +66,24 @@ def run():
         return closing["held_counts"], closing["uncounted_sacks"]
 
     sacks = for_each(range(SACKS), hand_over)
-    call(center, "POST", f"{load}/delivery")
+    call(center, "POST", f"{load}/delivery", status=200)
     others = range(1, SACKS)
     counts = for_each(others, lambda n: call(*report(f"r{n}", quantities(n, 10)))["id"])
     middle = call(*report("r0", quantities(0, 0)))["id"]
-    call(ADMIN, "POST", f"/counts/{middle}/assignment", {"sack_id": sacks[0]})
+    call(ADMIN, "POST", f"/counts/{middle}/assignment", {"sack_id": sacks[0]}, status=200)
     assert held_and_missing() == (SACKS - 1, SACKS - 1)
 
-    timed("a finish that matches 999", 15, center, "POST", f"{load}/finish")
+    timed("a finish that matches 999", 15, center, "POST", f"{load}/finish", status=200)
     assert held_and_missing() == (0, 0)
     timed("a count that displaces one", 3, *report("tagged", quantities(1, 10), "S-1"))
     assert held_and_missing() == (1, 0)
 
-    timed("a void that undoes 998", 15, ADMIN, "POST", f"/counts/{middle}/void")
+    timed("a void that undoes 998", 15, ADMIN, "POST", f"/counts/{middle}/void", status=200)
     assert held_and_missing() == (SACKS - 1, SACKS - 1)
     move = f"/sacks/{sacks[0]}/move"
-    timed("a move that matches 998", 15, ADMIN, "POST", move, {"load_id": spare_id})
+    timed("a move that matches 998", 15, ADMIN, "POST", move, {"load_id": spare_id}, status=200)
     assert held_and_missing() == (1, 1)
-    timed("a move that undoes 998", 15, ADMIN, "POST", move, {"load_id": load_id})
+    timed("a move that undoes 998", 15, ADMIN, "POST", move, {"load_id": load_id}, status=200)
     assert held_and_missing() == (SACKS - 1, SACKS - 1)
     timed("a count that's compared with 999", 3, *report("stray", [1]))
     timed("a list of candidates", 3, ADMIN, "GET", f"/counts/{counts[1]}/candidates?limit=100")
@@ -133,12 +98,5 @@ def run():
     assert sum(each["payout_cents"] for each in closings) == counted * DEPOSIT
 
 
-server = subprocess.Popen(
-    [os.environ["PROGRAM"]], env={**os.environ, "ADMIN_TOKEN": ADMIN}, stderr=open("server.log", "w")
-)
-try:
-    wait_until_ready()
+with serving():
     run()
-finally:
-    server.terminate()
-    server.wait()

@@ -1,65 +1,13 @@
 #!/usr/bin/env python3
 """Takes the largest load through two copies of the built server, with closings racing the counts."""
-import json
-import os
-import subprocess
-import time
-import urllib.error
-import urllib.request
-from concurrent.futures import ThreadPoolExecutor
+from harness import ADMIN, PORT, add_party, all_items, call, for_each, serving
 
-ADMIN = "a token for this script only"
-PORTS = [int(os.environ["PORT"]), int(os.environ["PORT"]) + 1]
+PORTS = [PORT, PORT + 1]
 SACKS = 1000
 PRODUCERS = 100
 TYPES = 10
 DEPOSIT = 10_000
 LIMIT = 100_000_000
-OPENER = urllib.request.build_opener(urllib.request.ProxyHandler({}))
-
-
-def call(token, method, path, body=None, status=None, copy=0):
-    request = urllib.request.Request(
-        f"http://127.0.0.1:{PORTS[copy % 2]}{path}",
-        method=method,
-        data=None if body is None else json.dumps(body, separators=(",", ":")).encode(),
-        headers={"authorization": f"Bearer {token}", "content-type": "application/json"},
-    )
-    try:
-        reply = OPENER.open(request, timeout=60)
-    except urllib.error.HTTPError as refusal:
-        reply = refusal
-    text = reply.read()
-    assert reply.status == (status or (200 if method == "GET" else 201)), (path, reply.status, text)
-    return json.loads(text)
-
-
-def all_items(token, path):
-    page = call(token, "GET", path)
-    items = page["items"]
-    while page.get("next"):
-        page = call(token, "GET", f"{path}?after={page['next']}")
-        items += page["items"]
-    return items
-
-
-def add_party(role):
-    account = call(ADMIN, "POST", "/accounts", {"name": role, "role": role})["id"]
-    return account, call(ADMIN, "POST", f"/accounts/{account}/token")["token"]
-
-
-def for_each(indexes, action):
-    with ThreadPoolExecutor(8) as pool:
-        return list(pool.map(action, indexes))
-
-
-def wait_until_ready(port):
-    for _ in range(300):
-        try:
-            return OPENER.open(f"http://127.0.0.1:{port}/healthz", timeout=5)
-        except OSError:
-            time.sleep(0.1)
-    raise SystemExit("the server didn't start")
 
 
 def run():
@@ -72,19 +20,19 @@ def run():
 
     def declare(n, status=201):
         contents = [{"container_type_id": 1, "quantity": 10_000}]
-        return call(shop, "POST", "/sacks", {"tag": f"S-{n}", "contents": contents}, status, n)
+        return call(shop, "POST", "/sacks", {"tag": f"S-{n}", "contents": contents}, status, PORTS[n % 2])
 
     def pick_up(n, status=201):
         body = {"shop_id": shop_id, "tag": f"S-{n}"}
-        return call(driver, "POST", f"/loads/{load}/pickups", body, status, n)
+        return call(driver, "POST", f"/loads/{load}/pickups", body, status, PORTS[n % 2])
 
     def report(n, tag, lines):
         body = {"reference": f"r{n}", "tag": tag, "lines": lines}
-        return call(center, "POST", f"/loads/{load}/counts", body, copy=n)
+        return call(center, "POST", f"/loads/{load}/counts", body, port=PORTS[n % 2])
 
     def count_or_close(n):
         if n % 100 == 0:
-            call(ADMIN, "POST", "/closings", copy=n // 100)
+            call(ADMIN, "POST", "/closings", port=PORTS[n // 100 % 2])
         line = {"producer_id": producers[n % PRODUCERS], "container_type_id": 1, "quantity": 9_000}
         report(n, f"S-{n}", [line])
 
@@ -124,19 +72,5 @@ def run():
     assert sum(each["total_cents"] for each in all_items(ADMIN, "/invoices")) == counted
 
 
-servers = [
-    subprocess.Popen(
-        [os.environ["PROGRAM"]],
-        env={**os.environ, "PORT": str(port), "ADMIN_TOKEN": ADMIN},
-        stderr=open(f"server-{port}.log", "w"),
-    )
-    for port in PORTS
-]
-try:
-    for port in PORTS:
-        wait_until_ready(port)
+with serving(PORTS):
     run()
-finally:
-    for server in servers:
-        server.terminate()
-        server.wait()

@@ -6,16 +6,11 @@ To try another size, pass the number of sacks in a period:
     stet build
     PROGRAM=tmp/main PORT=8391 DATA=$(mktemp -d) kit/bin/with-database test/old_lists.py 50000
 """
-import contextlib
-import http.client
-import json
-import os
-import subprocess
 import sys
 import time
 
-ADMIN = "a token for this script only"
-PORT = int(os.environ["PORT"])
+from harness import ADMIN, all_items, issue_token, send_sql, serving
+
 PERIODS = 12
 SACKS_PER_PERIOD = int(sys.argv[1]) if sys.argv[1:] else 10_000
 SACKS = PERIODS * SACKS_PER_PERIOD
@@ -37,11 +32,6 @@ def listed_by(closing):
     return [sack for sack in range(1, last + 1) if sack > last - SACKS_PER_PERIOD or sack % 101 == 0]
 
 
-def send_sql(text):
-    command = ["psql", "--quiet", "--tuples-only", "--set", "ON_ERROR_STOP=1", os.environ["DATABASE_URL"]]
-    return subprocess.run(command, input=text, text=True, check=True, stdout=subprocess.PIPE).stdout
-
-
 def add_history():
     """Saves just what the lists show, so the rules on money have to be off."""
     send_sql("""
@@ -61,48 +51,17 @@ def add_history():
     """)
 
 
-@contextlib.contextmanager
-def serving():
-    """Runs the server, and gives a function that calls it."""
-    with open("server.log", "a") as log:
-        env = {**os.environ, "ADMIN_TOKEN": ADMIN}
-        server = subprocess.Popen([os.environ["PROGRAM"]], env=env, stdout=log, stderr=log)
-    connection = http.client.HTTPConnection("127.0.0.1", PORT, timeout=60)
-
-    def call(token, method, path):
-        connection.request(method, path, headers={"authorization": f"Bearer {token}"})
-        return json.load(connection.getresponse())
-
-    try:
-        for _ in range(3_000):
-            with contextlib.suppress(OSError):
-                connection.connect()
-                break
-            time.sleep(0.01)
-        yield call
-    finally:
-        connection.close()
-        server.terminate()
-        server.wait()
-
-
-def read_list(call, token, closing):
-    path = f"/closings/{closing}/uncounted-sacks?limit=100"
-    page = call(token, "GET", path)
-    items = page["items"]
-    while page.get("next"):
-        page = call(token, "GET", f"{path}&after={page['next']}")
-        items += page["items"]
-    return [item["sack_id"] for item in items]
+def read_list(token, closing):
+    return [item["sack_id"] for item in all_items(token, f"/closings/{closing}/uncounted-sacks", limit=100)]
 
 
 def check_times():
     """The lists take turns, and each has its best of three, since other scripts run meanwhile."""
     seconds = {closing: [] for closing in CLOSINGS}
-    with serving() as call:
+    with serving():
         for closing in [*CLOSINGS] * 3:
             start = time.monotonic()
-            sacks = read_list(call, ADMIN, closing)
+            sacks = read_list(ADMIN, closing)
             seconds[closing].append(time.monotonic() - start)
             assert sacks == listed_by(closing), closing
 
@@ -128,8 +87,8 @@ def check_work(tokens):
     for shop, token in tokens.items():
         for closing in [1, PERIODS // 2, PERIODS - 1, PERIODS]:
             before = rows_read()
-            with serving() as call:
-                sacks = read_list(call, token, closing)
+            with serving():
+                sacks = read_list(token, closing)
             rows = rows_read() - before
 
             listed = listed_by(closing)
@@ -145,10 +104,10 @@ def check_work(tokens):
     assert not too_costly, too_costly
 
 
-with serving() as call:
+with serving():
     add_history()
     shops = [LARGE_SHOP, MIDDLING_SHOP, SMALL_SHOP]
-    tokens = {None: ADMIN} | {shop: call(ADMIN, "POST", f"/accounts/{shop}/token")["token"] for shop in shops}
+    tokens = {None: ADMIN} | {shop: issue_token(shop) for shop in shops}
 
 # The database plans its queries differently once it has statistics.
 check_work(tokens)
