@@ -8,7 +8,8 @@ import server/owned { Wanted }
 import server/verbs { Verbs }
 import ./access { Bearer, ContainerType, Operator, User }
 import ./accounts { Name }
-import ./deposit { Deposit, Priced, Quantity, SackCents }
+import ./contents { Item }
+import ./deposit { Deposit, Priced, SackCents }
 
 pub fn add_routes(edit router: http.Router<Bearer>) {
   router.change("POST /container-types", add_type)
@@ -31,10 +32,8 @@ fn list_types(_: User, paging: Wanted<100>) -> Page<ContainerType> {
   db.page<ContainerType>(access.container_types(), "id", paging.page())
 }
 
-pub data Item is Json { container_type_id: Int, quantity: Quantity }
-
-// `contents` is in the order of the items.
-pub data Valuation { contents: List<Priced>, cents: SackCents }
+// `priced` is in the order of the items.
+pub data Valuation { priced: List<Priced>, cents: SackCents }
 
 // Returns the deposit on one sack's items, or fails with 400.
 pub fn price(edit tx: Tx, items: [Item]) -> Valuation {
@@ -42,16 +41,16 @@ pub fn price(edit tx: Tx, items: [Item]) -> Valuation {
   types = tx.all<ContainerType>("select * from {access.container_types()} where id = any({ids})")
   deposits = Map.of(types, each => (each.id.value, each.deposit_cents))
 
-  var contents = List<Priced>()
+  var priced = List<Priced>()
   for item in items {
     deposit_cents = deposits.get(item.container_type_id)
       else fail error.bad_request("There's no such container type.", code: "unknown_container_type")
-    contents.push(Priced { quantity: item.quantity, deposit_cents })
+    priced.push(Priced { quantity: item.quantity, deposit_cents })
   }
 
-  cents = deposit.value_of(contents) else fail error.bad_request(
+  cents = deposit.value_of(priced) else fail error.bad_request(
     "A sack holds at most {deposit.max_containers} containers.",
     code: "too_many_containers",
   )
-  Valuation { contents, cents }
+  Valuation { priced, cents }
 }

@@ -1,5 +1,8 @@
 // Whether what a center counted could be what a shop declared.
-import ./container_types { Item }
+import json { Json }
+import ./deposit { Quantity }
+
+pub data Item is Json { container_type_id: Int, quantity: Quantity }
 
 // How many containers there are of each type. The types are in order, so that two of these can be
 // compared in one pass. A large load takes a million comparisons, and a Map was ten times as slow.

@@ -1,5 +1,3 @@
-import ./deposit { Quantity }
-
 // Each pair is a container type and a quantity.
 fn of_pairs(pairs: [(Int, Quantity)]) -> Contents {
   of(pairs.map(pair => Item { container_type_id: pair.0, quantity: pair.1 }))

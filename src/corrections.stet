@@ -119,7 +119,7 @@ data Move is Json { load_id: Int }
 // Puts a missing sack on the load that it was really on.
 fn move(operator: Operator, edit tx: Tx, id: Int, to: Move) -> Sack {
   // It's no second pickup and no write-off. Money only moves as a count is matched or taken back.
-  claim before ledger.post(_, _, _, event, _) { event is :counted(_) | :released }
+  claim before ledger.post(_, _, _, event, _) { event is :counted(_) | :count_taken_back }
 
   books = access.lock_books(edit tx, access.as_user(operator))
   sack = error.found(tx.find<Sack>(books.sacks(), id))

@@ -11,7 +11,8 @@ import server/row_ids { Id }
 import server/verbs { Verbs }
 import ./access { Bearer, Center, Counts, User }
 import ./accounts
-import ./container_types { Item, Valuation }
+import ./container_types { Valuation }
+import ./contents { Item }
 import ./deposit { Quantity, SackCents }
 import ./loads { Load }
 import ./matching { NewCount, Reason, Status }
@@ -68,7 +69,7 @@ fn report(center: Center, edit tx: Tx, id: Int, new: Report) -> Created<Count> {
   _ = tx.insert_all(
     books.count_lines(),
     List.filled_by(new.lines.size, i => {
-      SavedLine { count_id, line: new.lines[i], deposit_cents: value.contents[i].deposit_cents }
+      SavedLine { count_id, line: new.lines[i], deposit_cents: value.priced[i].deposit_cents }
     }),
   )
 

@@ -11,14 +11,14 @@ pub type SackCents = Int where 0 <= it <= max_deposit * max_containers
 pub data Priced { quantity: Quantity, deposit_cents: Deposit }
 
 // Returns the deposit on a sack's contents, or none if no sack holds that many containers.
-pub fn value_of(contents: [Priced]) -> SackCents? {
-  claim (result is none) == (contents.sum(line => line.quantity) > max_containers)
+pub fn value_of(lines: [Priced]) -> SackCents? {
+  claim (result is none) == (lines.sum(line => line.quantity) > max_containers)
   claim if result is some(cents) {
-    cents == contents.sum(line => line.quantity * line.deposit_cents)
+    cents == lines.sum(line => line.quantity * line.deposit_cents)
   }
 
-  if contents.sum(line => line.quantity) > max_containers { return none }
-  contents.sum(line => line.quantity * line.deposit_cents)
+  if lines.sum(line => line.quantity) > max_containers { return none }
+  lines.sum(line => line.quantity * line.deposit_cents)
 }
 
 test "a sack is worth the deposit on each of its containers" {

@@ -5,8 +5,7 @@ import server/db { Tx }
 import server/http
 import server/row
 import ./access { Books, CountLines, Counts, Sacks }
-import ./container_types { Item }
-import ./contents
+import ./contents { Item }
 import ./deposit { SackCents }
 import ./ledger
 import ./matching { Carried, Guess, Held, HeldCount, MissingSack, NewCount, Reason }
@@ -207,7 +206,9 @@ data FormerSack is Row { id: Int, load_id: Int? }
 // If the count had a sack, this reverses its credit and its producers' bills, and returns the sack.
 fn unmatch(edit tx: Tx, books: Books, count_id: Int, reason: Reason) -> FormerSack? {
   former = tx.one<FormerSack>("select * from {books.sacks()} where count_id = {count_id}")
-  if former is some(sack) { ledger.post(edit tx, books, sack.id, :released, count_id) }
+  if former is some(sack) {
+    ledger.post(edit tx, books, sack.id, :count_taken_back, count_id)
+  }
 
   tx.must_change("""
     update {books.counts()} set sack_id = null, status = {reason.status}, reason = {reason}

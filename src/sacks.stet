@@ -9,7 +9,8 @@ import server/row
 import server/row_ids { Id }
 import server/verbs { Verbs }
 import ./access { Bearer, Sacks, Shop, User }
-import ./container_types { Item }
+import ./container_types
+import ./contents { Item }
 import ./deposit { SackCents }
 import ./standing { AdvanceStatus }
 

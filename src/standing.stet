@@ -19,7 +19,7 @@ pub Standing is Row
 pub type Event =
   | collected(advance: SackCents)
   | counted(SackCents)
-  | released  // Its count turned out to be wrong, or another sack's.
+  | count_taken_back  // It was released, voided or displaced, or its match was undone.
   | written_off
 
 pub type Kind = advance | deduction | credit | reversal
@@ -33,7 +33,7 @@ fn Standing.allows(self, event: Event) -> Bool {
   match event {
     :collected(_) => @advance_status == :unpaid and @counted_cents is none
     :counted(_) | :written_off => @counted_cents is none
-    :released => @counted_cents is not none
+    :count_taken_back => @counted_cents is not none
   }
 }
 
@@ -72,7 +72,7 @@ pub fn Standing.apply(edit self, event: Event) -> List<Posting> {
   claim match event {
     :collected(advance) => @advance_status == :outstanding and @advance_cents == advance
     :counted(cents) => @counted_cents == cents and @advance_status != :outstanding
-    :released => @counted_cents is none and @advance_status == old @advance_status
+    :count_taken_back => @counted_cents is none and @advance_status == old @advance_status
     :written_off => @counted_cents is none and @advance_status != :outstanding
   }
 
@@ -86,8 +86,8 @@ pub fn Standing.apply(edit self, event: Event) -> List<Posting> {
       @counted_cents = cents
       [Posting { kind: :credit, cents }] + @deduct_advance()
     }
-    :released => {
-      cents = @counted_cents.take() else panic("only a counted sack is released")
+    :count_taken_back => {
+      cents = @counted_cents.take() else panic("only a counted sack has a count to take back")
       [Posting { kind: :reversal, cents: -cents }]
     }
     :written_off => @deduct_advance()

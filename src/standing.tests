@@ -10,7 +10,7 @@ test "a count corrects the advance" {
 }
 
 test "a recount doesn't deduct the advance again" {
-  expect postings_of([:collected(1250), :counted(2400), :released, :counted(2500)])
+  expect postings_of([:collected(1250), :counted(2400), :count_taken_back, :counted(2500)])
     == "advance 1250, credit 2400, deduction -1250, reversal -2400, credit 2500"
 }
 
