@@ -8,3 +8,6 @@ limits src/main.stet
   // One file says which rows a statement can reach.
   only src/access may use server/tables
   nobody may use db.unchecked
+
+  // This has every shop's rows, and that file joins them with the caller's sacks.
+  only src/uncounted_sacks may use src/access.whole_list

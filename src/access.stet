@@ -216,6 +216,8 @@ pub fn sacks_seen_by(user: User) -> sql.Rows<Sacks> {
   })
 }
 
+pub fn sees_every_sack(user: User) -> Bool { user.role == :operator }
+
 // ## Loads
 
 pub type Loads {}
@@ -241,13 +243,13 @@ pub fn loads_seen_by(user: User) -> sql.Rows<Loads> {
   })
 }
 
-// A sack, without anything that its shop declared or is paid.
-pub data Cargo is Row { id: Int, tag: Text, shop_id: Int, load_id: Int?, collected_at: Moment? }
+// What a driver or a center may know of a sack, which is nothing that its shop declared or is paid.
+pub data Pickup is Json, Row { id: Id<Sacks>, tag: Text, shop_id: Int, collected_at: Moment? }
 
-pub fn cargo_seen_by(user: User) -> sql.Rows<Cargo> {
+pub fn pickups_seen_by(user: User, load_id: Int) -> sql.Rows<Pickup> {
   """
-    select id, tag, shop_id, load_id, collected_at from {Sacks.rows()}
-    where load_id in (select id from {loads_seen_by(user)})
+    select id, tag, shop_id, collected_at from {Sacks.rows()}
+    where load_id in (select id from {loads_seen_by(user)}) and load_id = {load_id}
     """
 }
 
@@ -378,41 +380,8 @@ pub fn Books.uncounted_sacks(self) -> sql.Writable<UncountedSacks, sql.Everyone>
   UncountedSacks.rows()
 }
 
-pub data UncountedSack is Json, Row {
-  closing_id: Int,
-  sack_id: Int,
-  tag: Text,
-  shop_id: Int,
-  load_id: Int?,
-  collected_at: Moment?,
-  declared_cents: Int,
-  advance_cents: Int,
-  is_written_off: Bool,
-  is_load_finished: Bool,
-}
-
-// The columns that come from the sack are fixed once it's collected.
-//
-// A page's cursor only narrows the table that `sack_id` comes from, and a plain join may read the
-// other from its start for every page. So an operator goes through the list, and a shop through its
-// own sacks. `limit 1` makes Postgres look the other row up by its key.
-pub fn uncounted_sacks_seen_by(user: User, closing_id: Int) -> sql.Rows<UncountedSack> {
-  sacks = sacks_seen_by(user)
-  list = UncountedSacks.rows().read_only().where("closing_id = {closing_id}")
-  if user.role == :operator {
-    return """
-      select closing_id, sack_id, tag, shop_id, uncounted_sack.load_id, collected_at, declared_cents,
-        advance_cents, is_written_off, is_load_finished
-      from {list}
-        cross join lateral (select * from {sacks} where sack.id = uncounted_sack.sack_id limit 1) listed
-      """
-  }
-
-  """
-    select closing_id, sack.id as sack_id, tag, shop_id, listed.load_id, collected_at, declared_cents,
-      advance_cents, is_written_off, is_load_finished
-    from {sacks}
-      cross join lateral (select * from {list} where uncounted_sack.sack_id = sack.id limit 1) listed
-    where sack.id between (select min(sack_id) from {list}) and (select max(sack_id) from {list})
-    """
+// A row of a list is for whoever sees its sack, so join these with `sacks_seen_by`. Testing that
+// here would look each sack up twice. package.stet lets only uncounted_sacks.stet call this.
+pub fn whole_list(closing_id: Int) -> sql.Rows<UncountedSacks> {
+  UncountedSacks.rows().read_only().where("closing_id = {closing_id}")
 }

@@ -1,5 +1,4 @@
 // A closing settles every entry since the last one. What it writes never changes.
-import error
 import json { Json }
 import sql { Row }
 import server/db { Page, Tx }
@@ -7,14 +6,14 @@ import server/http { Created }
 import server/owned { Wanted }
 import server/row
 import server/verbs { Verbs }
-import ./access { Bearer, Books, Operator, UncountedSack, User }
+import ./access { Bearer, Books, Operator, User }
 import ./invoices
 import ./settlement { Outcome, Totals }
+import ./uncounted_sacks
 
 pub fn add_routes(edit router: http.Router<Bearer>) {
   router.with(http.Options { time_limit: 5m }, group => group.change("POST /closings", close))
   router.read("GET /closings", list_closings)
-  router.query("GET /closings/:id/uncounted-sacks", list_uncounted_sacks)
   router.read("GET /settlements", list_settlements)
 }
 
@@ -33,7 +32,7 @@ fn close(operator: Operator, edit tx: Tx) -> Created<Closing> {
   id = books.next_closing_id
   settlements = settle_shops(edit tx, books)
   billed_cents = invoices.bill_producers(edit tx, books)
-  uncounted_sacks = record_uncounted_sacks(edit tx, books)
+  listed_sacks = uncounted_sacks.write_list(edit tx, books)
   held_counts =
     row.required(tx.one<Int>("select count(*) from {books.counts()} where status = 'held'"))
 
@@ -41,7 +40,7 @@ fn close(operator: Operator, edit tx: Tx) -> Created<Closing> {
   closing = row.required(tx.execute_one<Closing>("""
     insert into {books.closings()} (id, credited_cents, billed_cents, payout_cents, uncounted_sacks, held_counts)
     values ({id}, {settlements.sum(each => each.shop.totals.credited_cents)}, {billed_cents},
-      {settlements.sum(each => each.outcome.payout_cents)}, {uncounted_sacks}, {held_counts})
+      {settlements.sum(each => each.outcome.payout_cents)}, {listed_sacks}, {held_counts})
     returning *
     """))
   books.start_next_period(edit tx)
@@ -75,41 +74,8 @@ fn settle_shops(edit tx: Tx, books: Books) -> List<NewSettlement> {
   settlements
 }
 
-// Returns how many there are. A written-off sack is only listed if it was written off or lost a
-// count in this period. However it loses one, that leaves a reversal.
-fn record_uncounted_sacks(edit tx: Tx, books: Books) -> Int {
-  closing_id = books.next_closing_id
-  tx.execute_and_count("""
-    insert into {books.uncounted_sacks()} (closing_id, sack_id, is_written_off, load_id, is_load_finished)
-    select {closing_id}, item.sack_id, item.is_written_off, item.load_id,
-      (select load.finished_at is not null from {books.loads()} where load.id = item.load_id)
-    from (
-      select sack.id as sack_id, sack.status = 'written_off' as is_written_off, sack.load_id
-      from {books.sacks()}
-      where sack.status = 'collected'
-        or (sack.status = 'written_off' and sack.written_off_in = {closing_id})
-      union
-      select entry.sack_id, true, (select sack.load_id from {books.sacks()} where sack.id = entry.sack_id)
-      from {books.entries()}
-      where entry.closing_id = {closing_id} and entry.kind = 'reversal'
-        and (select sack.status from {books.sacks()} where sack.id = entry.sack_id) = 'written_off') item
-    """)
-}
-
 fn list_closings(operator: Operator, paging: Wanted<100>) -> Page<Closing> {
   db.page<Closing>(access.all_closings(operator), "id desc", paging.page())
-}
-
-// A closing that hasn't happened gets 404, so that it isn't taken for one with nothing missing.
-fn list_uncounted_sacks(
-  user: User,
-  edit tx: Tx,
-  id: Int,
-  paging: Wanted<100>,
-) -> Page<UncountedSack> {
-  rows = access.uncounted_sacks_seen_by(user, id)
-  if not access.has_closing(edit tx, id) { fail error.not_found() }
-  tx.page<UncountedSack>(rows, "sack_id", paging.page())
 }
 
 data Settlement is Json, Row {

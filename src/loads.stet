@@ -8,7 +8,7 @@ import server/owned { Wanted }
 import server/row
 import server/row_ids { Id }
 import server/verbs { Verbs }
-import ./access { Bearer, Books, CenterOrOperator, Driver, Loads, Sacks, User }
+import ./access { Bearer, Books, CenterOrOperator, Driver, Loads, Pickup, User }
 import ./accounts
 import ./advance { PastSack }
 import ./advance_limits
@@ -65,9 +65,6 @@ fn open_load(driver: Driver, edit tx: Tx, new: NewLoad) -> Created<Load> {
 
 // Naming the shop too catches a sack that was declared by a shop that doesn't have it.
 data NewPickup is Json { shop_id: Int, tag: Tag }
-
-// What a driver or a center may know of a sack.
-data Pickup is Json, Row { id: Id<Sacks>, tag: Text, shop_id: Int, collected_at: Moment? }
 
 fn record_pickup(driver: Driver, edit tx: Tx, id: Int, new: NewPickup) -> Created<Pickup> {
   books = access.lock_books(edit tx, driver.user)
@@ -130,5 +127,5 @@ fn list_loads(user: User, paging: Wanted<100>) -> Page<Load> {
 
 fn list_pickups(user: User, edit tx: Tx, id: Int, paging: Wanted<100>) -> Page<Pickup> {
   _ = error.found(tx.find<Load>(access.loads_seen_by(user), id))
-  tx.page<Pickup>(access.cargo_seen_by(user).where("load_id = {id}"), "id", paging.page())
+  tx.page<Pickup>(access.pickups_seen_by(user, id), "id", paging.page())
 }

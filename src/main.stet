@@ -24,6 +24,7 @@ import ./loads
 import ./matching
 import ./reconcile
 import ./sacks
+import ./uncounted_sacks
 
 // These claims hold for every route.
 
@@ -106,6 +107,7 @@ fn add_routes(edit router: http.Router<Bearer>) {
   counts.add_routes(edit router)
   corrections.add_routes(edit router)
   closings.add_routes(edit router)
+  uncounted_sacks.add_routes(edit router)
   invoices.add_routes(edit router)
   router.health("/healthz", has_database)
 }
