@@ -78,12 +78,11 @@ fn assign(operator: Operator, edit tx: Tx, id: Int, to: Assignment) -> Count {
 // Takes a count back from the wrong sack. It's then held until an operator assigns it.
 fn release(operator: Operator, edit tx: Tx, id: Int) -> Count {
   books = access.lock_books(edit tx, access.as_user(operator))
-  count = error.found(tx.find<Count>(books.counts(), id))
-  if count.status != :matched {
-    fail error.conflict("That count isn't matched.", code: "not_matched")
-  }
+  _ = error.found(tx.find<Count>(books.counts(), id))
+  sack = reconcile.sack_of(edit tx, books, id)
+    else fail error.conflict("That count isn't matched.", code: "not_matched")
 
-  reconcile.set_aside(edit tx, books, id, :released)
+  reconcile.take_back_and_undo_doubts(edit tx, books, id, sack, :released)
   row.required(tx.find<Count>(books.counts(), id))
 }
 
@@ -91,7 +90,12 @@ fn release(operator: Operator, edit tx: Tx, id: Int) -> Count {
 // recount may be on its way, and that could be the missing sack too.
 fn void(operator: Operator, edit tx: Tx, id: Int) -> Count {
   books = access.lock_books(edit tx, access.as_user(operator))
-  reconcile.set_aside(edit tx, books, id, :voided)
+  if reconcile.sack_of(edit tx, books, id) is some(sack) {
+    reconcile.take_back_and_undo_doubts(edit tx, books, id, sack, :voided)
+  } else {
+    reconcile.set_reason(edit tx, books, id, :voided)
+  }
+
   row.required(tx.find<Count>(books.counts(), id))
 }
 

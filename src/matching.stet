@@ -51,12 +51,13 @@ pub data Held is Row { id: Int, reason: Reason, cents: SackCents }
 
 pub data NewCount { id: Int, load_id: Int, tag: Text?, cents: SackCents }
 
-// What becomes of a new count. It may displace the untagged count that its sack had.
-pub type Verdict =
-  | credit(sack_id: Int)
-  | displace(sack_id: Int, count_id: Int)
-  | hold(Reason)
-  | displace_and_hold(count_id: Int, reason: Reason)
+pub data Match { count_id: Int, sack_id: Int }
+
+// Where a new count goes.
+pub type Placement = credit(sack_id: Int) | hold(Reason)
+
+// What a new count's tag decides: whether its sack loses a guess, and where the count itself goes.
+pub data Verdict { displaced: Match?, placement: Placement }
 
 spec fn has_guess(sack: Carried) -> Bool {
   sack.count_id is not none and sack.matched_by is some(:only_missing_sack | :contents)
@@ -66,61 +67,50 @@ spec fn may_go_to(new: NewCount, sack: Carried) -> Bool {
   new.tag == sack.tag and sack.load_id == new.load_id and is_modest(new.cents, sack.declared_cents)
 }
 
-// Decides what a new count's tag says. A tag is better evidence than elimination or contents, which
-// go wrong if the truck had a sack that nobody recorded, or a declaration is wrong. `sacks` has to
-// include the one with that tag, whatever load it's on.
-pub fn by_tag(new: NewCount, sacks: [Carried]) -> Verdict {
-  claim match result {
-    :credit(id) => any sack in sacks {
-      sack.id == id and may_go_to(new, sack) and sack.count_id is none
-    }
-    :displace(id, count_id) => any sack in sacks {
-      sack.id == id and may_go_to(new, sack) and sack.count_id == count_id and has_guess(sack)
-    }
-    :hold(reason) => reason.status == :held and (reason == :untagged) == (new.tag is none)
-    :displace_and_hold(count_id, reason) => reason is :tag_not_on_load | :over_declared
-      and any sack in sacks {
-        new.tag == sack.tag and sack.count_id == count_id and has_guess(sack)
-      }
+// A tag is better evidence than elimination or contents, which go wrong if the truck had a sack
+// that nobody recorded, or a declaration is wrong. `named` is the sack that has the new count's
+// tag, whatever load it's on.
+pub fn by_tag(new: NewCount, named: Carried?) -> Verdict {
+  // A sack whose tag has been read doesn't keep a guess, and no other count is displaced.
+  claim (result.displaced is not none)
+    == (named is some(sack) and new.tag == sack.tag and has_guess(sack))
+  claim if result.displaced is some(guess) {
+    named is some(sack) and guess.sack_id == sack.id and guess.count_id == sack.count_id
   }
 
-  // A count isn't kept from the sack that it may go to, unless that has been counted.
-  claim if result is :hold(_) | :displace_and_hold(_, _) and sacks.all_distinct(sack => sack.tag) {
-    every sack in sacks {
-      if may_go_to(new, sack) { sack.count_id is not none and not has_guess(sack) }
-    }
+  // The count goes to the sack that it may go to, unless that keeps the count that it has.
+  claim (result.placement is :credit(_))
+    == (named is some(sack) and may_go_to(new, sack) and (sack.count_id is none or has_guess(sack)))
+  claim match result.placement {
+    :credit(sack_id) => named is some(sack) and sack.id == sack_id
+    :hold(reason) => reason.status == :held
+      and (reason == :untagged) == (new.tag is none)
+      and (result.displaced is none or reason is :tag_not_on_load | :over_declared)
   }
 
-  // A sack whose tag has been read doesn't keep an untagged count that it got automatically.
-  claim every sack in sacks {
-    if new.tag == sack.tag and has_guess(sack) and sacks.all_distinct(each => each.tag) {
-      result is :displace(_, count_id) | :displace_and_hold(count_id, _)
-        and sack.count_id == count_id
-    }
-  }
+  tag = new.tag else return Verdict { displaced: none, placement: :hold(:untagged) }
+  unknown = Verdict { displaced: none, placement: :hold(:tag_not_on_load) }
+  sack = named else return unknown
+  if sack.tag != tag { return unknown }
 
-  read = new.tag else return :hold(:untagged)
-  sack = sacks.first_where(each => each.tag == read) else return :hold(:tag_not_on_load)
-  guess_id = if sack.matched_by is some(:only_missing_sack | :contents) {
-    sack.count_id
-  } else {
-    none
-  }
-
-  reason: Reason = if sack.load_id != new.load_id {
-    :tag_not_on_load
-  } else if sack.count_id is not none and guess_id is none {
-    :tag_already_counted
+  displaced = sack.guess()
+  placement: Placement = if sack.load_id != new.load_id {
+    :hold(:tag_not_on_load)
+  } else if sack.count_id is not none and displaced is none {
+    :hold(:tag_already_counted)
   } else if new.cents > automatic_limit(sack.declared_cents) {
-    :over_declared
+    :hold(:over_declared)
   } else {
-    return if guess_id is some(id) { :displace(sack.id, id) } else { :credit(sack.id) }
+    :credit(sack.id)
   }
 
-  if guess_id is some(id) { :displace_and_hold(id, reason) } else { :hold(reason) }
+  Verdict { displaced, placement }
 }
 
-pub data Match { count_id: Int, sack_id: Int }
+fn Carried.guess(self) -> Match? {
+  if @matched_by is not some(:only_missing_sack | :contents) { return none }
+  Match { count_id: try @count_id, sack_id: @id }
+}
 
 // Returns the match that a load leaves no doubt about, if there's one. Any other held count could
 // be the missing sack too, even one whose tag was misread, so it leaves a doubt.
@@ -226,7 +216,13 @@ fn sole_fit(missing: [MissingSack], held: [HeldCount], at: Int) -> Int? {
 }
 
 // An untagged count that was matched automatically, and what was declared for its sack.
-pub data Guess { count_id: Int, reason: Reason, counted: Contents, declared: Contents }
+pub data Guess {
+  count_id: Int,
+  sack_id: Int,
+  reason: Reason,
+  counted: Contents,
+  declared: Contents,
+}
 
 // Elimination ignores contents, so its count could be any sack that's missing.
 fn Guess.could_be(self, declared: Contents) -> Bool {

@@ -27,24 +27,25 @@ pub fn place_new_count(edit tx: Tx, books: Books, new: NewCount) {
         and credited_id == new.id
         and last matching.by_tag(judged, _) returned verdict
         and judged == new
-        and match verdict {
-          :credit(id) | :displace(id, _) => id == sack_id
-          :hold(_) | :displace_and_hold(_, _) => false
-        }
+        and verdict.placement == :credit(sack_id)
     }
   }
 
-  match matching.by_tag(new, sacks_where(edit tx, books, "tag = {new.tag}")) {
+  named = tx.one<Carried>("select * from {carried(books)} where tag = {new.tag}")
+  verdict = matching.by_tag(new, named)
+  if verdict.displaced is some(guess) {
+    take_back(edit tx, books, guess.count_id, guess.sack_id, :displaced)
+  }
+
+  match verdict.placement {
     :credit(sack_id) => credit(edit tx, books, new.id, sack_id, :tag)
-    :displace(sack_id, guess_id) => {
-      // This leaves no sack missing, so the load's other matches stay.
-      _ = unmatch(edit tx, books, guess_id, :displaced)
-      credit(edit tx, books, new.id, sack_id, :tag)
-    }
-    :hold(reason) => set_aside(edit tx, books, new.id, reason)
-    :displace_and_hold(guess_id, reason) => {
-      set_aside(edit tx, books, guess_id, :displaced)
-      set_aside(edit tx, books, new.id, reason)
+    :hold(reason) => {
+      set_reason(edit tx, books, new.id, reason)
+
+      // A displaced guess only leaves its sack missing if the new count doesn't take its place.
+      if verdict.displaced is not none and named?.load_id is some(load_id) {
+        undo_doubts(edit tx, books, load_id)
+      }
     }
   }
 
@@ -64,7 +65,7 @@ pub fn narrow_down(edit tx: Tx, books: Books, load_id: Int) {
   }
 
   if held.is_empty() { return }
-  load = sacks_where(edit tx, books, "load_id = {load_id}")
+  load = tx.all<Carried>("select * from {carried(books)} where load_id = {load_id} order by id")
   if matching.by_elimination(load, held) is some(found) {
     credit(edit tx, books, found.count_id, found.sack_id, :only_missing_sack)
   }
@@ -124,13 +125,18 @@ fn missing_from(edit tx: Tx, books: Books, load_id: Int) -> List<MissingSack> {
   })
 }
 
-fn sacks_where(edit tx: Tx, books: Books, condition: sql.Fragment<Sacks>) -> List<Carried> {
-  tx.all<Carried>("""
+fn carried(books: Books) -> sql.Rows<Carried> {
+  """
     select id, tag, load_id, declared_cents, count_id,
       (select reason from {books.counts()} where sack_count.id = sack.count_id) as matched_by,
       (select 1 from {books.counts()} where sack_count.tag = sack.tag limit 1) is not null as was_tag_read
-    from {books.sacks()} where {condition} order by id
-    """)
+    from {books.sacks()}
+    """
+}
+
+// Returns the sack that a count is matched to.
+pub fn sack_of(edit tx: Tx, books: Books, count_id: Int) -> Carried? {
+  tx.one<Carried>("select * from {carried(books)} where count_id = {count_id}")
 }
 
 // A count, with how many containers of each type it has over all producers.
@@ -163,12 +169,32 @@ pub fn credit(edit tx: Tx, books: Books, count_id: Int, sack_id: Int, reason: Re
   ledger.post(edit tx, books, sack_id, :counted(cents), count_id)
 }
 
-// Leaves a count with no sack. If it had one, that sack is missing again.
-pub fn set_aside(edit tx: Tx, books: Books, count_id: Int, reason: Reason) {
+// Gives a new reason to a count that has no sack, or is losing it. This moves no money.
+pub fn set_reason(edit tx: Tx, books: Books, count_id: Int, reason: Reason) {
   require reason.status != :matched
 
-  load_id = unmatch(edit tx, books, count_id, reason)?.load_id else return
-  undo_doubts(edit tx, books, load_id)
+  tx.must_change("""
+    update {books.counts()} set sack_id = null, status = {reason.status}, reason = {reason}
+    where id = {count_id}
+    """)
+}
+
+// Takes a count back from its sack, which reverses its credit and its producers' bills. This undoes
+// no other match, so the caller has to see to those if the sack is left missing.
+fn take_back(edit tx: Tx, books: Books, count_id: Int, sack_id: Int, reason: Reason) {
+  ledger.post(edit tx, books, sack_id, :count_taken_back, count_id)
+  set_reason(edit tx, books, count_id, reason)
+}
+
+pub fn take_back_and_undo_doubts(
+  edit tx: Tx,
+  books: Books,
+  count_id: Int,
+  sack: Carried,
+  reason: Reason,
+) {
+  take_back(edit tx, books, count_id, sack.id, reason)
+  if sack.load_id is some(load_id) { undo_doubts(edit tx, books, load_id) }
 }
 
 // Call this when a load has a newly missing sack, which could be an untagged count that was matched
@@ -179,7 +205,7 @@ pub fn undo_doubts(edit tx: Tx, books: Books, load_id: Int) {
 
   allow_long_pause(edit tx)
   for at in matching.in_doubt(missing_from(edit tx, books, load_id), guesses) {
-    _ = unmatch(edit tx, books, guesses[at].count_id, :untagged)
+    take_back(edit tx, books, guesses[at].count_id, guesses[at].sack_id, :untagged)
   }
 }
 
@@ -195,24 +221,9 @@ fn guesses_on(edit tx: Tx, books: Books, load_id: Int) -> List<Guess> {
     """)
   rows.map(each => Guess {
     count_id: each.count.id,
+    sack_id: each.count.sack_id else panic("a matched count has a sack"),
     reason: each.count.reason,
     counted: contents.of(each.count.items.value),
     declared: contents.of(each.declared.value),
   })
-}
-
-data FormerSack is Row { id: Int, load_id: Int? }
-
-// If the count had a sack, this reverses its credit and its producers' bills, and returns the sack.
-fn unmatch(edit tx: Tx, books: Books, count_id: Int, reason: Reason) -> FormerSack? {
-  former = tx.one<FormerSack>("select * from {books.sacks()} where count_id = {count_id}")
-  if former is some(sack) {
-    ledger.post(edit tx, books, sack.id, :count_taken_back, count_id)
-  }
-
-  tx.must_change("""
-    update {books.counts()} set sack_id = null, status = {reason.status}, reason = {reason}
-    where id = {count_id}
-    """)
-  former
 }
