@@ -6,7 +6,13 @@ pub data Item is Json { container_type_id: Int, quantity: Quantity }
 
 // How many containers there are of each type. The types are in order, so that two of these can be
 // compared in one pass. A large load takes a million comparisons, and a Map was ten times as slow.
-pub type Contents = List<Item> where is_in_order(it)
+pub type Contents { items: List<Item> } where is_in_order(items)
+
+// It's read from a JSON column whose items may be in any order.
+pub Contents is StandIn {
+  fn stand_in(self) -> json.AsText<List<Item>> { json.AsText(@items) }
+  fn from_stand_in(take column: json.AsText<List<Item>>) -> Contents? { of(column.value) }
+}
 
 fn is_in_order(items: [Item]) -> Bool {
   every i in 1..items.size { items[i - 1].container_type_id < items[i].container_type_id }
@@ -14,9 +20,9 @@ fn is_in_order(items: [Item]) -> Bool {
 
 // No type may be listed twice.
 pub fn of(items: [Item]) -> Contents {
-  claim is_permutation(result, items)
+  claim is_permutation(result.items, items)
 
-  items.sorted_by(item => item.container_type_id)
+  Contents { items: items.sorted_by(item => item.container_type_id) }
 }
 
 spec fn quantity_of(items: [Item], type_id: Int) -> Int {
@@ -43,9 +49,10 @@ proof fn each_type_is_listed_once(items: [Item]) {
   if items.size > 0 { each_type_is_listed_once(items[..items.size - 1]) }
 }
 
-pub fn fits(counted: Contents, declared: Contents) -> Bool {
-  claim result == every type_id: Int { agree_on(counted, declared, type_id) }
+pub fn fits(count: Contents, sack: Contents) -> Bool {
+  claim result == every type_id: Int { agree_on(count.items, sack.items, type_id) }
 
+  (counted, declared) = (count.items[..], sack.items[..])
   proof each_type_is_listed_once(counted)
   proof each_type_is_listed_once(declared)
   var c = 0, d = 0

@@ -12,7 +12,8 @@ import ./contents
 import ./counts { Count }
 import ./ledger
 import ./loads { Load }
-import ./reconcile { Tallied }
+import ./matching { CountWithContents }
+import ./reconcile
 import ./sacks { Sack }
 
 pub fn add_routes(edit router: http.Router<Bearer>) {
@@ -42,8 +43,9 @@ fn list_candidates(
   missing = access.sacks_seen_by(user).where("load_id = {count.load_id} and count_id is null")
   page = tx.page<Sack>(missing, "id", paging.page())
 
-  tallies = reconcile.tallied(access.counts_seen_by(user), access.count_lines_seen_by(user))
-  counted = contents.of(row.required(tx.find<Tallied>(tallies, id)).items.value)
+  rows =
+    reconcile.counts_with_contents(access.counts_seen_by(user), access.count_lines_seen_by(user))
+  counted = row.required(tx.find<CountWithContents>(rows, id)).counted
   items = page.items.map(sack => {
     fits = contents.fits(counted, contents.of(sack.contents.value))
     Candidate { sack: format.Flat(sack), fits }

@@ -15,7 +15,7 @@ import ./container_types { Valuation }
 import ./contents { Item }
 import ./deposit { Quantity, SackCents }
 import ./loads { Load }
-import ./matching { NewCount, Reason, Status }
+import ./matching { CountFacts, Reason, Status }
 import ./reconcile
 import ./sacks { Tag }
 
@@ -60,27 +60,25 @@ fn report(center: Center, edit tx: Tx, id: Int, new: Report) -> Created<Count> {
   if load.delivered_at is none { fail loads.not_delivered() }
 
   // It's added as held, and then matched if it can be.
-  count_id = tx.execute_one<Int>("""
+  added = tx.execute_one<CountFacts>("""
     insert into {books.counts()} (load_id, center_id, reference, tag, cents, status, reason)
     values ({id}, {load.center_id}, {new.reference}, {tag}, {value.cents}, 'held', 'untagged')
-    on conflict (center_id, reference) do nothing returning id
+    on conflict (center_id, reference) do nothing returning *
     """)
     else fail error.conflict("A count has that reference.", code: "already_reported")
   _ = tx.insert_all(
     books.count_lines(),
     List.filled_by(new.lines.size, i => {
-      SavedLine { count_id, line: new.lines[i], deposit_cents: value.priced[i].deposit_cents }
+      SavedLine {
+        count_id: added.id,
+        line: new.lines[i],
+        deposit_cents: value.priced[i].deposit_cents,
+      }
     }),
   )
 
-  reconcile.place_new_count(edit tx, books, NewCount {
-    id: count_id,
-    load_id: id,
-    tag,
-    cents: value.cents,
-  })
-
-  Created(row.required(tx.find<Count>(books.counts(), count_id)))
+  reconcile.place_new_count(edit tx, books, added)
+  Created(row.required(tx.find<Count>(books.counts(), added.id)))
 }
 
 // There may be no lines, if nothing in the sack had a deposit.
