@@ -13,13 +13,13 @@ import ./main as server
 
 with scenarios, Keys, keys.KeyChecks = harness.secrets()
 
-// How many of today's migrations each older build had. A step's name can't be read by a test, so
-// the comments give the first that it lacked.
-table OldBuild          | steps: Int {
-  before_advance_limits | 64  // closing_lists_each_lost_sack
-  before_finished_loads | 69  // add_load_finished_at
-  before_moves          | 76  // the drop of uncounted_sack_is_final
-  before_match_limit    | 83  // automatic_match_is_within_limit
+// How many of today's migrations each older build had, and the first that it lacked. A test can't
+// find a step by its name, so `upgraded_from` checks that the two agree.
+table OldBuild          | steps: Int | first_lacked: Str {
+  before_advance_limits | 64         | "closing_lists_each_lost_sack"
+  before_finished_loads | 69         | "add_load_finished_at"
+  before_moves          | 76         | "stet/drop_rule_uncounted_sack_is_final"
+  before_match_limit    | 83         | "automatic_match_is_within_limit"
 }
 
 // The harness's network, with accounts 2 to 7, and its delivered loads 1 and 2.
@@ -35,7 +35,11 @@ const old_network: Sql = """
 // Runs a scene once that network, and these rows, have been upgraded.
 fn upgraded_from(build: OldBuild, rows: [Sql], scene: fn(Network)) {
   steps = database.Migrations.steps[..build.steps]
-  test_db.run(server.main, steps, inserts: [old_network][..] + rows, () => {
+  note_steps: Sql = "create table old_steps as select max(n) as n from st_step"
+  test_db.run(server.main, steps, inserts: [note_steps, old_network][..] + rows, () => {
+    first_run = test_db.rows("select name from st_step where n = (select n + 1 from old_steps)")
+    expect first_run[0][0] == build.first_lacked
+
     scene(Network {
       ann: sign_in("ann", 2),
       bo: sign_in("bo", 3),
