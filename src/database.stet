@@ -1,12 +1,16 @@
-// The tables, and the rules that the database keeps whichever route writes to them.
+// The migrations, oldest first. SCHEMA.md has what they add up to, table by table.
+//
+// Every rule that's written out here is in force, whichever route writes. Those that a later step
+// drops are in dropped_rules.stet. If a constraint or an index is dropped, a comment says so.
 import server/db
 import server/db_rules
 import server/idempotency_sql
+import ./dropped_rules
 
 pub type Migrations {}
 
 // At startup the server runs any of these that it hasn't run before. To change a table, add a step
-// at the end, and never edit one that has run.
+// at the end, and never edit one that has run. Then bring SCHEMA.md up to date.
 pub Migrations is db.Schema {
   steps = [
     db.app_id("054e2b609f0e6188"),
@@ -43,6 +47,8 @@ pub Migrations is db.Schema {
         insert into books values (1, 1)
         """,
     ),
+
+    // `create_entry` drops the index `sack_by_shop`.
     db.step(
       "create_sack",
       """
@@ -74,11 +80,10 @@ pub Migrations is db.Schema {
         create index sack_by_load on sack (load_id, id)
         """,
     ),
-    db_rules.on_update(
-      "pickup_is_final",
-      "sack",
-      "old.load_id is null or new.load_id = old.load_id",
-    ),
+    dropped_rules.pickup_is_final,
+
+    // The foreign key to sacks is no longer in force. `drop_entry_sack_key` drops it, and the rule
+    // that's now called `entry_is_for_sacks_shop` comes just before that.
     db.step(
       "create_entry",
       """
@@ -169,6 +174,7 @@ pub Migrations is db.Schema {
           = case when status = 'matched' then cents else 0 end
         """,
     ),
+
     // A sack names its count too, so that one index finds a shop's latest counted sacks.
     db.step(
       "link_sack_to_count",
@@ -261,6 +267,8 @@ pub Migrations is db.Schema {
     db_rules.on_update("invoice_is_final", "invoice", "false"),
     db_rules.on_update("invoice_line_is_final", "invoice_line", "false"),
     db_rules.on_delete("invoice_line_is_kept", "invoice_line", "false"),
+
+    // `drop_uncounted_by_sack` drops this index, for `listed_by_sack`.
     db.step(
       "create_uncounted_sack",
       """
@@ -299,10 +307,10 @@ pub Migrations is db.Schema {
       "(select closed_at from closing where id = new.closing_id) = now()",
     ),
     db_rules.on_delete("closing_is_kept", "closing", "false"),
-    db_rules.on_update("uncounted_sack_is_final", "uncounted_sack", "false"),
+    dropped_rules.uncounted_sack_is_final,
     db_rules.on_delete("uncounted_sack_is_kept", "uncounted_sack", "false"),
 
-    // A past list of uncounted sacks shows these columns as they are now.
+    // A past list of uncounted sacks reads these columns from the sack.
     db_rules.on_update(
       "collected_sack_is_final",
       "sack",
@@ -469,19 +477,7 @@ pub Migrations is db.Schema {
         from entry where entry.sack_id = sack.id)
         """,
     ),
-    db_rules.on_insert(
-      "closing_lists_each_missing_sack",
-      "closing",
-      """
-        not exists (
-          select 1 from (
-            select id as sack_id, written_off_in is not null as is_written_off from sack
-            where status in ('collected', 'written_off') and coalesce(written_off_in, new.id) = new.id
-            union all
-            select sack_id, is_written_off from uncounted_sack where closing_id = new.id) item
-          group by item.sack_id, item.is_written_off having count(*) <> 2)
-        """,
-    ),
+    dropped_rules.closing_lists_each_missing_sack,
     db_rules.on_insert(
       "closing_totals_its_list",
       "closing",
@@ -498,41 +494,10 @@ pub Migrations is db.Schema {
         """,
     ),
 
-    // A count is only matched by an update, which is judged from the tables themselves. So these
-    // check the queries that feed matching.stet.
+    // With this, a count is only matched by an update, which `match_has_its_evidence` judges.
     db_rules.on_insert("new_count_is_held", "sack_count", "new.status = 'held'"),
-    db_rules.on_update(
-      "match_leaves_no_doubt",
-      "sack_count",
-      """
-        case when new.status <> 'matched' or new.reason = 'operator' then true else exists (
-          select 1 from sack where sack.id = new.sack_id and sack.load_id = new.load_id
-            and case new.reason
-              when 'tag' then sack.tag = new.tag
-              when 'only_missing_sack' then new.tag is null and old.reason = 'untagged'
-                and not exists (
-                  select 1 from sack other where other.load_id = new.load_id and other.count_id is null)
-                and not exists (
-                  select 1 from sack_count other
-                  where other.tag = sack.tag or (other.load_id = new.load_id and other.status = 'held'))
-            end)
-        end
-        """,
-    ),
-
-    // That match only stands while no other sack on its load is missing. This isn't an `always`,
-    // since older builds left some that don't.
-    db_rules.on_update(
-      "missing_sack_reopens_its_load",
-      "sack",
-      """
-        case when new.count_id is not null or (old.count_id is null and old.load_id is not null) then true
-          else not exists (
-            select 1 from sack_count
-            where sack_count.load_id = new.load_id and sack_count.reason = 'only_missing_sack')
-        end
-        """,
-    ),
+    dropped_rules.match_leaves_no_doubt,
+    dropped_rules.missing_sack_reopens_its_load,
 
     // The admin's token is a setting, and no route could revoke a second one.
     db.step("clear_admins_stored_token", "update account set token_hash = null where id = 1"),
@@ -614,9 +579,10 @@ pub Migrations is db.Schema {
       "alter table uncounted_sack add is_load_finished boolean not null default false",
     ),
 
-    // This adds matches by contents. It doesn't look for a second fit, which would compare every
-    // count with every sack again while all writes wait. An older build can't read such a match,
-    // and wouldn't undo it.
+    // This judges a match from the tables themselves, so it checks the queries that feed
+    // matching.stet. It doesn't look for a second fit, which would compare every count with every
+    // sack again while all writes wait. An older build can't read a match by contents, and wouldn't
+    // undo it.
     db_rules.on_update(
       "match_has_its_evidence",
       "sack_count",
@@ -649,7 +615,9 @@ pub Migrations is db.Schema {
     ).block_rollback(),
     db_rules.drop("match_leaves_no_doubt"),
 
-    // A sack whose count is displaced has another by the commit, so it hasn't gone missing.
+    // A match to the last missing sack only stands while no other sack on its load is missing. One
+    // that has another count by the commit, as when a tag takes a guess's place, hasn't gone
+    // missing. This isn't an `always`, since older builds left matches that break it.
     db_rules.on_update(
       "missing_sack_ends_elimination",
       "sack",
@@ -663,8 +631,9 @@ pub Migrations is db.Schema {
     ),
     db_rules.drop("missing_sack_reopens_its_load"),
 
-    // A list keeps each sack's load, so that the sack can be moved. None has been yet, so past
-    // lists take the load that it's on now. An older build can neither write nor read such a list.
+    // A list keeps each sack's load, so that the sack can be moved. No build before this step could
+    // move one, so its lists are filled in from the sacks. Such a build can neither write nor read
+    // a list afterward.
     db_rules.drop("uncounted_sack_is_final"),
     db.step(
       "add_uncounted_sack_load",
@@ -738,8 +707,8 @@ pub Migrations is db.Schema {
     ),
     db.step("drop_uncounted_by_sack", "drop index concurrently if exists uncounted_by_sack"),
 
-    // An entry may outlive its sack, so these take the place of its foreign key. Such a sack has no
-    // advance and no count, so its entries add up to nothing.
+    // An entry may outlive its sack, so these take the place of its foreign key. A withdrawn sack
+    // had no advance and no count, so its entries add up to nothing.
     db_rules.on_insert(
       "entry_is_for_sacks_shop",
       "entry",

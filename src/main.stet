@@ -1,5 +1,5 @@
 // A clearing service for bottle deposits, on Postgres. Any number of copies can share the database.
-// database.stet has the tables, access.stet says who may do what, and NOTES.md lists the rules.
+// SCHEMA.md has the tables, access.stet says who may do what, and NOTES.md lists the rules.
 
 import cores
 import keys
