@@ -1,27 +1,23 @@
 # Bottle Sack Clearing
 
-An HTTP service on Postgres for a bottle deposit network. Shops declare tagged sacks of empties,
-drivers record pickups, and counting centers report each sack's contents by producer. The service
-advances money to the shops and matches counts to sacks. Each closing yields shop settlements,
-producer invoices, and a list of the sacks that were collected but never counted.
+This is an HTTP service on Postgres for a bottle deposit network. Shops refund deposits to their
+customers, and send the empties away in tagged sacks. A shop declares what's in each sack, a driver
+picks it up, and a counting center reports its contents by producer. That may be weeks later, and the
+tag may have been torn off.
 
-NOTES.md has the rules that must always hold, and the others that a user would notice.
+The service advances money to the shop at the pickup, and matches each count to its sack. An operator
+then runs a closing, which settles with the shops, bills the producers, and lists the sacks that were
+collected but never counted.
 
-## Running it
-It needs Postgres 14 or later. This starts it on a development database:
+## Trying it
+You need Stet and Postgres 14 or later. This builds the service, and starts it on a development database:
 
     export ADMIN_TOKEN=$(openssl rand -hex 16)
     stet build
     kit/bin/with-database tmp/main &
 
-Elsewhere, set `DATABASE_URL` and `ADMIN_TOKEN` (16 bytes or more), and run the program itself. It
-listens on `HOST` and `PORT` (127.0.0.1:8080), and `HOSTS` lists the names that it answers to.
-Several copies can share a database. Stop any that are older than the limit on matches, below, before
-you start this one. Once it has run, some of their calls fail, and they won't start again. Its first
-start undoes no match. If the last build was older than moves, it adds each sack's load to the past
-lists, which takes about 6 seconds for 500,000 rows.
-
-Once it's listening, this follows one sack, whose tag is torn off on the way:
+Once it's listening, this follows one sack, whose tag is torn off on the way. The ids are those that an
+empty database gives.
 
     api() { curl -s -H "Authorization: Bearer $1" "127.0.0.1:8080$2" "${@:3}"; echo; }
     token() { api $ADMIN_TOKEN /accounts/$1/token -X POST | cut -d'"' -f4; }
@@ -46,31 +42,37 @@ Once it's listening, this follows one sack, whose tag is torn off on the way:
 - **Advances.** A pickup earns a share of the sack's declared deposit, rounded down. The share is
   how much of the declared value was confirmed in the shop's last 10 counted sacks, where no sack
   confirms more than was declared for it. It's half for a new shop, and at most half until 3 sacks
-  are counted. The advance is then cut to the room that's left under the shop's limit on outstanding
-  advances, which is 1,000 euros until an operator sets another.
-- **Matching.** A count goes to the sack on its load that has its tag. An untagged count is assigned
-  as soon as its load is down to one missing sack and that one unmatched count. Any other is `held`
-  for an operator, and its `reason` says why. If a sack got an untagged count automatically, and its
-  tag is then read on any load, that count is taken back and held as `displaced`.
-- **The limit on matches.** A count that's worth more than twice a sack's declared deposit plus 500
+  are counted.
+- **The advance limit.** Each shop has a limit on the total of its outstanding advances, which is 1,000
+  euros until an operator sets another. An advance is cut to the room that's left, which may be 0.
+- **Matching by tag.** A count goes to the sack on its load that has its tag. A count that isn't matched
+  is `held` for an operator, and its `reason` says why.
+- **The last missing sack.** A collected sack is missing while it has no count. An untagged count is
+  matched as soon as its load is down to one missing sack and that one held count.
+- **Matching by contents.** Once a load is finished, an untagged count also goes to the one missing sack
+  whose declaration it fits, unless another held count fits that sack too. A count fits if, for every
+  container type, the number counted over all producers is within 5 of the number declared, or within
+  a tenth of that, rounded down. A type that's left out is 0.
+- **The cap on matches.** A count that's worth more than twice a sack's declared deposit plus 500
   cents never goes to it automatically. With the sack's tag, it's held as `over_declared`, and with
-  none it stays `untagged`. An operator can assign either. Smaller slips are still paid and billed: a
-  sack of 40 cans at 25 cents takes a count of up to 100. Being held can hint at a declaration.
-- **Finished loads.** Once a load is finished, an untagged count also goes to the one missing sack
-  whose declaration it fits, unless another held count fits that sack too. Its reason is `contents`.
-  A count fits if each container type is within 5 of the number declared, or within a tenth of it.
-  We accept two risks. A wrong declaration can cause a wrong match, which an operator releases. And
-  which counts get matched can hint at a declaration, to the center or another shop on that load.
+  none it stays `untagged`. An operator can assign either. Smaller slips are still paid and billed, so
+  a sack of 40 cans at 25 cents takes a count of up to 100.
+- **Guesses.** A match to the last missing sack or by contents is a guess, which later evidence undoes
+  in two ways.
+  - If the sack's tag is read, on any load, its guess is taken back and held as `displaced`.
+  - If a sack goes missing from a load, because it loses its count or is moved there, the guesses there
+    that could be that sack are held as `untagged` again. Those are the match to the last missing sack,
+    and each match by contents whose count fits it. Their sacks are then missing, with the same effect.
 - **Settlements.** A shop is paid its new advances and its counted deposits, less the advances on
   sacks that were counted or written off. If that's negative, it's carried to the next closing.
-- **Corrections.** Releasing or voiding a count reverses its credit and its bills in the next closing.
-  Its sack is then missing again, so an untagged count that was assigned automatically on that
-  sack's load is reversed too, and held until the load is narrowed down again. A match by contents
-  is only reversed if its count fits that sack, or one that such a reversal leaves missing.
-- **Moves.** An operator can move a collected sack that has no count to the load that it was really
-  on. It keeps its advance, and past closings still list it where it was then. It's now missing from
-  the new load, so automatic matches there that could be this sack are reversed in the same way.
-  Both loads' untagged counts are then tried again, so the reply may show the sack as counted.
+- **Corrections.** An operator can assign a held count, release a matched one, void a wrong one, write
+  off a missing sack, or move it to the load that it was really on. When a count is taken back from its
+  sack, the next closing reverses its credit and its bills.
+
+We accept two risks. A wrong declaration can cause a wrong guess, which an operator then releases. And
+which counts are matched or held can hint at a declaration, to the center or another shop on that load.
+
+NOTES.md has the rules that must always hold and the finer ones, and SCHEMA.md describes the database.
 
 ## Routes
 Send a bearer token. Money is in euro cents. A list is `{"items": […], "next": "…"}`, and takes
@@ -100,7 +102,7 @@ repeated with the same `Idempotency-Key` header is done once, apart from issuing
 | `POST`, `DELETE /counts/:id/assignment` | operator | Assigns a held count to `sack_id`, or releases a matched one |
 | `POST /counts/:id/void` | operator | Cancels a wrong count |
 | `POST /sacks/:id/write-off` | operator | Gives up on a missing sack |
-| `POST /sacks/:id/move` | operator | Moves a missing sack to `load_id`, and answers with the sack |
+| `POST /sacks/:id/move` | operator | Moves a missing sack to `load_id`, and answers with the sack, which may be counted by then |
 | `GET /entries` | shop, operator | Each advance, credit, deduction and reversal. `?closing_id`, `?shop_id`, `?sack_id` |
 | `POST`, `GET /closings` | operator | |
 | `GET /closings/:id/uncounted-sacks` | shop, operator | Each has `load_id`, `is_written_off` and `is_load_finished`, as they were at that closing |
@@ -109,119 +111,130 @@ repeated with the same `Idempotency-Key` header is done once, apart from issuing
 
 Everyone but an operator reaches only their own rows.
 
+## Running the service
+Set `DATABASE_URL` and `ADMIN_TOKEN` (16 bytes or more), and run the built program. It listens on `HOST`
+and `PORT` (127.0.0.1:8080), and `HOSTS` lists the names that it answers to. Several copies can share a
+database.
+
 `GET /healthz` needs no token. It answers 503 within 10 seconds of losing the database, and 200 within
 10 seconds of its return. It stays 200 while writes only wait for a closing.
 
+### Waits to plan for
+Writes take turns on one lock, so they wait while a closing runs. A write that waits 30 seconds gets
+503, and can be repeated. Two things can cause that:
+- A closing that lists 416,000 sacks can take 45 seconds.
+- A copy that freezes can hold up every copy's writes for 30 seconds.
+
+These are the usual times on four cores:
+
+| Job | Time | Measured by |
+|-|-|-|
+| A closing of 20,000 shops and 100,000 counts | About 3 seconds | slow/large_closing.py |
+| Reading any closing's list of 50,000 sacks, by pages of 100 | About a second | test/old_lists.py |
+| Finishing a load of 1,000 untagged sacks | 1 to 4 seconds | test/finished_load.py |
+| A later count on that load | About a tenth of a second | test/finished_load.py |
+
+A count, a correction or a move that makes or undoes nearly all of that load's matches takes as long as
+the finish. With 1,000 container types in every sack, that's 5 to 15 seconds, and a later count takes
+up to 3. The time to read a shop's part of a list grows with the number of sacks that it has had.
+
+### Upgrading
+The program brings its database up to date as it starts, and that undoes no match.
+- If any copy is from before the cap on matches, stop it before you start this build. Once this one
+  has run, some of that copy's calls fail, and it won't start again.
+- If the last build was from before sacks could be moved, the first start adds each sack's load to the
+  past lists. That takes about 6 seconds for 500,000 rows.
+
 ## What's proved, checked and tested
-The numbers are those of the rules in NOTES.md.
+`stet prove` checks the proofs, and `stet test --scripts` runs the tests.
 
 The proofs cover decisions, and take it on trust that each is given the right sacks, counts and amounts.
-Finding those in the database, and saving the outcome, is only checked or tested, as listed further down.
+Finding those in the database, and saving the outcome, is only checked or tested.
 
-**Proved,** of money:
+### Proved
+These are proved about money:
 - A sack is worth the sum of each line's quantity times its deposit.
 - An advance follows the formula above, and is never more than was declared. It's then cut to the room
-  under the limit, and never below 0.
+  under the advance limit, and is never below 0.
 - A sack has at most one advance. That's deducted in full, once, when the sack is first counted or
   written off. Its credits less its reversals are its current count. This holds in any possible order
-  of pickup, counts, releases and write-offs. That the order is possible is checked on every call.
+  of pickup, counts, counts taken back and write-offs. That the order is possible is checked on every call.
 - A settlement pays what the shop earned, less its old debt. If that's negative, it pays nothing, and
   the shortfall is the new debt.
 
-**Proved,** of matching. Here an untagged count is one that's held with the reason `untagged`.
-- A match by tag only goes to a sack on the count's load that has its tag, and only within the limit on
-  matches. A tagged count is never matched as if it were untagged, but that's checked by the database,
-  and not proved.
+These are proved about matching, where an untagged count is one that's held with the reason `untagged`:
+- A new count is chosen for a sack by tag exactly when the sack is on its load, has its tag, and has no
+  count or only a guess, and the count is within the cap.
 - When a new count names a sack's tag, on any load, the sack's count is chosen to be taken back exactly
-  when it was matched by contents or as the last missing sack. That it's then taken back is checked by
-  the database.
+  when it's a guess.
 - An untagged count is chosen for the last missing sack exactly when it's the load's only held count,
-  one sack is missing, that sack's tag has never been read, and the count is within its limit.
-- A count fits a sack exactly as described above.
+  one sack is missing, that sack's tag has never been read, and the count is within the cap.
+- A count fits a sack exactly as described above. Adding up its producers' lines is only tested.
 - An untagged count is chosen for a sack by contents exactly when that's the only missing sack it fits,
-  no other held count fits that sack, the sack's tag has never been read, and the count is within its
-  limit. The load must also be finished, but that's checked by the database, and not proved.
+  no other held count fits that sack, the sack's tag has never been read, and the count is within the cap.
 - When a sack goes missing, its load's match to the last missing sack is chosen for undoing. A match by
   contents is chosen exactly when its count fits a missing sack, including one that this undoing leaves
   missing. It isn't proved that a release, a void, a move or a tag goes on to undo them.
 
-**Proved,** of the routes (src/main.stet, src/reconcile.stet and src/corrections.stet):
-- Every advance comes from the formula and the limit. Every match comes from one of the three ways
-  above, or from an operator's assignment.
+These are proved about the routes:
+- Every advance comes from the formula and the advance limit. Every match is one that was chosen by tag,
+  as the last missing sack or by contents, or is an operator's assignment.
 - A move never pays an advance or writes a sack off. It can still match counts or take them back, and a
   sack's first match deducts its advance.
-- Each of today's write routes waits for its turn before it reads a sack, a load, a count, a limit or
-  any money. A new route has to be added to that claim.
+- Each of today's write routes waits for its turn before it reads a sack, a load, a count, an advance
+  limit or any money. A new route has to be added to that claim, in src/main.stet.
 
-**Checked by the database at each commit,** whoever writes (src/database.stet):
-1. A count has at most one sack, which is credited just what the count's lines are worth. For each
-   producer, container type and deposit, a closing bills just the containers that were credited
-   since the last one, less those taken back. An invoice is the sum of its lines.
-2. A sack has an advance just if it was picked up. That's deducted once and in full, not before the
-   sack has had a count or been written off, and it's never outstanding while the sack is counted or
-   written off.
-3. An untagged count is only matched automatically to a sack on its own load whose tag has never been
-   read. If that's as the last missing sack, no other sack there is missing, no other count there is
-   held, and no sack there becomes missing while the match stands, even by a move. If it's by contents,
-   the load is finished and the count fits the sack. The database doesn't look for a second fit, then
-   or later. A sack that has a count isn't moved.
-   A tagged count is only matched automatically to the sack on its load that has its tag. The
-   database takes the server's word that a match was an operator's.
-4. An advance is no more than was declared. Each shop with an entry or a debt gets a settlement of
-   just its own entries and its own debt, and is paid or carries the balance.
-5. Nothing is added to a past closing, and none of its settlements, invoices or list is edited or
-   removed. Nor is a count's line or an entry, and a deposit never changes.
-6. A closing lists just the collected sacks that have no count, apart from those that were written
-   off before the last closing and have had no count reversed since.
+### Checked by the database
+The database checks these at each commit, whoever writes. SCHEMA.md gives each rule in full.
+- A count has at most one sack, which is credited just what the count's lines are worth. A closing bills
+  each producer for just its containers that were credited since the last one, less those taken back,
+  and at the same deposit.
+- A sack has an advance just if it was picked up. That's no more than was declared, and doesn't raise its
+  shop's outstanding total above the advance limit. It's deducted once and in full, when the sack first
+  has a count or is written off.
+- An automatic match is to a sack on the count's own load, and is within the cap. A tagged count only goes
+  to the sack that has its tag, so it's never a guess. The database takes the server's word that a match
+  was an operator's.
+- A guess is for a sack whose tag has never been read, and a new count with that tag has to end it.
+- A match to the last missing sack leaves no other sack missing and no other count held on its load, and
+  no sack there goes missing while it stands.
+- A match by contents is on a finished load, and its count fits the sack. The database doesn't look for a
+  second fit, then or later.
+- A sack that has a count isn't moved, and only a declared sack is withdrawn.
+- Each shop with an entry or a debt gets a settlement of just its own entries and its own debt.
+- A closing lists just the collected sacks that have no count, each with the load that it's then on. It
+  leaves out those that were written off before the last closing and have lost no count since.
+- Nothing is added to a past closing, and none of its settlements, invoices or list is edited or
+  removed. Nor is a count's line or an entry, and a deposit never changes.
 
-For rule 9, it refuses an advance of more than 0 that leaves its shop's outstanding total above its limit.
-For rule 10, a list is saved with the load that each sack is then on, and can't be edited.
-For rule 11, it refuses any match but an operator's that's above the limit on matches.
-For rule 12, it refuses a new count that leaves its tag's sack with an automatic untagged count.
-For rule 13, rule 5 holds. An entry is only added for its sack's shop, and only a declared sack is removed.
+The rules on closings, matches, tags and advance limits don't recheck what was saved before their
+migration. src/database.tests sends the database writes that it has to refuse, and ones that it has to
+accept.
 
-The rules on closings, matches, tags and limits don't recheck what was saved before their migration. Tests
-send the database writes that it has to refuse (most are in src/database.tests), and ones that it has
-to accept.
-
-**Only tested:**
-- Which past sacks an advance is based on, that a pickup finds all of its shop's room, that a match
-  which leaves no doubt is made, and that a reply shows what's stored. For a match by contents, so are
-  finding all of a load's missing sacks and held counts, and undoing it in the database.
-  src/model.tests compares the server with a plain model, on generated declarations, withdrawals,
-  limits, pickups, counts, finished loads, corrections, moves and closings.
-- That a move undoes the new load's matches by contents, tries both loads, and is refused as NOTES.md
-  says, as by a full load. So is filling in the loads on older lists.
-- Which reason a count is held with, that a tag which leaves its sack missing undoes the matches by
-  contents that fit that sack, and that an upgrade undoes no match.
-- That any declared sack can be withdrawn, and that this adds no entry.
-- The health check. src/main.tests draws outages of the database, and holds up twenty writes.
-- Rule 7. src/access.tests tries the routes as the wrong party, by generated requests, or by plain
-  ones for `POST /sacks` and a shop's attempt at a pickup. src/privacy.tests checks that:
-  - no other party can tell what a shop declared or was advanced, or what its limit is, as long
-    as the same counts are within its sacks' limits on matches, and fit them on a finished load
-  - a driver, another shop or another producer can't tell what was counted in a sack
-  - a producer can't tell which shop its containers came from
-  - another shop or producer can't read that a shop has any sacks
-
-  It doesn't compare timing, and NOTES.md says what ids and tags give away.
-- Rule 8. src/accounts.tests ends a token while each write route waits with it.
-- Races, retries and crashes, including ten drivers who collect from one shop at once.
+### Only tested
+src/model.tests compares the server with a plain model, on generated declarations, withdrawals, advance
+limits, pickups, counts, finished loads, corrections, moves and closings. That and the other tests are
+all that check these:
+- An advance is based on the right past sacks, and a pickup finds all of its shop's room.
+- A match that leaves no doubt is made. A match by contents sees all of its load's missing sacks and held
+  counts, and is undone when a sack that it fits goes missing.
+- A count is held with the right reason, and a reply shows what's stored.
+- A move tries matches on both loads, and is refused as NOTES.md says.
+- Any declared sack can be withdrawn, and that adds no entry.
+- An upgrade undoes no match, and fills in the loads on older lists (src/upgrade.tests).
+- The health check follows the database through outages, and passes while twenty writes wait
+  (src/main.tests).
+- Nothing more is saved with a token once it's revoked or replaced, even by a write that was already
+  waiting (src/accounts.tests).
+- Races, retries and crashes lose and repeat nothing, as when ten drivers collect from one shop at once.
   test/full_load.py takes the largest load through two copies of the built program.
+- No other shop or producer sees a shop's sacks or its money. src/access.tests tries the routes as the
+  wrong party, by generated requests, or by plain ones for `POST /sacks` and a shop's attempt at a pickup.
 
-Writes take turns on one lock, so they wait while a closing runs. On four cores, a closing of 20,000
-shops and 100,000 counts takes about 3 seconds. slow/large_closing.py measures that. There are two
-limits to plan for:
-- A closing that lists 416,000 sacks can take 45 seconds.
-- A copy that freezes can hold up every copy's writes for 30 seconds.
-
-A write that waits 30 seconds gets 503, and can be repeated.
-
-An older closing's list takes as long to read as the latest, about a second for 50,000 sacks by pages
-of 100. The time for a shop's part grows with the number of sacks that it has had.
-test/old_lists.py measures these.
-
-Finishing a load of 1,000 untagged sacks takes 1 to 4 seconds, and a later count on it about a tenth
-of a second. A count, a correction or a move that makes or undoes nearly all of those matches takes as
-long as the finish. With 1,000 container types in every sack, that's 5 to 15 seconds, and a later
-count takes up to 3. test/finished_load.py measures these.
+src/privacy.tests also checks the four things below. It doesn't compare timing, and NOTES.md says what
+ids and tags give away.
+- No other party can tell what a shop declared or was advanced, or what its advance limit is. That's as
+  long as the same counts are within its sacks' caps, and fit them on a finished load.
+- A driver, another shop or another producer can't tell what was counted in a sack.
+- A producer can't tell which shop its containers came from.
+- Another shop or producer can't read that a shop has any sacks.

@@ -65,7 +65,7 @@ Columns: id, load_id, center_id, reference, tag, cents, status, reason, sack_id,
   - Otherwise the count had no tag and was held as `untagged`, and no count has named the sack's tag.
   - As the last missing sack, no other sack there is missing, and no other count there is held.
   - By contents, the load is finished and the count fits the sack. This doesn't look for a second fit.
-- `automatic_match_is_within_limit`: Any match but an operator's is within the limit on matches.
+- `automatic_match_is_within_limit`: Any match but an operator's is within the cap on matches.
 - `read_tag_ends_untagged_match`: A new count's tag leaves its sack with no untagged count, unless an operator assigned that.
 
 ## count_line

@@ -34,7 +34,7 @@ pub spec fn is_for_guess(reason: Reason) -> Bool { reason is :only_missing_sack 
 
 // A count that's worth more than this is probably a slip, or another sack's, so only an operator
 // gives it to the sack. It still leaves the doubts that any held count does.
-fn automatic_limit(declared_cents: SackCents) -> Int { 2 * declared_cents + 500 }
+fn automatic_cap(declared_cents: SackCents) -> Int { 2 * declared_cents + 500 }
 
 spec fn is_modest(cents: Int, declared_cents: Int) -> Bool {
   cents - declared_cents <= declared_cents + 500
@@ -115,7 +115,7 @@ pub fn by_tag(new: CountFacts, named: SackFacts?) -> Verdict {
     :hold(:tag_not_on_load)
   } else if sack.count_id is not none and displaced is none {
     :hold(:tag_already_counted)
-  } else if new.cents > automatic_limit(sack.declared_cents) {
+  } else if new.cents > automatic_cap(sack.declared_cents) {
     :hold(:over_declared)
   } else {
     :credit(sack.id)
@@ -154,7 +154,7 @@ pub fn by_elimination(load: [SackFacts], held: [CountFacts]) -> Match? {
   missing = load.filter(each => each.count_id is none)
   [sack] = missing else return none
   if count.reason != :untagged or sack.was_tag_read { return none }
-  if count.cents > automatic_limit(sack.declared_cents) { return none }
+  if count.cents > automatic_cap(sack.declared_cents) { return none }
   Match { count_id: count.id, sack_id: sack.id }
 }
 
@@ -229,7 +229,7 @@ fn sole_fit(missing: [SackWithContents], held: [CountWithContents], at: Int) -> 
   if missing[sack_at + 1..].any(other => fits(count.counted, other.declared)) { return none }
 
   sack = missing[sack_at]
-  if sack.facts.was_tag_read or count.facts.cents > automatic_limit(sack.facts.declared_cents) {
+  if sack.facts.was_tag_read or count.facts.cents > automatic_cap(sack.facts.declared_cents) {
     return none
   }
 

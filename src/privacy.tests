@@ -59,7 +59,7 @@ test "no other party can tell what a shop declared or was advanced" {
   })
 }
 
-// Which counts are matched may hint at a declaration (NOTES.md), so these fit the same counts.
+// Which counts are matched may hint at a declaration (README.md), so these fit the same counts.
 test "a match by contents shows no other party what was declared" {
   set_time_limit(5m)
   two_worlds.run(with_server, worlds => {

@@ -135,7 +135,7 @@ test "a count with no lines goes to the one sack that's small enough to fit it" 
   })
 }
 
-// ## The limit on matches
+// ## The cap on matches
 
 test "a tagged count far above the declaration waits for an operator, and a recount is matched" {
   with_network(net => {
@@ -204,7 +204,7 @@ test "a count that's held as over the declaration leaves a doubt, as any with a 
   })
 }
 
-test "the limit on matches goes by deposits, and not by how many containers there are" {
+test "the cap on matches goes by deposits, and not by how many containers there are" {
   with_network(net => {
     load = net.open_load()
     for (shop, tag) in [(net.ann, "A-1"), (net.bo, "B-1")] {

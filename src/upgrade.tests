@@ -19,7 +19,7 @@ table OldBuild          | steps: Int | first_lacked: Str {
   before_advance_limits | 64         | "closing_lists_each_lost_sack"
   before_finished_loads | 69         | "add_load_finished_at"
   before_moves          | 76         | "stet/drop_rule_uncounted_sack_is_final"
-  before_match_limit    | 83         | "automatic_match_is_within_limit"
+  before_match_cap      | 83         | "automatic_match_is_within_limit"
 }
 
 // The harness's network, with accounts 2 to 7, and its delivered loads 1 and 2.
@@ -123,7 +123,7 @@ const old_match: List<Sql> = [
 ]
 
 test "an upgrade undoes no match, but the next count with its sack's tag does" {
-  upgraded_from(:before_match_limit, [old_pickup("OLD", 1, 1_000)][..] + old_match, net => {
+  upgraded_from(:before_match_cap, [old_pickup("OLD", 1, 1_000)][..] + old_match, net => {
     _ = (net.center.finish(1), net.center.report(1, "stray", "STRAY", []))
     expect matches_on(1) == "only_missing_sack 1, tag_not_on_load"
     expect paid_and_billed() == (22_500, 22_500)
